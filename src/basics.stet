@@ -1,0 +1,18 @@
+// The names and spans of time that every part of a study uses.
+import json { Json }
+import time { YearMonth }
+
+// A name goes into column headings, and missions' names are joined by +.
+pub type Name = Text where is_name(it), "can't be blank, or hold a + or a control character"
+
+pub fn is_name(text: Str) -> Bool {
+  not text.is_blank() and not text.has('+') and not text.chars.any(c => c.is_unsafe_to_print())
+}
+
+pub fn are_distinct(names: [Text]) -> Bool { Set.of(names).size == names.size }
+
+// A run of months, which includes both of its ends.
+pub data Span is Json { from: YearMonth, to: YearMonth }
+  where from.months_until(to) >= 0, "ends before it begins"
+
+pub fn Span.months(self) -> List<YearMonth> { @from.through(@to) }

@@ -1,0 +1,51 @@
+// The command line. Only this module reads files or prints.
+import cli
+import io
+import json
+import system
+import ./study { NoSuchScenario, Study }
+import ./tables
+
+// Makes up sea level histories, and finds how long a satellite record must run to show
+// acceleration.
+type Command =
+  | budget(study: cli.FileOrDash, Choice)  // print each month's budgets, as CSV
+
+data Choice {
+  scenario: Text?,  // which scenario (default: the study's first)
+}
+
+Command is cli.Cli
+Choice is cli.Cli { scenario as "--scenario NAME" }
+
+fn load(file: cli.FileOrDash) -> Study { study.parse(io.reader_or_stdin(file.path()).read_all()) }
+
+fn output_of(command: Command) -> Text {
+  match command {
+    :budget(file, choice) => {
+      loaded = load(file)
+      tables.budget(loaded, loaded.scenario(choice.scenario))
+    }
+  }
+}
+
+fn report_error(exit_code: u8, message: Str) -> u8 {
+  io.report(exit_code, "searise: {system.unquoted_line(message)}")
+}
+
+fn main() -> u8 {
+  command = cli.read<Command>("searise") catch e { return cli.report(e) }
+  output = output_of(command) catch failure {
+    return match failure {
+      json.Error(e) => report_error(1, "invalid study: {e}")
+      io.Error(e) => report_error(2, "{e}")
+      NoSuchScenario(e) => report_error(2, "no scenario is named {e.name}. There's {e.choices}")
+    }
+  }
+
+  io.with_stdout(add => add(output)) catch e {
+    return report_error(3, "the output is incomplete: {e}")
+  }
+
+  0
+}

@@ -1,0 +1,50 @@
+// These tests run the real main on a simulated machine.
+import server/scenarios { CommandResult, run_command, start_command }
+
+const small = """
+  \{
+    "period": \{"from": "2000-01", "to": "2000-03"},
+    "scenarios": [
+      \{"name": "flat", "heating": [\{"month": "2000-01", "w_per_m2": 2}]},
+      \{"name": "none", "heating": [\{"month": "2000-01", "w_per_m2": 0}]}
+    ]
+  }
+  """
+
+fn with_tool(scene: fn()) {
+  scenarios.run(main, autostart: false, files: [("small.json", small)], scene)
+}
+
+test "budget uses the first scenario unless one is named" with scenarios {
+  with_tool(() => {
+    expect run_command("budget small.json").stdout.contains("\n2000-03,2.000000,0.000000")
+    expect run_command("budget - --scenario none", input: small).stdout
+      .contains("\n2000-03,0.000000,0.000000")
+  })
+}
+
+test "each kind of mistake has its message and exit code" with scenarios {
+  with_tool(() => {
+    expect run_command("budget x")
+      == CommandResult { exit_code: 2, stderr: "searise: \"x\": no such file or folder\n" }
+    expect run_command("budget small.json --scenario hot") == CommandResult {
+      exit_code: 2,
+      stderr: "searise: no scenario is named hot. There's flat, none\n",
+    }
+
+    expect run_command("budget -", input: small.replace("2000-03", "1999-12")) == CommandResult {
+      exit_code: 1,
+      stderr: "searise: invalid study: \"period\": ends before it begins\n",
+    }
+
+    expect run_command("--help").stdout.contains("usage")
+  })
+}
+
+test "a reader that goes away ends the tool with 141" with scenarios {
+  with_tool(() => {
+    process = start_command("budget small.json")
+    process.close_output()
+    expect process.wait_for_exit(1m) == 141
+  })
+}

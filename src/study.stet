@@ -1,0 +1,22 @@
+// A study is all that the user supplies, as one JSON file.
+import json { Json }
+import ./basics { Span, are_distinct }
+import ./forcing { Eruption, Scenario }
+
+pub type Scenarios = List<Scenario>
+  where it.size > 0, "needs at least one scenario",
+    are_distinct(it.map(scenario => scenario.name)), "has two scenarios with one name"
+
+pub data Study is Json { period: Span, scenarios: Scenarios, eruptions: List<Eruption> = [] }
+
+// A misspelled field is refused, since skipping it would quietly change the results.
+pub fn parse(source: [u8]) -> Study { json.decode_strict<Study>(source, accepts_non_finite: false) }
+
+pub data NoSuchScenario { name: Text, choices: Text }
+
+// With no name, returns the first scenario.
+pub fn Study.scenario(self, name: Text?) -> Scenario {
+  wanted = name else return @scenarios[0]
+  @scenarios.first_where(scenario => scenario.name == wanted)
+    else fail NoSuchScenario { name: wanted, choices: @scenarios.map(each => each.name).join(", ") }
+}
