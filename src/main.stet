@@ -3,6 +3,7 @@ import cli
 import io
 import json
 import system
+import ./amounts { TooLarge }
 import ./study { NoSuchScenario, Study }
 import ./tables
 
@@ -38,6 +39,7 @@ fn main() -> u8 {
   output = output_of(command) catch failure {
     return match failure {
       json.Error(e) => report_error(1, "invalid study: {e}")
+      TooLarge(_) => report_error(1, "invalid study: its results are too large to count")
       io.Error(e) => report_error(2, "{e}")
       NoSuchScenario(e) => report_error(2, "no scenario is named {e.name}. There's {e.choices}")
     }

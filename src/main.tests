@@ -4,6 +4,10 @@ import server/scenarios { CommandResult, run_command, start_command }
 const small = """
   \{
     "period": \{"from": "2000-01", "to": "2000-03"},
+    "planet": \{
+      "feedback_w_per_m2_k": 0,
+      "ocean": \{"mixing_cm2_per_s": 1, "layers": [\{"thickness_m": 50, "expansion_per_k": 2e-4}]}
+    },
     "scenarios": [
       \{"name": "flat", "heating": [\{"month": "2000-01", "w_per_m2": 2}]},
       \{"name": "none", "heating": [\{"month": "2000-01", "w_per_m2": 0}]}
@@ -17,7 +21,8 @@ fn with_tool(scene: fn()) {
 
 test "budget uses the first scenario unless one is named" with scenarios {
   with_tool(() => {
-    expect run_command("budget small.json").stdout.contains("\n2000-03,2.000000,0.000000")
+    expect run_command("budget small.json").stdout
+      .contains("\n2000-03,2.000000,0.000000,0.108408,15778800,0,15778800,0\n")
     expect run_command("budget - --scenario none", input: small).stdout
       .contains("\n2000-03,0.000000,0.000000")
   })

@@ -2,12 +2,18 @@
 import json { Json }
 import ./basics { Span, are_distinct }
 import ./forcing { Eruption, Scenario }
+import ./planet { Planet }
 
 pub type Scenarios = List<Scenario>
   where it.size > 0, "needs at least one scenario",
     are_distinct(it.map(scenario => scenario.name)), "has two scenarios with one name"
 
-pub data Study is Json { period: Span, scenarios: Scenarios, eruptions: List<Eruption> = [] }
+pub data Study is Json {
+  period: Span,
+  planet: Planet,
+  scenarios: Scenarios,
+  eruptions: List<Eruption> = [],
+}
 
 // A misspelled field is refused, since skipping it would quietly change the results.
 pub fn parse(source: [u8]) -> Study { json.decode_strict<Study>(source, accepts_non_finite: false) }

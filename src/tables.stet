@@ -7,11 +7,33 @@ fn fixed(number: F64) -> Text { number.to_fixed(6) }
 
 pub fn budget(study: Study, scenario: Scenario) -> Text {
   var out = csv.Writer.for_programs(',', line_ending: :lf)
-  out.write_row(["month", "heating_w_per_m2", "volcanic_cooling_w_per_m2"])
+  out.write_row(budget_headings(study))
+
+  var state = study.planet.at_rest()
   for month in study.period.months() {
+    heating = scenario.heating_in(month)
     cooling = forcing.cooling_in(study.eruptions, month)
-    out.write_row(["{month}", fixed(scenario.heating_in(month)), fixed(cooling)])
+    study.planet.advance(edit state, heating - cooling)
+
+    for cell in ["{month}", fixed(heating), fixed(cooling)] { out.write_cell(cell) }
+    for warming in study.planet.warmings(state) { out.write_cell(fixed(warming)) }
+    heat = state.heat
+    for joules in [heat.supplied, heat.radiated, heat.layers.sum(), heat.residual()] {
+      out.write_cell("{joules}")
+    }
+
+    out.end_row()
   }
 
   out.take_text()
+}
+
+fn budget_headings(study: Study) -> List<Text> {
+  var headings: List<Text> = ["month", "heating_w_per_m2", "volcanic_cooling_w_per_m2"]
+  for number in 1..=study.planet.ocean.layers.size { headings.push("layer_{number}_warming_k") }
+  for account in ["supplied", "radiated", "in_ocean", "residual"] {
+    headings.push("heat_{account}_j_per_m2")
+  }
+
+  headings
 }
