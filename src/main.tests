@@ -22,7 +22,7 @@ fn with_tool(scene: fn()) {
 test "budget uses the first scenario unless one is named" with scenarios {
   with_tool(() => {
     expect run_command("budget small.json").stdout
-      .contains("\n2000-03,2.000000,0.000000,0.108408,15778800,0,15778800,0\n")
+      .contains("\n2000-03,2.000000,0.000000,0.108408,15778800,0,15778800,0,0,")
     expect run_command("budget - --scenario none", input: small).stdout
       .contains("\n2000-03,0.000000,0.000000")
   })

@@ -94,3 +94,58 @@ test "each month's flows obey the equations, on any ocean" (
     }
   }
 }
+
+fn Planet.with_glaciers(self, ice_mm: F64, loss_per_k: F64, response_years: F64) -> Planet {
+  Planet { ..self, glaciers: [Group { name: "ice", ice_mm, loss_per_k, response_years }] }
+}
+
+test "a committed loss melts exponentially, with heat from the ocean" {
+  var planet = planet_of(0.0, 0.0, [100.0]).with_glaciers(400.0, 0.0, 50.0)
+  planet.glaciers[0].committed_loss = 0.25
+  state = planet.after(600, 0.0)
+  exact = 100.0 * (1.0 - (-1.0).exp())
+  expect amounts.float_mm(state.water.ocean).is_near(exact, 1e-4)
+  expect F64(state.heat.layers[0]).is_near(-exact * 334_000.0 * 0.71, 30.0)
+}
+
+test "glaciers settle at the size that the warming sustains, and that's never below nothing" {
+  (forcing, melted) = each((2.0, 200.0), (-1.0, -100.0), (0.0, 0.0), (30.0, 400.0))
+  state = planet_of(1.0, 0.0, [20.0]).with_glaciers(400.0, 0.25, 5.0).after(2400, forcing)
+  expect amounts.float_mm(state.water.melted[0]).is_near(melted, 1e-3)
+}
+
+test "a vast, quick glacier on a thin ocean melts steadily" {
+  planet = planet_of(0.0, 0.0, [0.1]).with_glaciers(100_000.0, 100.0, 0.01)
+  var state = planet.at_rest()
+  for _ in 0..24 {
+    before = state.water.ocean
+    planet.advance(edit state, 2.0)
+    expect amounts.float_mm(state.water.ocean - before).is_near(2.0 * month_s / 237_140.0, 1e-3)
+  }
+}
+
+test "each group melts by the month's own warming, on any planet" (
+  planet: Planet,
+  forcings: List<i8>,
+) {
+  var state = planet.at_rest()
+  for forcing in forcings {
+    before = state.water
+    planet.advance(edit state, F64(forcing))
+    warming = planet.warmings(state)[0]
+    for at, group in planet.glaciers {
+      left = amounts.float_mm(before.ice_left(at))
+      kept = (-1.0 / 12.0 / group.response_years).exp()
+      share = max(1.0 - group.committed_loss - group.loss_per_k * warming, 0.0)
+      expected = left * kept + group.ice_mm * share * (1.0 - kept)
+
+      // The flows are rounded to whole joules, so the warming that's read back is this uncertain.
+      rounding = (2.0 + F64(planet.glaciers.size)) / (0.1 * joules_per_m_k)
+      slack = 1e-5 + rounding * group.ice_mm * group.loss_per_k * (1.0 - kept)
+      expect amounts.float_mm(state.water.ice_left(at)).is_near(expected, slack)
+    }
+
+    melted_kg = amounts.float_mm(state.water.melted.sum()) * 0.71
+    expect F64(state.heat.melting).is_near(melted_kg * 334_000.0, 1.0)
+  }
+}

@@ -18,10 +18,12 @@ pub fn budget(study: Study, scenario: Scenario) -> Text {
     for cell in ["{month}", fixed(heating), fixed(cooling)] { out.write_cell(cell) }
     for warming in study.planet.warmings(state) { out.write_cell(fixed(warming)) }
     heat = state.heat
-    for joules in [heat.supplied, heat.radiated, heat.layers.sum(), heat.residual()] {
+    for joules in [heat.supplied, heat.radiated, heat.layers.sum(), heat.melting, heat.residual()] {
       out.write_cell("{joules}")
     }
 
+    water = state.water
+    for mm in [water.melted.sum(), water.ocean, water.residual()] { out.write_cell("{mm}") }
     out.end_row()
   }
 
@@ -31,9 +33,10 @@ pub fn budget(study: Study, scenario: Scenario) -> Text {
 fn budget_headings(study: Study) -> List<Text> {
   var headings: List<Text> = ["month", "heating_w_per_m2", "volcanic_cooling_w_per_m2"]
   for number in 1..=study.planet.ocean.layers.size { headings.push("layer_{number}_warming_k") }
-  for account in ["supplied", "radiated", "in_ocean", "residual"] {
+  for account in ["supplied", "radiated", "in_ocean", "in_melting", "residual"] {
     headings.push("heat_{account}_j_per_m2")
   }
 
+  for account in ["melted", "in_ocean", "residual"] { headings.push("water_{account}_mm") }
   headings
 }
