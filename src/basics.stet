@@ -16,3 +16,5 @@ pub data Span is Json { from: YearMonth, to: YearMonth }
   where from.months_until(to) >= 0, "ends before it begins"
 
 pub fn Span.months(self) -> List<YearMonth> { @from.through(@to) }
+
+pub fn Span.size(self) -> Size { @from.months_until(@to) + 1 }

@@ -6,6 +6,7 @@ import system
 import ./amounts { TooLarge }
 import ./study { NoSuchScenario, Study }
 import ./tables
+import ./trial
 
 // Makes up sea level histories, and finds how long a satellite record must run to show
 // acceleration.
@@ -13,7 +14,8 @@ type Command =
   | budget(study: cli.FileOrDash, Choice)  // print each month's budgets, as CSV
 
 data Choice {
-  scenario: Text?,  // which scenario (default: the study's first)
+  scenario: Text?,          // which scenario (default: the study's first)
+  trial: trial.Number = 1,  // which draw of the random swings and errors
 }
 
 Command is cli.Cli
@@ -25,7 +27,7 @@ fn output_of(command: Command) -> Text {
   match command {
     :budget(file, choice) => {
       loaded = load(file)
-      tables.budget(loaded, loaded.scenario(choice.scenario))
+      tables.budget(loaded, loaded.scenario(choice.scenario), loaded.trial(:scenario, choice.trial))
     }
   }
 }

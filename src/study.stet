@@ -2,7 +2,9 @@
 import json { Json }
 import ./basics { Span, are_distinct }
 import ./forcing { Eruption, Scenario }
+import ./land { Swing }
 import ./planet { Planet }
+import ./trial { Trial }
 
 pub type Scenarios = List<Scenario>
   where it.size > 0, "needs at least one scenario",
@@ -13,10 +15,16 @@ pub data Study is Json {
   planet: Planet,
   scenarios: Scenarios,
   eruptions: List<Eruption> = [],
+  land_water: List<Swing> = [],
+  seed: Int = 1,
 }
 
 // A misspelled field is refused, since skipping it would quietly change the results.
 pub fn parse(source: [u8]) -> Study { json.decode_strict<Study>(source, accepts_non_finite: false) }
+
+pub fn Study.trial(self, purpose: trial.Purpose, number: trial.Number) -> Trial {
+  Trial { seed: @seed, purpose, number }
+}
 
 pub data NoSuchScenario { name: Text, choices: Text }
 

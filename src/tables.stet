@@ -1,21 +1,21 @@
 // The tables that have a row for each month, as CSV.
 import csv
 import ./forcing { Scenario }
+import ./history { Causes }
 import ./study { Study }
+import ./trial { Trial }
 
 fn fixed(number: F64) -> Text { number.to_fixed(6) }
 
-pub fn budget(study: Study, scenario: Scenario) -> Text {
+pub fn budget(study: Study, scenario: Scenario, trial: Trial) -> Text {
   var out = csv.Writer.for_programs(',', line_ending: :lf)
   out.write_row(budget_headings(study))
 
-  var state = study.planet.at_rest()
-  for month in study.period.months() {
-    heating = scenario.heating_in(month)
-    cooling = forcing.cooling_in(study.eruptions, month)
-    study.planet.advance(edit state, heating - cooling)
+  history.run(study, Causes.of_trial(study, scenario, trial), (drive, state) => {
+    for cell in ["{drive.month}", fixed(drive.heating), fixed(drive.cooling)] {
+      out.write_cell(cell)
+    }
 
-    for cell in ["{month}", fixed(heating), fixed(cooling)] { out.write_cell(cell) }
     for warming in study.planet.warmings(state) { out.write_cell(fixed(warming)) }
     heat = state.heat
     for joules in [heat.supplied, heat.radiated, heat.layers.sum(), heat.melting, heat.residual()] {
@@ -23,9 +23,12 @@ pub fn budget(study: Study, scenario: Scenario) -> Text {
     }
 
     water = state.water
-    for mm in [water.melted.sum(), water.ocean, water.residual()] { out.write_cell("{mm}") }
+    for mm in [water.melted.sum(), water.land, water.ocean, water.residual()] {
+      out.write_cell("{mm}")
+    }
+
     out.end_row()
-  }
+  })
 
   out.take_text()
 }
@@ -37,6 +40,9 @@ fn budget_headings(study: Study) -> List<Text> {
     headings.push("heat_{account}_j_per_m2")
   }
 
-  for account in ["melted", "in_ocean", "residual"] { headings.push("water_{account}_mm") }
+  for account in ["melted", "on_land", "in_ocean", "residual"] {
+    headings.push("water_{account}_mm")
+  }
+
   headings
 }

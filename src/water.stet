@@ -4,10 +4,11 @@ import ./amounts { Mm }
 pub type Budget {
   pub readonly starting_ice: List<Mm>,  // in each glacier group
   pub readonly melted: List<Mm>,        // lost by each glacier group, or negative if it has grown
+  pub readonly land: Mm = 0,            // gained by the land
   pub readonly ocean: Mm = 0,           // gained by the ocean
 }
   // No water appears or vanishes.
-  claim @ocean == @melted.sum()
+  claim @ocean + @land == @melted.sum()
   // No group loses more ice than it had.
   claim @melted.size == @starting_ice.size
   claim every group in 0..@melted.size { @melted[group] <= @starting_ice[group] }
@@ -27,9 +28,15 @@ pub fn Budget.melt(edit self, group: Size, amount: Mm) {
   @ocean += amount
 }
 
+// Trades water with the ocean until the land holds this much more than it usually does.
+pub fn Budget.set_land(edit self, stored: Mm) {
+  @ocean -= stored - @land
+  @land = stored
+}
+
 // The water that's unaccounted for.
 pub fn Budget.residual(self) -> Mm {
   claim result == 0
 
-  @melted.sum() - @ocean
+  @melted.sum() - @land - @ocean
 }
