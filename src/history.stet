@@ -4,6 +4,7 @@ import ./amounts { Mm }
 import ./forcing { Scenario }
 import ./land
 import ./planet { State }
+import ./rise { Rise }
 import ./study { Study }
 import ./trial { Trial }
 
@@ -18,7 +19,7 @@ pub fn Causes.of_trial(study: Study, scenario: Scenario, trial: Trial) -> Causes
 pub data Drive { month: YearMonth, heating: F64, cooling: F64 }
 
 // Calls `visit` with each month's drive, and the state at that month's end.
-pub fn run(study: Study, causes: Causes, visit: fn(Drive, State)) {
+pub fn run<E>(study: Study, causes: Causes, visit: fn(Drive, State) fails E) {
   var state = study.planet.at_rest()
   for at, month in study.period.months() {
     heating = causes.scenario.heating_in(month)
@@ -27,4 +28,13 @@ pub fn run(study: Study, causes: Causes, visit: fn(Drive, State)) {
     state.water.set_land(causes.stored_on_land[at])
     visit(Drive { month, heating, cooling }, state)
   }
+}
+
+pub fn rises(study: Study, causes: Causes) -> List<Rise> {
+  var found = List<Rise>()
+  run(study, causes, (_, state) => {
+    found.push(Rise(study.planet.ocean.expansion(state.heat), state.water))
+  })
+
+  found
 }

@@ -4,14 +4,17 @@ import io
 import json
 import system
 import ./amounts { TooLarge }
+import ./forcing { Scenario }
 import ./study { NoSuchScenario, Study }
 import ./tables
-import ./trial
+import ./trial { Trial }
 
 // Makes up sea level histories, and finds how long a satellite record must run to show
 // acceleration.
 type Command =
-  | budget(study: cli.FileOrDash, Choice)  // print each month's budgets, as CSV
+  | example                                 // print a study to start from
+  | history(study: cli.FileOrDash, Choice)  // print each month's contributions to the rise, as CSV
+  | budget(study: cli.FileOrDash, Choice)   // print each month's heat and water budgets, as CSV
 
 data Choice {
   scenario: Text?,          // which scenario (default: the study's first)
@@ -23,12 +26,20 @@ Choice is cli.Cli { scenario as "--scenario NAME" }
 
 fn load(file: cli.FileOrDash) -> Study { study.parse(io.reader_or_stdin(file.path()).read_all()) }
 
+fn monthly<E>(
+  file: cli.FileOrDash,
+  choice: Choice,
+  format: fn(Study, Scenario, Trial) -> Text fails E,
+) -> Text {
+  loaded = load(file)
+  format(loaded, loaded.scenario(choice.scenario), loaded.trial(:scenario, choice.trial))
+}
+
 fn output_of(command: Command) -> Text {
   match command {
-    :budget(file, choice) => {
-      loaded = load(file)
-      tables.budget(loaded, loaded.scenario(choice.scenario), loaded.trial(:scenario, choice.trial))
-    }
+    :example => study.example
+    :history(file, choice) => monthly(file, choice, tables.contributions)
+    :budget(file, choice) => monthly(file, choice, tables.budget)
   }
 }
 

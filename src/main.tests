@@ -28,6 +28,29 @@ test "budget uses the first scenario unless one is named" with scenarios {
   })
 }
 
+test "history prints each contribution and the total" with scenarios {
+  with_tool(() => {
+    // Each month's 5,259,600 joules raise the sea by 2e-4 / (4.1e6 * 0.71) metres apiece.
+    expect run_command("history small.json").stdout == """
+      month,expansion_mm,land_water_mm,total_mm,total_without_eruptions_mm
+      2000-01,0.361360,0.000000,0.361360,0.361360
+      2000-02,0.722721,0.000000,0.722721,0.722721
+      2000-03,1.084081,0.000000,1.084081,1.084081
+
+      """
+  })
+}
+
+test "the example is a study, and its trials differ but repeat" with scenarios {
+  with_tool(() => {
+    input = run_command("example").stdout
+    first = run_command("history -", input: input)
+    expect first.exit_code == 0
+    expect run_command("history - --trial 1", input: input) == first
+    expect run_command("history - --trial 2", input: input).stdout != first.stdout
+  })
+}
+
 test "each kind of mistake has its message and exit code" with scenarios {
   with_tool(() => {
     expect run_command("budget x")

@@ -6,6 +6,8 @@ import ./land { Swing }
 import ./planet { Planet }
 import ./trial { Trial }
 
+pub const example: Str = embed "../example.json"
+
 pub type Scenarios = List<Scenario>
   where it.size > 0, "needs at least one scenario",
     are_distinct(it.map(scenario => scenario.name)), "has two scenarios with one name"

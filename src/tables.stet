@@ -7,6 +7,31 @@ import ./trial { Trial }
 
 fn fixed(number: F64) -> Text { number.to_fixed(6) }
 
+pub fn contributions(study: Study, scenario: Scenario, trial: Trial) -> Text {
+  causes = Causes.of_trial(study, scenario, trial)
+  rises = history.rises(study, causes)
+  calm_rises = history.rises(study, Causes { ..causes, has_eruptions: false })
+
+  var out = csv.Writer.for_programs(',', line_ending: :lf)
+  out.write_row(contribution_headings(study))
+  for at, month in study.period.months() {
+    out.write_cell("{month}")
+    for contribution in rises[at].contributions() { out.write_cell("{contribution}") }
+    out.write_cell("{rises[at].total}")
+    out.write_cell("{calm_rises[at].total}")
+    out.end_row()
+  }
+
+  out.take_text()
+}
+
+fn contribution_headings(study: Study) -> List<Text> {
+  var headings: List<Text> = ["month", "expansion_mm"]
+  for group in study.planet.glaciers { headings.push("glacier_{group.name}_mm") }
+  headings.append(["land_water_mm", "total_mm", "total_without_eruptions_mm"])
+  headings
+}
+
 pub fn budget(study: Study, scenario: Scenario, trial: Trial) -> Text {
   var out = csv.Writer.for_programs(',', line_ending: :lf)
   out.write_row(budget_headings(study))
