@@ -18,3 +18,9 @@ pub data Span is Json { from: YearMonth, to: YearMonth }
 pub fn Span.months(self) -> List<YearMonth> { @from.through(@to) }
 
 pub fn Span.size(self) -> Size { @from.months_until(@to) + 1 }
+
+pub fn Span.has(self, month: YearMonth) -> Bool {
+  @from.months_until(month) >= 0 and month.months_until(@to) >= 0
+}
+
+pub fn Span.encloses(self, inner: Span) -> Bool { @has(inner.from) and @has(inner.to) }

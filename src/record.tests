@@ -1,0 +1,79 @@
+import math
+import ./helpers { span }
+
+fn mission(from: Str, to: Str, offset_mm: missions.Offset) -> Mission {
+  Mission { name: "from {from}", flight: span(from, to), offset_mm }
+}
+
+fn first_trial() -> Trial { Trial { seed: 1, purpose: :scenario, number: 1 } }
+
+// The record's error in each month of the first half of 2000, while the sea does as it likes.
+fn errors(fleet: [Mission]) -> List<F64?> {
+  sea = [3.0, -1.0, 4.0, 1.0, -5.0, 9.0]
+  observations = observe(fleet, span("2000-01", "2000-06").months(), sea, first_trial())
+  List.filled_by(6, at => observations[at].height.map(height => height - sea[at]))
+}
+
+test "overlaps carry the first mission's level through its successors" {
+  fleet = [
+    mission("2000-01", "2000-03", 2.0),
+    mission("2000-02", "2000-04", 30.0),
+    mission("2000-04", "2000-06", -7.0),
+  ]
+  expect errors(fleet) == [2.0, 2.0, 2.0, 2.0, 2.0, 2.0]
+}
+
+test "a gap stays empty, and the offset after it stays in the record" {
+  fleet = [mission("2000-01", "2000-02", 2.0), mission("2000-05", "2000-06", 30.0)]
+  expect errors(fleet) == [2.0, 2.0, none, none, 30.0, 30.0]
+}
+
+test "missions that only meet end to end aren't tied" {
+  fleet = [mission("2000-01", "2000-03", 2.0), mission("2000-04", "2000-06", 30.0)]
+  expect errors(fleet) == [2.0, 2.0, 2.0, 30.0, 30.0, 30.0]
+}
+
+test "a newer mission fills an outage for as long as it flies" {
+  old_one = Mission { ..mission("2000-01", "2000-06", 2.0), outages: [span("2000-03", "2000-05")] }
+  expect errors([old_one, mission("2000-02", "2000-04", 30.0)]) == [2.0, 2.0, 2.0, 2.0, none, 2.0]
+}
+
+test "a successor is corrected by its mean excess over the shared months" {
+  var ties = [Tie {}, Tie {}]
+  expect splice(edit ties, [10.0, 13.0]) == 10.0
+  expect splice(edit ties, [20.0, 27.0]) == 20.0
+  expect splice(edit ties, [none, 40.0]) == 35.0
+  expect splice(edit ties, [none, 50.0]) == 45.0
+}
+
+test "an offset is drawn once in a trial, and noise every month" {
+  fleet = [Mission { ..mission("2000-01", "2000-02", 5.0), offset_spread_mm: 3.0, noise_mm: 2.0 }]
+  var firsts = List<F64>(), seconds = List<F64>()
+  for number in 1..=10_000 {
+    seen = observe(fleet, fleet[0].flight.months(), [0.0, 0.0], Trial { ..first_trial(), number })
+    firsts.push((seen[0].height else panic("it's measuring")) - 5.0)
+    seconds.push((seen[1].height else panic("it's measuring")) - 5.0)
+  }
+
+  expect (firsts.sum() / 1e4).is_near(0.0, 0.15)
+  expect (math.dot(firsts, firsts) / 1e4).is_near(9.0 + 4.0, 0.7)
+  expect (math.dot(firsts, seconds) / 1e4).is_near(9.0, 0.7)
+}
+
+type MonthIndex = Int where 0 <= it < 24
+
+test "cutting a record short changes none of its months" (
+  flights: List<(MonthIndex, MonthIndex)>,
+  cut: MonthIndex,
+) {
+  months = span("2000-01", "2001-12").months()
+  fleet = flights.sorted_by(((a, b)) => min(a, b)).map(((a, b)) => Mission {
+    ..mission("{months[min(a, b)]}", "{months[max(a, b)]}", 0.0),
+    offset_spread_mm: 20.0,
+    noise_mm: 2.0,
+  })
+
+  sea = List.filled_by(24, at => F64(at * at))
+  whole = observe(fleet, months, sea, first_trial())
+  expect observe(fleet, months[..cut], sea[..cut], first_trial()) == whole[..cut]
+}
