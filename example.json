@@ -42,5 +42,13 @@
     {"spread_mm": 2.5, "memory_months": 18, "period_months": 48},
     {"spread_mm": 1.5, "memory_months": 72}
   ],
+  "missions": [
+    {"name": "alpha", "flight": {"from": "1993-01", "to": "2002-08"}, "offset_spread_mm": 10, "noise_mm": 3},
+    {"name": "beta", "flight": {"from": "2002-01", "to": "2009-01"}, "offset_mm": 75, "offset_spread_mm": 10, "noise_mm": 2,
+     "outages": [{"from": "2003-11", "to": "2003-12"}]},
+    {"name": "gamma", "flight": {"from": "2008-07", "to": "2016-09"}, "offset_mm": -20, "offset_spread_mm": 10, "noise_mm": 2},
+    {"name": "delta", "flight": {"from": "2016-02", "to": "2030-06"}, "offset_spread_mm": 10, "noise_mm": 1.5},
+    {"name": "epsilon", "flight": {"from": "2031-07", "to": "2042-12"}, "offset_spread_mm": 10, "noise_mm": 1}
+  ],
   "seed": 1
 }

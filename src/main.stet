@@ -5,7 +5,7 @@ import json
 import system
 import ./amounts { TooLarge }
 import ./forcing { Scenario }
-import ./study { NoSuchScenario, Study }
+import ./study { NoMissions, NoSuchScenario, Study }
 import ./tables
 import ./trial { Trial }
 
@@ -15,6 +15,7 @@ type Command =
   | example                                 // print a study to start from
   | history(study: cli.FileOrDash, Choice)  // print each month's contributions to the rise, as CSV
   | budget(study: cli.FileOrDash, Choice)   // print each month's heat and water budgets, as CSV
+  | observe(study: cli.FileOrDash, Choice)  // print what the missions measure each month, as CSV
 
 data Choice {
   scenario: Text?,          // which scenario (default: the study's first)
@@ -40,6 +41,7 @@ fn output_of(command: Command) -> Text {
     :example => study.example
     :history(file, choice) => monthly(file, choice, tables.contributions)
     :budget(file, choice) => monthly(file, choice, tables.budget)
+    :observe(file, choice) => monthly(file, choice, tables.observations)
   }
 }
 
@@ -53,6 +55,7 @@ fn main() -> u8 {
     return match failure {
       json.Error(e) => report_error(1, "invalid study: {e}")
       TooLarge(_) => report_error(1, "invalid study: its results are too large to count")
+      NoMissions(_) => report_error(1, "the study has no missions")
       io.Error(e) => report_error(2, "{e}")
       NoSuchScenario(e) => report_error(2, "no scenario is named {e.name}. There's {e.choices}")
     }

@@ -65,6 +65,8 @@ test "each kind of mistake has its message and exit code" with scenarios {
       stderr: "searise: invalid study: \"period\": ends before it begins\n",
     }
 
+    expect run_command("observe small.json")
+      == CommandResult { exit_code: 1, stderr: "searise: the study has no missions\n" }
     expect run_command("--help").stdout.contains("usage")
   })
 }

@@ -3,6 +3,7 @@ import json { Json }
 import ./basics { Span, are_distinct }
 import ./forcing { Eruption, Scenario }
 import ./land { Swing }
+import ./missions { Missions }
 import ./planet { Planet }
 import ./trial { Trial }
 
@@ -18,14 +19,26 @@ pub data Study is Json {
   scenarios: Scenarios,
   eruptions: List<Eruption> = [],
   land_water: List<Swing> = [],
+  missions: Missions = [],
   seed: Int = 1,
-}
+} where missions.all(mission => period.encloses(mission.flight)), "has a mission outside its period"
 
 // A misspelled field is refused, since skipping it would quietly change the results.
 pub fn parse(source: [u8]) -> Study { json.decode_strict<Study>(source, accepts_non_finite: false) }
 
 pub fn Study.trial(self, purpose: trial.Purpose, number: trial.Number) -> Trial {
   Trial { seed: @seed, purpose, number }
+}
+
+pub data NoMissions {}
+
+// The months of the satellite record.
+pub fn Study.record_span(self) -> Span { missions.record_span(@missions) else fail NoMissions {} }
+
+// The part of a series for the whole period that falls in the satellite record.
+pub fn Study.in_record<T>(self, series: [T]) -> [T] {
+  span = @record_span()
+  series[@period.from.months_until(span.from)..][..span.size()]
 }
 
 pub data NoSuchScenario { name: Text, choices: Text }

@@ -1,11 +1,16 @@
 // The tables that have a row for each month, as CSV.
 import csv
+import ./amounts
 import ./forcing { Scenario }
 import ./history { Causes }
+import ./missions
+import ./record
 import ./study { Study }
 import ./trial { Trial }
 
 fn fixed(number: F64) -> Text { number.to_fixed(6) }
+
+fn fixed_or_empty(number: F64?) -> Text { number.map(known => fixed(known)) else "" }
 
 pub fn contributions(study: Study, scenario: Scenario, trial: Trial) -> Text {
   causes = Causes.of_trial(study, scenario, trial)
@@ -67,6 +72,40 @@ fn budget_headings(study: Study) -> List<Text> {
 
   for account in ["melted", "on_land", "in_ocean", "residual"] {
     headings.push("water_{account}_mm")
+  }
+
+  headings
+}
+
+pub fn observations(study: Study, scenario: Scenario, trial: Trial) -> Text {
+  months = study.record_span().months()
+  rises = history.rises(study, Causes.of_trial(study, scenario, trial))
+  sea = study.in_record(rises).map(rise => amounts.float_mm(rise.total))
+  instruments = missions.instruments(study.missions, trial)
+
+  var out = csv.Writer.for_programs(',', line_ending: :lf)
+  out.write_row(observation_headings(study))
+  for at, seen in record.observe(study.missions, months, sea, trial) {
+    measuring = study.missions.filter(mission => mission.is_measuring(months[at]))
+    out.write_cell("{months[at]}")
+    out.write_cell(measuring.map(mission => mission.name).join("+"))
+    out.write_cell(fixed(sea[at]))
+    out.write_cell(fixed_or_empty(seen.height))
+    for mission, reading in seen.readings {
+      out.write_cell(fixed_or_empty(reading))
+      out.write_cell(fixed_or_empty(reading.map(_ => instruments[mission].offset_mm)))
+    }
+
+    out.end_row()
+  }
+
+  out.take_text()
+}
+
+fn observation_headings(study: Study) -> List<Text> {
+  var headings: List<Text> = ["month", "missions", "true_mm", "record_mm"]
+  for mission in study.missions {
+    headings.append(["reading_{mission.name}_mm", "offset_{mission.name}_mm"])
   }
 
   headings

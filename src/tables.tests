@@ -67,3 +67,55 @@ test "eruptions lower the sea, and the last column shows it without them" {
     expect (sheet.mm(row, "total_mm") < without) == (sheet.cell(row, "month") >= "1963-03")
   }
 }
+
+fn observations_of(study: Study) -> Sheet {
+  Sheet(observations(study, study.scenarios[0], study.trial(:scenario, 1)))
+}
+
+table missions_in_example(month: Int) -> Str {
+  199301..=200112 => "alpha"
+  200201..=200208 => "alpha+beta"
+  200311..=200312 => ""
+  200209..=200806 => "beta"
+  200807..=200901 => "beta+gamma"
+  200902..=201601 => "gamma"
+  201602..=201609 => "gamma+delta"
+  201610..=203006 => "delta"
+  203107..=204212 => "epsilon"
+  else            => ""
+}
+
+test "each month names its missions, and every other cell is empty" {
+  study = example()
+  sheet = observations_of(study)
+  expect sheet.rows.size == 600
+  expect sheet.cell(0, "month") == "1993-01"
+  for row in 0..600 {
+    month = sheet.cell(row, "month").replace("-", "").to_int() else panic("that's not a month")
+    names = missions_in_example(month)
+    expect sheet.cell(row, "missions") == names
+    expect sheet.cell(row, "record_mm").is_empty() == names.is_empty()
+    for mission in study.missions {
+      expect sheet.cell(row, "reading_{mission.name}_mm").is_empty() != names.contains(mission.name)
+      expect sheet.cell(row, "offset_{mission.name}_mm").is_empty() != names.contains(mission.name)
+    }
+  }
+}
+
+test "without noise, a reading is the history's total plus the printed offset" {
+  study = Study {
+    ..example(),
+    missions: example().missions.map(mission => missions.Mission { ..mission, noise_mm: 0.0 }),
+  }
+
+  sheet = observations_of(study)
+  heights = history_of(study)
+  for row in 0..600 {
+    expect sheet.cell(row, "true_mm") == heights.cell(93 * 12 + row, "total_mm")
+    for name in sheet.cell(row, "missions").split('+') {
+      if name.is_empty() { continue }
+      error = sheet.number(row, "reading_{name}_mm") - sheet.number(row, "true_mm")
+      expect error.is_near(sheet.number(row, "offset_{name}_mm"), 2e-6)
+    }
+  }
+}
