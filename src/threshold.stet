@@ -1,0 +1,36 @@
+// Turns the accelerations that chance alone produced into a test for a real one.
+import ./fit { Acceleration }
+
+// Its units are millionths of the whole.
+pub type Percent = Decimal(4) where 0 < it <= 100, "must be above 0, and at most 100"
+
+const whole = 1_000_000
+
+// Where the threshold stands among the trials, counting from the highest. A fresh trial with no
+// acceleration is as likely to fall in any of the `trials + 1` spaces around them, so it passes the
+// threshold with a chance of at most `rank / (trials + 1)`.
+fn rank(trials: Size, false_alarms: Percent) -> i128 {
+  i128(false_alarms.units) * (trials + 1) / whole
+}
+
+// With too few trials, even the highest of them would be passed too often.
+pub fn can_be_set(trials: Size, false_alarms: Percent) -> Bool {
+  1 <= rank(trials, false_alarms) <= trials
+}
+
+pub fn is_detected(found: Acceleration, threshold: Acceleration) -> Bool { found > threshold }
+
+pub fn of(by_chance: [Acceleration], false_alarms: Percent) -> Acceleration {
+  require can_be_set(by_chance.size, false_alarms)
+
+  // Even counting one fresh trial as an alarm, there are no more than were asked for.
+  claim (by_chance.count(found => is_detected(found, result)) + 1) * 1_000_000
+    <= false_alarms.units * (by_chance.size + 1)
+
+  // Any lower threshold would raise too many.
+  claim (by_chance.count(found => found >= result) + 1) * 1_000_000
+    > false_alarms.units * (by_chance.size + 1)
+
+  ordered = by_chance.sorted()
+  ordered[ordered.size - Int(rank(ordered.size, false_alarms))]
+}
