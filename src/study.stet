@@ -5,6 +5,7 @@ import ./forcing { Eruption, Scenario }
 import ./land { Swing }
 import ./missions { Missions }
 import ./planet { Planet }
+import ./threshold { Percent }
 import ./trial { Trial }
 
 pub const example: Str = embed "../example.json"
@@ -13,6 +14,15 @@ pub type Scenarios = List<Scenario>
   where it.size > 0, "needs at least one scenario",
     are_distinct(it.map(scenario => scenario.name)), "has two scenarios with one name"
 
+// How acceleration is to be looked for.
+pub data Plan is Json {
+  trials: trial.Number = 2000,  // for each scenario, and again to count false alarms
+  threshold_trials: trial.Number = 2000,
+  false_alarm_percent: Percent = 5,
+}
+  where threshold.can_be_set(threshold_trials, false_alarm_percent),
+    "needs false_alarm_percent to be under 100, and at least 100 / (threshold_trials + 1)"
+
 pub data Study is Json {
   period: Span,
   planet: Planet,
@@ -20,6 +30,7 @@ pub data Study is Json {
   eruptions: List<Eruption> = [],
   land_water: List<Swing> = [],
   missions: Missions = [],
+  detection: Plan = Plan {},
   seed: Int = 1,
 } where missions.all(mission => period.encloses(mission.flight)), "has a mission outside its period"
 

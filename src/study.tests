@@ -24,4 +24,6 @@ test "a mistake in a study is refused, with where and why" {
   expect complaint(`"2008-07"`, `"1999-07"`) == `"missions": must be listed in order of launch`
   expect complaint(`"2003-12"`, `"2009-02"`) == `"missions[1]": has an outage outside its flight`
   expect complaint(`"2030-06"`, `"2043-01"`) == `has a mission outside its period`
+  expect complaint(`"threshold_trials": 2000`, `"threshold_trials": 18`)
+    .contains("at least 100 / (threshold_trials + 1)")
 }

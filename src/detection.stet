@@ -1,0 +1,129 @@
+// Counts how often acceleration is detected, over many trials, at each length of record.
+import parallel
+import time { YearMonth }
+import ./amounts { Mm }
+import ./fit { Acceleration, Length }
+import ./forcing { Scenario }
+import ./history { Causes }
+import ./land
+import ./record
+import ./study { Study }
+import ./threshold
+import ./trial { Purpose, Trial }
+
+// Each list of numbers here and in an Outcome has one for each of `lengths`.
+pub data Findings {
+  lengths: List<Length>,
+  thresholds: List<Acceleration>,
+  false_alarms: List<Size>,
+  outcomes: List<Outcome>,
+}
+
+pub data Outcome {
+  scenario: Text,
+  true_accelerations: List<Acceleration>,
+  without_eruptions: List<Acceleration>,
+  detections: List<Size>,
+}
+
+pub data RecordTooShort {}
+
+pub fn run(study: Study) -> Findings {
+  survey = Survey(study)
+  thresholds = survey.thresholds()
+  false_alarms = survey.count_detections(survey.still_sea(), :false_alarm, thresholds)
+  outcomes = study.scenarios.map(scenario => {
+    sea = driven_sea(study, scenario, has_eruptions: true)
+    Outcome {
+      scenario: scenario.name,
+      true_accelerations: survey.true_accelerations(sea),
+      without_eruptions: survey.true_accelerations(
+        driven_sea(study, scenario, has_eruptions: false)
+      ),
+      detections: survey.count_detections(sea, :scenario, thresholds),
+    }
+  })
+
+  Findings { lengths: survey.lengths, thresholds, false_alarms, outcomes }
+}
+
+// A scenario's sea level in each month of the record, before the land's swings. They don't affect
+// the heat or the ice, so one run of the planet serves every trial.
+fn driven_sea(study: Study, scenario: Scenario, has_eruptions: Bool) -> List<Mm> {
+  stored_on_land = List.filled(study.period.size(), Mm.units(0))
+  rises = history.rises(study, Causes { scenario, has_eruptions, stored_on_land })
+  study.in_record(rises).map(rise => rise.total)
+}
+
+// What all of a study's trials share.
+type Survey {
+  study: read Study,
+  months: List<YearMonth>,
+  is_measured: List<Bool>,
+  lengths: List<Length>,
+}
+
+fn Survey.new(study: Study) -> Survey {
+  months = study.record_span().months()
+  is_measured = months.map(month => study.missions.any(mission => mission.is_measuring(month)))
+  lengths = fit.lengths(is_measured)
+  if lengths.is_empty() { fail RecordTooShort {} }
+  Survey { study, months, is_measured, lengths }
+}
+
+// The sea with no acceleration. It stands for any steady rise, since adding one changes neither
+// the missions' ties nor a fitted acceleration.
+fn Survey.still_sea(self) -> List<Mm> { List.filled(@months.size, Mm.units(0)) }
+
+fn Survey.thresholds(self) -> List<Acceleration> {
+  plan = @study.detection
+  sea = @still_sea()
+  by_trial = parallel.filled_by(plan.threshold_trials, at => {
+    @measured_accelerations(sea, @study.trial(:threshold, at + 1))
+  })
+
+  List.filled_by(@lengths.size, length => {
+    threshold.of(by_trial.map(found => found[length]), plan.false_alarm_percent)
+  })
+}
+
+fn Survey.count_detections(
+  self,
+  sea: [Mm],
+  purpose: Purpose,
+  thresholds: [Acceleration],
+) -> List<Size> {
+  // No trial is judged by a threshold that it helped to set.
+  proved require purpose is not :threshold
+
+  parallel.fold(
+    @study.detection.trials,
+    64,
+    List.filled(@lengths.size, Size(0)),
+    (edit counts, at) => {
+      for length, found in @measured_accelerations(sea, @study.trial(purpose, at + 1)) {
+        if threshold.is_detected(found, thresholds[length]) { counts[length] += 1 }
+      }
+    },
+    (edit counts, take more) => {
+      for length, count in more { counts[length] += count }
+    },
+  )
+}
+
+// One trial: the land swings, the missions measure, and their record is fitted.
+fn Survey.measured_accelerations(self, sea: [Mm], trial: Trial) -> List<Acceleration> {
+  whole_period = land.stored(@study.land_water, @study.period.size(), trial)
+  stored = @study.in_record(whole_period)
+  heights = List.filled_by(sea.size, at => amounts.float_mm(sea[at] - stored[at]))
+  fit.accelerations(
+    record.observe(@study.missions, @months, heights, trial).map(seen => seen.height)
+  )
+}
+
+// What the same fit finds in the same months, with no swings, offsets or noise.
+fn Survey.true_accelerations(self, sea: [Mm]) -> List<Acceleration> {
+  fit.accelerations(List.filled_by(sea.size, at => {
+    if @is_measured[at] { some(amounts.float_mm(sea[at])) } else { none }
+  }))
+}

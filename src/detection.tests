@@ -1,0 +1,137 @@
+import ./helpers { Sheet, example, month, span }
+import ./missions { Mission }
+import ./study { Plan }
+import ./tables
+import ./planet
+
+// The example, cut down to 1990 to 2004 and one scenario.
+fn short_study(trials: trial.Number, threshold_trials: trial.Number) -> Study {
+  whole = example()
+  Study {
+    ..whole,
+    period: span("1990-01", "2004-12"),
+    scenarios: whole.scenarios[..1],
+    missions: [
+      Mission {
+        name: "a",
+        flight: span("1993-01", "1997-06"),
+        offset_spread_mm: 5.0,
+        noise_mm: 2.0,
+      },
+      Mission { name: "b", flight: span("1997-01", "2000-12"), offset_mm: 40.0, noise_mm: 2.0 },
+      Mission {
+        name: "c",
+        flight: span("2001-07", "2004-12"),
+        offset_mm: 9.0,
+        offset_spread_mm: 5.0,
+      },
+    ],
+    detection: Plan { trials, threshold_trials },
+  }
+}
+
+fn Study.without_heating(self) -> Study {
+  nothing = forcing.Point { month: month("1990-01"), w_per_m2: 0.0 }
+  Study {
+    ..self,
+    planet: planet.Planet { ..@planet, glaciers: [] },
+    scenarios: [Scenario { name: "nothing", heating: [nothing] }],
+    eruptions: [],
+  }
+}
+
+test "with nothing to find, alarms come at the asked rate despite swings, gaps and offsets" {
+  findings = run(short_study(3000, 3000).without_heating())
+
+  // 5% is 150, and chance moves that by about 17.
+  expect findings.lengths.size == 12
+  expect findings.false_alarms.all(count => 95 <= count <= 205)
+  expect findings.outcomes[0].detections.all(count => 95 <= count <= 205)
+
+  // The threshold's own trials would give 149 at every length.
+  expect Set.of(findings.false_alarms).size > 1
+  expect findings.false_alarms != findings.outcomes[0].detections
+}
+
+test "with only white noise, thresholds and detection rates match the textbook's" {
+  var study = short_study(4000, 4000)
+  study.land_water = []
+  study.eruptions = []
+  study.missions = [Mission { name: "a", flight: span("1993-01", "2004-12"), noise_mm: 2.0 }]
+  findings = run(study)
+  outcome = findings.outcomes[0]
+  for at, length in findings.lengths {
+    n = F64(length.years * 12)
+    error = 2.0 * 144.0 * 2.0 * (180.0 / (n * (n * n - 1.0) * (n * n - 4.0))).sqrt()
+    limit = fit.float(findings.thresholds[at])
+    expect (limit / error).is_near(1.645, 0.11)
+
+    shortfall = (limit - fit.float(outcome.true_accelerations[at])) / error
+    expect (F64(outcome.detections[at]) / 4000.0).is_near(
+      (shortfall / 2.0.sqrt()).erfc() / 2.0,
+      0.025,
+    )
+  }
+
+  expect outcome.detections[0] < 400 and outcome.detections[11] > 3000
+}
+
+test "thresholds and false alarms owe nothing to heating, ice or eruptions" {
+  study = short_study(40, 40)
+  (heated, cold) = (run(study), run(study.without_heating()))
+  expect heated.thresholds == cold.thresholds
+  expect heated.false_alarms == cold.false_alarms
+  expect heated == run(study)
+  expect heated.thresholds != run(Study { ..study, seed: 2 }).thresholds
+}
+
+test "the trials that are counted are the ones that observe prints" {
+  study = short_study(25, 19)
+  findings = run(study)
+  var counts = List.filled(12, Size(0))
+  for number in 1..=25 {
+    sheet = Sheet(tables.observations(study, study.scenarios[0], study.trial(:scenario, number)))
+    heights = List.filled_by(sheet.rows.size, row => sheet.cell(row, "record_mm").to_float())
+    for at, found in fit.accelerations(heights) {
+      if found > findings.thresholds[at] { counts[at] += 1 }
+    }
+  }
+
+  expect counts.sum() > 0
+  expect counts == findings.outcomes[0].detections
+}
+
+test "a steady rise under the same wobbles measures the same as a still sea" {
+  study = short_study(1, 19)
+  survey = Survey(study)
+  trial = study.trial(:threshold, each(1..=5))
+  rising = List.filled_by(144, at => Mm.units(80_000_000 + at * 275_000))
+  still = survey.measured_accelerations(survey.still_sea(), trial)
+  for at, found in survey.measured_accelerations(rising, trial) {
+    expect (found - still[at]).abs() <= 0.000000001
+  }
+}
+
+test "what's flown later changes nothing about a shorter record" {
+  study = short_study(60, 60)
+  whole = run(study)
+  early = run(Study { ..study, missions: study.missions[..2] })
+  expect early.lengths.size == 8
+  expect early.thresholds == whole.thresholds[..8]
+  expect early.outcomes[0].detections == whole.outcomes[0].detections[..8]
+}
+
+test "an eruption hides acceleration, or adds to it if the sea is still falling at launch" {
+  (began, is_hidden) = each(("1990-01", true), ("1992-10", false))
+  eruption = forcing.Eruption { month: month(began), cooling_w_per_m2: 4.0, decay_months: 6.0 }
+  study = Study { ..short_study(1, 19), eruptions: [eruption] }
+  outcome = run(study).outcomes[0]
+  expect (outcome.true_accelerations[11] < outcome.without_eruptions[11]) == is_hidden
+  expect outcome.without_eruptions
+    == run(Study { ..study, eruptions: [] }).outcomes[0].true_accelerations
+}
+
+test "a record that can't be fitted is refused" {
+  brief = Mission { name: "a", flight: span("1993-01", "1993-11") }
+  expect run(Study { ..short_study(1, 19), missions: [brief] }) fails RecordTooShort {}
+}
