@@ -50,6 +50,6 @@
     {"name": "delta", "flight": {"from": "2016-02", "to": "2030-06"}, "offset_spread_mm": 10, "noise_mm": 1.5},
     {"name": "epsilon", "flight": {"from": "2031-07", "to": "2042-12"}, "offset_spread_mm": 10, "noise_mm": 1}
   ],
-  "detection": {"trials": 2000, "threshold_trials": 2000, "false_alarm_percent": 5},
+  "detection": {"trials": 2000, "threshold_trials": 2000, "false_alarm_percent": 5, "target_percent": 90},
   "seed": 1
 }

@@ -4,7 +4,9 @@ import io
 import json
 import system
 import ./amounts { TooLarge }
+import ./detection { RecordTooShort }
 import ./forcing { Scenario }
+import ./report
 import ./study { NoMissions, NoSuchScenario, Study }
 import ./tables
 import ./trial { Trial }
@@ -16,13 +18,19 @@ type Command =
   | history(study: cli.FileOrDash, Choice)  // print each month's contributions to the rise, as CSV
   | budget(study: cli.FileOrDash, Choice)   // print each month's heat and water budgets, as CSV
   | observe(study: cli.FileOrDash, Choice)  // print what the missions measure each month, as CSV
+  | detect(study: cli.FileOrDash, Layout)   // report how often acceleration is detected
 
 data Choice {
   scenario: Text?,          // which scenario (default: the study's first)
   trial: trial.Number = 1,  // which draw of the random swings and errors
 }
 
+data Layout {
+  csv: Bool,  // print CSV, with counts and true accelerations
+}
+
 Command is cli.Cli
+Layout is cli.Cli
 Choice is cli.Cli { scenario as "--scenario NAME" }
 
 fn load(file: cli.FileOrDash) -> Study { study.parse(io.reader_or_stdin(file.path()).read_all()) }
@@ -42,6 +50,11 @@ fn output_of(command: Command) -> Text {
     :history(file, choice) => monthly(file, choice, tables.contributions)
     :budget(file, choice) => monthly(file, choice, tables.budget)
     :observe(file, choice) => monthly(file, choice, tables.observations)
+    :detect(file, layout) => {
+      loaded = load(file)
+      findings = detection.run(loaded)
+      if layout.csv { report.as_csv(loaded, findings) } else { report.for_people(loaded, findings) }
+    }
   }
 }
 
@@ -56,6 +69,8 @@ fn main() -> u8 {
       json.Error(e) => report_error(1, "invalid study: {e}")
       TooLarge(_) => report_error(1, "invalid study: its results are too large to count")
       NoMissions(_) => report_error(1, "the study has no missions")
+      RecordTooShort(_) =>
+        report_error(1, "the record needs a whole year, and three measured months")
       io.Error(e) => report_error(2, "{e}")
       NoSuchScenario(e) => report_error(2, "no scenario is named {e.name}. There's {e.choices}")
     }

@@ -51,6 +51,16 @@ test "the example is a study, and its trials differ but repeat" with scenarios {
   })
 }
 
+test "detect reports on every scenario, as text or CSV" with scenarios {
+  input = study.example.replace(`trials": 2000`, `trials": 40`)
+  with_tool(() => {
+    text = run_command("detect -", input: input).stdout
+    expect text.contains("false alarms    high  middle")
+      and text.contains("  held: not within 50 years\n")
+    expect run_command("detect - --csv", input: input).stdout.lines().size == 1 + 3 * 50
+  })
+}
+
 test "each kind of mistake has its message and exit code" with scenarios {
   with_tool(() => {
     expect run_command("budget x")

@@ -19,6 +19,7 @@ pub data Plan is Json {
   trials: trial.Number = 2000,  // for each scenario, and again to count false alarms
   threshold_trials: trial.Number = 2000,
   false_alarm_percent: Percent = 5,
+  target_percent: Percent = 90,  // the detection rate that makes a record long enough
 }
   where threshold.can_be_set(threshold_trials, false_alarm_percent),
     "needs false_alarm_percent to be under 100, and at least 100 / (threshold_trials + 1)"

@@ -1,0 +1,56 @@
+import ./detection { Outcome }
+import ./fit { Length }
+import ./helpers { example }
+
+fn study_of(trials: Size) -> Study { Study { ..example(), detection: Plan { trials } } }
+
+fn findings() -> Findings {
+  hot = Outcome {
+    scenario: "hot",
+    true_accelerations: [0.25, 0.125],
+    without_eruptions: [0.5, 0.375],
+    detections: [2699, 2700],
+  }
+
+  Findings {
+    lengths: [Length { years: 1, measured_months: 12 }, Length { years: 2, measured_months: 20 }],
+    thresholds: [1.5, 0.0625],
+    false_alarms: [150, 141],
+    outcomes: [hot, Outcome { ..hot, scenario: "mild", detections: [3000, 30] }],
+  }
+}
+
+test "the report has a rate for each length and scenario, and the length needed" {
+  expect for_people(study_of(3000), findings()) == """
+    How often acceleration is detected in a record that begins in 1993-01
+    Each rate is from 3,000 trials. The thresholds allow 5% false alarms,
+    and come from 2,000 other trials with no acceleration.
+
+    years  months measured  threshold mm/yr²  false alarms    hot    mild
+        1               12          1.500000          5.0%  89.9%  100.0%
+        2               20          0.062500          4.7%  90.0%    1.0%
+
+    Record needed for the rate to reach 90%:
+      hot: 2 years
+      mild: 1 year, but the rate falls back, and ends below the target
+
+    """
+}
+
+test "the CSV has a row for each scenario and length" {
+  expect as_csv(study_of(3000), findings()).lines()[1..] == [
+    "hot,1,12,0.250000000,0.500000000,1.500000000,3000,150,2699,0.899667",
+    "hot,2,20,0.125000000,0.375000000,0.062500000,3000,141,2700,0.900000",
+    "mild,1,12,0.250000000,0.500000000,1.500000000,3000,150,3000,1.000000",
+    "mild,2,20,0.125000000,0.375000000,0.062500000,3000,141,30,0.010000",
+  ]
+}
+
+test "the verdict says when the target is reached, and whether it holds" {
+  plan = Plan { trials: 100 }
+  lengths = List.filled_by(4, at => Length { years: at + 2, measured_months: 3 })
+  expect verdict(plan, lengths, [90, 90, 90, 90]) == "2 years"
+  expect verdict(plan, lengths, [0, 50, 89, 89]) == "not within 5 years"
+  expect verdict(plan, lengths, [10, 95, 89, 90])
+    == "3 years, but the rate falls back, and only holds from 5 years"
+}
