@@ -1,7 +1,7 @@
 // A trial is one draw of all that's random: the land's swings, and the missions' errors.
 import random { Rng }
 
-pub type Number = Size where it >= 1, "must be at least 1"
+pub type Number = Int where 1 <= it <= 1 << 56
 
 pub type Purpose =
   | scenario     // a scenario's sea, in which acceleration is looked for

@@ -18,6 +18,41 @@ expect_text() {
   grep -qF -- "$2" "$1" || { echo "expected '$2' in $1, but got: $(cat "$1")"; exit 1; }
 }
 
+expect_exit 0 "$PROGRAM" example
+mv out study.json
+
+# In every month, the columns between the month and the total add up to the total.
+expect_exit 0 "$PROGRAM" history study.json --scenario middle
+awk -F, 'NR > 1 {
+  sum = 0
+  for (i = 2; i <= NF - 2; i++) sum += $i
+  if ((sum - $(NF - 1)) ^ 2 > 1e-18) { print "the parts do not add up in " $1; exit 1 }
+}' out
+
+expect_exit 0 "$PROGRAM" observe study.json
+grep -qE '^2031-01,,[0-9.]+,{11}$' out || { echo "the gap isn't empty"; exit 1; }
+
+# The trials run on all cores, and still repeat exactly.
+expect_exit 0 "$PROGRAM" detect study.json
+mv out first
+expect_text first 'high: 22 years'
+expect_exit 0 "$PROGRAM" detect - < study.json
+cmp first out
+
+# The longest period that can be written, with a record that spans it.
+sed -e 's/"from": "1900-01"/"from": "0000-01"/' -e 's/"from": "1993-01"/"from": "0000-01"/' \
+  -e 's/2042-12/9999-12/' -e 's/trials": 2000/trials": 20/g' study.json > long.json
+for command in history budget observe; do
+  expect_exit 0 "$PROGRAM" "$command" long.json
+  [ "$(wc -l < out)" -eq 120001 ]
+done
+expect_exit 0 "$PROGRAM" detect long.json --csv
+[ "$(wc -l < out)" -eq 30001 ]
+
+sed 's/"ice_mm": 400/"ice_mm": -1/' study.json > bad.json
+expect_exit 1 "$PROGRAM" detect bad.json
+expect_text err 'planet.glaciers[0].ice_mm'
+
 expect_exit 2 "$PROGRAM" budget missing
 expect_text err 'no such file or folder'
 
