@@ -6,6 +6,9 @@
   can therefore hide acceleration or be mistaken for it, and the report gives the true acceleration
   both with and without eruptions.
 - **Is a slowing rise an acceleration?** Here it isn't: only a rise that speeds up is detected.
+- **Should the thresholds know about a fixed offset?** Their trials fly the same missions, so they
+  allow for an `offset_mm` that no overlap removes. Use `offset_spread_mm` for an offset that the
+  analyst doesn't know.
 
 ## Rules that must always hold
 1. No heat appears or vanishes. What came in, less what was radiated, is in the ocean or melted ice.
@@ -15,6 +18,27 @@
 4. A month has readings from exactly the missions that were measuring then. A month with no mission
    is left empty, and is never filled in.
 5. Thresholds come only from trials with no acceleration, and those are never the trials that are
-   counted. They raise no more false alarms than were asked for.
+   counted. On average they raise no more false alarms than were asked for.
 6. The result for a record's length uses nothing that was measured later.
 7. The same study and seed always give the same numbers.
+
+## Other rules
+- A record runs from the first launch to the end of the last flight, and gaps count toward its
+  length. `observe` prints just those months.
+- Only whole years are reported, and a length with fewer than three measured months is left out.
+  `detect` refuses a record that has no length left, and it and `observe` refuse a study with no
+  missions.
+- Of two missions that launch in one month, the one that's listed first counts as older.
+- A flight has to lie inside the period, and an outage inside its flight. An eruption or a heating
+  point may lie outside the period, and counts as far as it reaches into it.
+- A row shows the state at its month's end, and the month's mean forcing. Expansion and melt are
+  measured from the period's start, and land water from its long-run mean.
+- Glaciers grow when it's cold enough, even past their starting size, and that gives heat back.
+- The ocean covers 71% of the Earth, and holds 4.1 MJ per cubic metre per kelvin. Melting takes
+  334 kJ per kilogram. Every month is a twelfth of 365.25 days.
+- Trial N has the same swings and errors in every scenario, so that scenarios compare fairly.
+- The true acceleration is what the same fit finds in the measured months, with no swings or errors.
+- Accelerations are rounded to 1e-9 mm/yr², and a tie with the threshold isn't a detection.
+- The report rounds percentages down.
+- Names can't be blank, repeat within their list, or hold a + or a control character.
+- A study is refused if its threshold trials are too few for its false alarm rate: 5% needs 19.
