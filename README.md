@@ -72,9 +72,10 @@ optional. An unknown field, or a number far outside what's physical, is refused 
 - A month's contributions add up exactly to its total. Printing them is only tested.
 - A month has a reading from each mission that's in flight and not in an outage, and from no other.
   The record is empty exactly when there's none. The readings' values are only tested.
-- A threshold is passed by no more than the asked share of the trials that set it, and it's the
-  lowest that's safe. The trials that are counted never use the same random stream as those. That
-  the threshold's trials hold no acceleration is only tested.
+- A threshold is the lowest one that's passed by no more than the asked share of the trials that set
+  it, counting one more trial as an alarm. Trials that set thresholds and trials that are counted
+  have different random streams. That the right trials reach each threshold, and hold no
+  acceleration, is only tested.
 
 **Checked on every step:** no glacier group loses more ice than it has.
 
