@@ -23,4 +23,13 @@ pub fn Span.has(self, month: YearMonth) -> Bool {
   @from.months_until(month) >= 0 and month.months_until(@to) >= 0
 }
 
-pub fn Span.encloses(self, inner: Span) -> Bool { @has(inner.from) and @has(inner.to) }
+pub fn Span.encloses(self, inner: Span) -> Bool {
+  claim result == (is_within(inner.from, self) and is_within(inner.to, self))
+
+  @has(inner.from) and @has(inner.to)
+}
+
+pub spec fn is_within(month: YearMonth, span: Span) -> Bool {
+  (month.year > span.from.year or (month.year == span.from.year and month.month >= span.from.month))
+    and (month.year < span.to.year or (month.year == span.to.year and month.month <= span.to.month))
+}

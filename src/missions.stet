@@ -2,7 +2,7 @@
 import json { Json }
 import random { Rng }
 import time { YearMonth }
-import ./basics { Name, Span, are_distinct }
+import ./basics { Name, Span, are_distinct, is_within }
 import ./trial { Trial }
 
 pub type Offset = F64 where -10_000.0 <= it <= 10_000.0, "must be from -10000 to 10000"
@@ -37,11 +37,6 @@ pub fn Mission.is_measuring(self, month: YearMonth) -> Bool {
     == (is_within(month, @flight) and not any outage in @outages { is_within(month, outage) })
 
   @flight.has(month) and not @outages.any(outage => outage.has(month))
-}
-
-spec fn is_within(month: YearMonth, span: Span) -> Bool {
-  (month.year > span.from.year or (month.year == span.from.year and month.month >= span.from.month))
-    and (month.year < span.to.year or (month.year == span.to.year and month.month <= span.to.month))
 }
 
 // A mission's instrument in one trial.

@@ -1,6 +1,7 @@
 // A study is all that the user supplies, as one JSON file.
 import json { Json }
-import ./basics { Span, are_distinct }
+import time { YearMonth }
+import ./basics { Span, are_distinct, is_within }
 import ./forcing { Eruption, Scenario }
 import ./land { Swing }
 import ./missions { Missions }
@@ -45,7 +46,26 @@ pub fn Study.trial(self, purpose: trial.Purpose, number: trial.Number) -> Trial 
 pub data NoMissions {}
 
 // The months of the satellite record.
-pub fn Study.record_span(self) -> Span { missions.record_span(@missions) else fail NoMissions {} }
+pub fn Study.record_span(self) -> Span {
+  claim fails == @missions.is_empty()
+
+  // It begins with a launch and ends with a flight.
+  claim if succeeds {
+    (any mission in @missions { mission.flight.from == result.from })
+      and any mission in @missions { mission.flight.to == result.to }
+  }
+
+  // No month that a mission measures is cut off.
+  claim if succeeds {
+    every mission in @missions {
+      every month: YearMonth {
+        if mission.is_measuring(month) { is_within(month, result) }
+      }
+    }
+  }
+
+  missions.record_span(@missions) else fail NoMissions {}
+}
 
 // The part of a series for the whole period that falls in the satellite record.
 pub fn Study.in_record<T>(self, series: [T]) -> [T] {

@@ -1,3 +1,6 @@
+import ./helpers { span }
+import ./missions { Mission }
+
 // Returns what's wrong with the example once `from` has been changed to `to`.
 fn complaint(from: Str, to: Str) -> Text {
   _ = parse(example.replace(from, to)) catch e { return "{e}" }
@@ -26,4 +29,17 @@ test "a mistake in a study is refused, with where and why" {
   expect complaint(`"2030-06"`, `"2043-01"`) == `has a mission outside its period`
   expect complaint(`"threshold_trials": 2000`, `"threshold_trials": 18`)
     .contains("at least 100 / (threshold_trials + 1)")
+}
+
+test "the record runs to the end of an older mission that outlives its successor" {
+  study = Study {
+    ..parse(example),
+    missions: [
+      Mission { name: "old", flight: span("1993-02", "2010-06") },
+      Mission { name: "brief", flight: span("1995-01", "1996-12") },
+    ],
+  }
+
+  expect study.record_span() == span("1993-02", "2010-06")
+  expect study.in_record(study.period.months()) == span("1993-02", "2010-06").months()
 }
