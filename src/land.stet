@@ -17,6 +17,13 @@ pub data Swing is Json {
 
 // The water on land in each month, measured from its long-run mean.
 pub fn stored(swings: [Swing], months: Size, trial: Trial) -> List<Mm> {
+  // Each swing has a generator of its own, from this trial's stream for the land.
+  claim before Trial.generator(owner, source, position) {
+    owner == trial and source is :land and position == Trial.generator.calls.size
+  }
+
+  claim if succeeds { Trial.generator.calls.size == swings.size }
+
   var totals = List.filled(months, 0.0)
   for position, swing in swings {
     var rng = trial.generator(:land, position)

@@ -25,6 +25,20 @@ test "swings are independent, and have their full spread from the first month" {
   expect mean_product(firsts, firsts).is_near(25.0, 1.2)
 }
 
+test "a swing that comes round again is no calmer in its first cycle" {
+  swings = [Swing { spread_mm: 3.0, memory_months: 600.0, period_months: 8.0 }]
+  by_trial = List.filled_by(4000, at => draw(swings, 8, at + 1))
+  for month in 0..8 {
+    xs = by_trial.map(drawn => drawn[month])
+    expect mean_product(xs, xs).is_near(9.0, 0.8)
+  }
+}
+
+test "adding a swing leaves the others' draws as they were" (swings: List<Swing>) {
+  idle = Swing { spread_mm: 0.0, memory_months: 6.0, period_months: none }
+  expect draw(swings + [idle], 24, 1) == draw(swings, 24, 1)
+}
+
 test "the seed and the trial's number decide the swings" {
   swings = [Swing { spread_mm: 3.0, memory_months: 6.0, period_months: none }]
   expect draw(swings, 24, 1) == draw(swings, 24, 1)

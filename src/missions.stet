@@ -43,6 +43,13 @@ pub fn Mission.is_measuring(self, month: YearMonth) -> Bool {
 pub type Instrument { pub readonly offset_mm: F64, noise_mm: F64, rng: Rng }
 
 pub fn instruments(missions: [Mission], trial: Trial) -> List<Instrument> {
+  // Each mission has a generator of its own, from this trial's stream for missions.
+  claim before Trial.generator(owner, source, position) {
+    owner == trial and source is :missions and position == Trial.generator.calls.size
+  }
+
+  claim Trial.generator.calls.size == missions.size
+
   List.filled_by(missions.size, at => {
     mission = missions[at]
     var rng = trial.generator(:missions, at)

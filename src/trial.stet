@@ -30,6 +30,17 @@ fn Trial.stream(self, source: Source) -> Int {
 // Each swing and each mission has its own generator, so that adding one leaves the others' draws
 // as they were.
 pub fn Trial.generator(self, source: Source, position: Size) -> Rng {
+  // It's derived from the study's seed, the stream that's proved separate above, and the position.
+  claim before random.stream(seed, index) {
+    if random.stream called {
+      index == position
+    } else {
+      seed == @seed and index == @stream(source)
+    }
+  }
+
+  claim random.stream.calls.size == 2
+
   var parent = random.stream(@seed, @stream(source))
   random.stream(parent.next(), position)
 }
