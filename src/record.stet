@@ -67,7 +67,26 @@ fn Tie.correction(self) -> F64 {
 // The oldest mission that's measuring supplies the month's height, and the newer ones are compared
 // with it. So a height never depends on a later month, and cutting the record short changes none.
 fn splice(edit ties: [Tie], readings: [F64?]) -> F64? {
+  proved require ties.size == readings.size
+
   claim (result is none) == every slot in readings { slot is none }
+
+  // However many are measuring, the height is the oldest one's reading, less its correction.
+  claim if readings.find_where(slot => slot is not none) is some(oldest) {
+    readings[oldest] is some(reading)
+      and identical(result, some(reading - (old ties)[oldest].correction()))
+  }
+
+  // Each of the newer ones has the month added to its tie, and no other tie changes.
+  claim every at in 0..readings.size {
+    if readings[at] is some(reading) and any older in 0..at { readings[older] is not none } {
+      result is some(height)
+        and ties[at].months == (old ties)[at].months + 1
+        and identical(ties[at].excess_mm, (old ties)[at].excess_mm + (reading - height))
+    } else {
+      identical(ties[at], (old ties)[at])
+    }
+  }
 
   var height: F64? = none
   for at, slot in readings {

@@ -1,5 +1,6 @@
 import math
-import ./helpers { span }
+import random
+import ./helpers { random_fleet, span }
 
 fn mission(from: Str, to: Str, offset_mm: missions.Offset) -> Mission {
   Mission { name: "from {from}", flight: span(from, to), offset_mm }
@@ -19,6 +20,16 @@ test "overlaps carry the first mission's level through its successors" {
     mission("2000-01", "2000-03", 2.0),
     mission("2000-02", "2000-04", 30.0),
     mission("2000-04", "2000-06", -7.0),
+  ]
+  expect errors(fleet) == [2.0, 2.0, 2.0, 2.0, 2.0, 2.0]
+}
+
+test "a tied mission keeps its correction while two newer ones measure beside it" {
+  fleet = [
+    mission("2000-01", "2000-02", 2.0),
+    mission("2000-02", "2000-04", 30.0),
+    mission("2000-03", "2000-04", -7.0),
+    mission("2000-03", "2000-06", 11.0),
   ]
   expect errors(fleet) == [2.0, 2.0, 2.0, 2.0, 2.0, 2.0]
 }
@@ -76,4 +87,53 @@ test "cutting a record short changes none of its months" (
   sea = List.filled_by(24, at => F64(at * at))
   whole = observe(fleet, months, sea, first_trial())
   expect observe(fleet, months[..cut], sea[..cut], first_trial()) == whole[..cut]
+}
+
+// README.md's rule for the record, worked out afresh for each month from all the earlier readings.
+fn plain_record(by_month: [List<F64?>]) -> List<F64?> {
+  var heights = List<F64?>()
+  for now, readings in by_month {
+    oldest = readings.find_where(slot => slot is not none) else {
+      heights.push(none)
+      continue
+    }
+
+    var excesses = List<F64>()
+    for earlier, then in by_month[..now] {
+      if then[oldest] is some(reading) and then[..oldest].any(slot => slot is not none) {
+        excesses.push(reading - (heights[earlier] else panic("a mission was measuring")))
+      }
+    }
+
+    correction = if excesses.is_empty() { 0.0 } else { excesses.sum() / F64(excesses.size) }
+    heights.push(readings[oldest].map(reading => reading - correction))
+  }
+
+  heights
+}
+
+test "any fleet's record matches the plain rule" (seed: Int) {
+  var rng = random.new(seed)
+  period = span("2000-01", "2004-12")
+  sea = List.filled_by(60, _ => 20.0 * rng.normal())
+  seen = observe(random_fleet(period, edit rng), period.months(), sea, first_trial())
+  expect seen.map(month => month.height) == plain_record(seen.map(month => month.readings))
+}
+
+test "without noise, no offset puts a step in the record while flights overlap" (seed: Int) {
+  var rng = random.new(seed)
+  period = span("2000-01", "2004-12")
+  fleet =
+    random_fleet(period, edit rng).map(flown => Mission { ..flown, outages: [], noise_mm: 0.0 })
+  months = period.months()
+  sea = List.filled_by(60, _ => 20.0 * rng.normal())
+  seen = observe(fleet, months, sea, first_trial())
+  for at in 1..60 {
+    if not fleet.any(flown => flown.flight.has(months[at - 1]) and flown.flight.has(months[at])) {
+      continue
+    }
+
+    (some(before), some(after)) = (seen[at - 1].height, seen[at].height) else panic("it's flying")
+    expect (after - before).is_near(sea[at] - sea[at - 1], 1e-9)
+  }
 }
