@@ -29,6 +29,15 @@ pub data Outcome {
 pub data RecordTooShort {}
 
 pub fn run(study: Study) -> Findings {
+  // Every count is against the thresholds that were set, and those are the ones that are reported.
+  claim before Survey.count_detections(_, _, _, limits) {
+    last Survey.thresholds returned set and limits == set
+  }
+
+  claim if succeeds {
+    last Survey.thresholds returned set and result.thresholds == set
+  }
+
   survey = Survey(study)
   thresholds = survey.thresholds()
   false_alarms = survey.count_detections(survey.still_sea(), :false_alarm, thresholds)
@@ -73,15 +82,49 @@ fn Survey.new(study: Study) -> Survey {
 
 // The sea with no acceleration. It stands for any steady rise, since adding one changes neither
 // the missions' ties nor a fitted acceleration.
-fn Survey.still_sea(self) -> List<Mm> { List.filled(@months.size, Mm.units(0)) }
+fn Survey.still_sea(self) -> List<Mm> {
+  claim result.size == @months.size and is_still(result)
 
-fn Survey.thresholds(self) -> List<Acceleration> {
-  plan = @study.detection
+  List.filled(@months.size, Mm.units(0))
+}
+
+spec fn is_still(sea: [Mm]) -> Bool {
+  every height in sea { height == 0 }
+}
+
+// The accelerations that chance alone produces, in each of the trials that set the thresholds.
+fn Survey.by_chance(self) -> List<List<Acceleration>> {
+  // They're the trials that are drawn for thresholds, each once, on a sea that's still.
+  claim if succeeds { result.size == @study.detection.threshold_trials }
+  claim if succeeds {
+    every at, found in result {
+      drawn = Trial { seed: @study.seed, purpose: :threshold, number: at + 1 }
+      if @measured_accelerations(@still_sea(), drawn) returns measured { found == measured }
+    }
+  }
+
   sea = @still_sea()
-  by_trial = parallel.filled_by(plan.threshold_trials, at => {
+  parallel.filled_by(@study.detection.threshold_trials, at => {
     @measured_accelerations(sea, @study.trial(:threshold, at + 1))
   })
+}
 
+fn Survey.thresholds(self) -> List<Acceleration> {
+  // Each length's threshold comes from that length of those trials, at the study's own rate.
+  claim if succeeds {
+    @by_chance() returns by_trial
+      and result.size == @lengths.size
+      and every length, limit in result {
+        threshold.is_lowest_within(
+          limit,
+          by_trial.map(found => found[length]),
+          @study.detection.false_alarm_percent,
+        )
+      }
+  }
+
+  plan = @study.detection
+  by_trial = @by_chance()
   List.filled_by(@lengths.size, length => {
     threshold.of(by_trial.map(found => found[length]), plan.false_alarm_percent)
   })
@@ -95,6 +138,9 @@ fn Survey.count_detections(
 ) -> List<Size> {
   // No trial is judged by a threshold that it helped to set.
   proved require purpose is not :threshold
+
+  // False alarms are counted on a sea that's still.
+  proved require if purpose is :false_alarm { is_still(sea) }
 
   parallel.fold(
     @study.detection.trials,

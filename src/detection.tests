@@ -135,3 +135,22 @@ test "a record that can't be fitted is refused" {
   brief = Mission { name: "a", flight: span("1993-01", "1993-11") }
   expect run(Study { ..short_study(1, 19), missions: [brief] }) fails RecordTooShort {}
 }
+
+test "the study's own false alarm rate is the one that's met" {
+  (false_alarm_percent, expected, slack): (threshold.Percent, Int, Int) =
+    each((1, 20, 20), (25, 500, 85))
+  var study = short_study(2000, 2000).without_heating()
+  study.missions = study.missions[..1]
+  study.detection.false_alarm_percent = false_alarm_percent
+
+  // The slack is about three times what chance moves each count by.
+  expect run(study).false_alarms.all(count => (count - expected).abs() < slack)
+}
+
+test "the counted trials don't set their own thresholds" {
+  findings = run(short_study(199, 199).without_heating())
+
+  // If they did, exactly 9 would pass at every length.
+  expect findings.outcomes[0].detections.any(count => count != 9)
+  expect findings.false_alarms.any(count => count != 9)
+}

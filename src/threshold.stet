@@ -15,6 +15,9 @@ fn rank(trials: Size, false_alarms: Percent) -> i128 {
 
 // With too few trials, even the highest of them would be passed too often.
 pub fn can_be_set(trials: Size, false_alarms: Percent) -> Bool {
+  // Nothing else is refused, except a rate of 100%.
+  claim result == (false_alarms < 100 and false_alarms.units * (trials + 1) >= 1_000_000)
+
   1 <= rank(trials, false_alarms) <= trials
 }
 
@@ -23,14 +26,24 @@ pub fn is_detected(found: Acceleration, threshold: Acceleration) -> Bool { found
 pub fn of(by_chance: [Acceleration], false_alarms: Percent) -> Acceleration {
   require can_be_set(by_chance.size, false_alarms)
 
-  // Even counting one fresh trial as an alarm, there are no more than were asked for.
+  claim is_lowest_within(result, by_chance, false_alarms)
+
+  // The test that trials are really given raises no more alarms than that.
   claim (by_chance.count(found => is_detected(found, result)) + 1) * 1_000_000
     <= false_alarms.units * (by_chance.size + 1)
 
-  // Any lower threshold would raise too many.
-  claim (by_chance.count(found => found >= result) + 1) * 1_000_000
-    > false_alarms.units * (by_chance.size + 1)
-
   ordered = by_chance.sorted()
   ordered[ordered.size - Int(rank(ordered.size, false_alarms))]
+}
+
+// Even counting one fresh trial as an alarm, there are no more than were asked for. Any lower
+// threshold would raise too many.
+pub spec fn is_lowest_within(
+  limit: Acceleration,
+  by_chance: [Acceleration],
+  false_alarms: Percent,
+) -> Bool {
+  allowed = false_alarms.units * (by_chance.size + 1)
+  (by_chance.count(found => found > limit) + 1) * 1_000_000 <= allowed
+    and (by_chance.count(found => found >= limit) + 1) * 1_000_000 > allowed
 }
