@@ -71,6 +71,17 @@ type Survey {
   is_measured: List<Bool>,
   lengths: List<Length>,
 }
+  // A month counts as measured exactly when some mission is measuring.
+  claim @is_measured.size == @months.size
+  claim every at, month in @months {
+    @is_measured[at] == any mission in @study.missions { mission.is_measuring(month) }
+  }
+
+// These heights fill no gap, and leave out no month that's measured.
+spec fn Survey.has_same_gaps(self, heights: [F64?]) -> Bool {
+  heights.size == @is_measured.size
+    and every at, height in heights { (height is not none) == @is_measured[at] }
+}
 
 fn Survey.new(study: Study) -> Survey {
   months = study.record_span().months()
@@ -159,6 +170,8 @@ fn Survey.count_detections(
 
 // One trial: the land swings, the missions measure, and their record is fitted.
 fn Survey.measured_accelerations(self, sea: [Mm], trial: Trial) -> List<Acceleration> {
+  claim before fit.accelerations(fitted) { @has_same_gaps(fitted) }
+
   whole_period = land.stored(@study.land_water, @study.period.size(), trial)
   stored = @study.in_record(whole_period)
   heights = List.filled_by(sea.size, at => amounts.float_mm(sea[at] - stored[at]))
@@ -169,6 +182,10 @@ fn Survey.measured_accelerations(self, sea: [Mm], trial: Trial) -> List<Accelera
 
 // What the same fit finds in the same months, with no swings, offsets or noise.
 fn Survey.true_accelerations(self, sea: [Mm]) -> List<Acceleration> {
+  require sea.size == @months.size
+
+  claim before fit.accelerations(fitted) { @has_same_gaps(fitted) }
+
   fit.accelerations(List.filled_by(sea.size, at => {
     if @is_measured[at] { some(amounts.float_mm(sea[at])) } else { none }
   }))

@@ -154,3 +154,10 @@ test "the counted trials don't set their own thresholds" {
   expect findings.outcomes[0].detections.any(count => count != 9)
   expect findings.false_alarms.any(count => count != 9)
 }
+
+test "the true acceleration leaves out a gap's months, whatever the sea does in them" {
+  survey = Survey(short_study(1, 19))
+  gap = span("2001-01", "2001-06")
+  sea = survey.months.map(now => Mm.units(if gap.has(now) { 500_000_000 } else { 0 }))
+  expect survey.true_accelerations(sea).all(found => found == 0)
+}

@@ -11,6 +11,21 @@ pub data Length { years: Size, measured_months: Size }
 
 // The whole numbers of years at which a record has the three heights that a parabola needs.
 pub fn lengths(is_measured: [Bool]) -> List<Length> {
+  // Each length says how many of its own months are measured, and that's enough for a fit.
+  claim every length in result {
+    length.years * 12 <= is_measured.size
+      and length.measured_months == measured_in(is_measured, length.years)
+      and length.measured_months >= 3
+  }
+
+  // They're in order, and none is missing.
+  claim every at in 1..result.size { result[at].years == result[at - 1].years + 1 }
+  claim every years in 1..=is_measured.size / 12 {
+    if measured_in(is_measured, years) >= 3 {
+      any length in result { length.years == years }
+    }
+  }
+
   var found = List<Length>(), measured_months = 0
   for at, has_height in is_measured {
     if has_height { measured_months += 1 }
@@ -20,6 +35,10 @@ pub fn lengths(is_measured: [Bool]) -> List<Length> {
   }
 
   found
+}
+
+spec fn measured_in(is_measured: [Bool], years: Int) -> Int {
+  is_measured[..(years * 12).clamp(0, is_measured.size)].count(has_height => has_height)
 }
 
 // The record's acceleration at each of its `lengths`. Empty months are skipped.

@@ -54,3 +54,13 @@ test "each length matches an exact fit of just its own months" (heights: [i8?; 4
   expect found.size == expected.size
   for at, acceleration in found { expect float(acceleration).is_near(expected[at], 1e-7) }
 }
+
+test "three measured months are enough, and two aren't" {
+  expect lengths(List.filled_by(12, at => at < 3)) == [Length { years: 1, measured_months: 3 }]
+  expect lengths(List.filled_by(12, at => at < 2)).is_empty()
+}
+
+test "an acceleration is rounded to the nearest billionth" {
+  expect accelerations(curve(120, 0.0, 0.0, 0.0123456786))[9] == 0.012345679
+  expect accelerations(curve(120, 0.0, 0.0, -0.0123456786))[9] == -0.012345679
+}
