@@ -1,4 +1,6 @@
-import ./helpers { Sheet, example, month, span }
+import random
+import ./helpers { Sheet, example, month, random_study, span }
+import ./plain
 import ./missions { Mission }
 import ./study { Plan }
 import ./tables
@@ -160,4 +162,29 @@ test "the true acceleration leaves out a gap's months, whatever the sea does in 
   gap = span("2001-01", "2001-06")
   sea = survey.months.map(now => Mm.units(if gap.has(now) { 500_000_000 } else { 0 }))
   expect survey.true_accelerations(sea).all(found => found == 0)
+}
+
+test "any study's findings match the plain version's" (seed: Int) {
+  var rng = random.new(seed)
+  study = random_study(edit rng)
+  if plain.findings(study) is some(expected) {
+    expect run(study) == expected
+  } else {
+    expect run(study) fails RecordTooShort {}
+  }
+}
+
+test "more trials than the work has parts are each counted once" {
+  study = short_study(150, 70)
+  expect run(study) == plain.findings(study)
+}
+
+test "with nothing random and nothing to find, every trial ties and none is an alarm" {
+  var study = short_study(20, 19).without_heating()
+  study.land_water = []
+  study.missions =
+    study.missions.map(flown => Mission { ..flown, offset_spread_mm: 0.0, noise_mm: 0.0 })
+  findings = run(study)
+  expect findings.false_alarms.sum() == 0
+  expect findings.outcomes[0].detections.sum() == 0
 }

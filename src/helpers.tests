@@ -4,7 +4,9 @@ import random { Rng }
 import time { YearMonth }
 import ./basics { Span }
 import ./missions { Mission }
-import ./study { Study }
+import ./threshold
+import ./forcing { Eruption }
+import ./study { Plan, Study }
 
 pub fn month(text: Str) -> YearMonth { YearMonth.parse(text) else panic("that's not a month") }
 
@@ -33,6 +35,28 @@ pub fn random_fleet(period: Span, edit rng: Rng) -> List<Mission> {
   })
 
   fleet.sorted_by(mission => mission.flight.from)
+}
+
+// The example's planet and scenarios for eight years, with any fleet, eruptions and plan.
+pub fn random_study(edit rng: Rng) -> Study {
+  whole = example()
+  period = span("1992-01", "1999-12")
+  Study {
+    ..whole,
+    period,
+    eruptions: List.filled_by(rng.below(3), _ => Eruption {
+      month: random_part(span("1990-01", "2001-12"), edit rng).from,
+      cooling_w_per_m2: 3.0,
+    }),
+    land_water: whole.land_water[..rng.below(3)],
+    missions: random_fleet(period, edit rng),
+    detection: Plan {
+      trials: rng.between(1, 12),
+      threshold_trials: rng.between(9, 15),
+      false_alarm_percent: threshold.Percent.units(rng.between(100_000, 900_000)),
+    },
+    seed: rng.between(-1000, 1000),
+  }
 }
 
 // A printed table, read back.
