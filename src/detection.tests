@@ -1,5 +1,6 @@
 import random
-import ./helpers { Sheet, example, month, random_study, span }
+import ./basics { Span }
+import ./helpers { Sheet, example, month, random_part, random_study, span }
 import ./plain
 import ./missions { Mission }
 import ./study { Plan }
@@ -121,6 +122,47 @@ test "what's flown later changes nothing about a shorter record" {
   expect early.lengths.size == 8
   expect early.thresholds == whole.thresholds[..8]
   expect early.outcomes[0].detections == whole.outcomes[0].detections[..8]
+}
+
+// The study as it stood at the end of a month, with no later flight, outage or eruption.
+fn Study.until(self, last: YearMonth) -> Study {
+  launched = @missions.filter(mission => mission.flight.from <= last)
+  Study {
+    ..self,
+    period: until(@period, last),
+    eruptions: @eruptions.filter(eruption => eruption.month <= last),
+    missions: launched.map(mission => Mission {
+      ..mission,
+      flight: until(mission.flight, last),
+      outages: mission.outages
+        .filter(outage => outage.from <= last)
+        .map(outage => until(outage, last)),
+    }),
+  }
+}
+
+fn until(whole: Span, last: YearMonth) -> Span {
+  Span { from: whole.from, to: min(whole.to, last) }
+}
+
+test "stopping any study early changes nothing about the lengths that it has reached" (seed: Int) {
+  var rng = random.new(seed)
+  study = random_study(edit rng)
+  stopped = study.until(random_part(study.record_span(), edit rng).to)
+  early = run(stopped) catch RecordTooShort(_) { return }
+  whole = run(study)
+  reached = early.lengths.size
+  expect early == Findings {
+    lengths: whole.lengths[..reached],
+    thresholds: whole.thresholds[..reached],
+    false_alarms: whole.false_alarms[..reached],
+    outcomes: whole.outcomes.map(outcome => Outcome {
+      ..outcome,
+      true_accelerations: outcome.true_accelerations[..reached],
+      without_eruptions: outcome.without_eruptions[..reached],
+      detections: outcome.detections[..reached],
+    }),
+  }
 }
 
 test "an eruption hides acceleration, or adds to it if the sea is still falling at launch" {

@@ -43,18 +43,56 @@ spec fn measured_in(is_measured: [Bool], years: Int) -> Int {
 
 // The record's acceleration at each of its `lengths`. Empty months are skipped.
 pub fn accelerations(heights: [F64?]) -> List<Acceleration> {
+  // Each is worked out from its own years' heights, and no later ones.
+  spec all = lengths(heights.map(height => height is not none))
+  claim if succeeds {
+    result.size == all.size and are_own_fits(result, all, heights)
+  }
+
   var parabola = Parabola {}, found = List<Acceleration>()
-  for length in lengths(heights.map(height => height is not none)) {
-    for at in parabola.months_seen..length.years * 12 { parabola.add(heights[at]) }
+  for done, length in lengths(heights.map(height => height is not none)) {
+    invariant found.size == done and are_own_fits(found, all, heights)
+    invariant parabola.months_seen == if done == 0 { 0 } else { all[done - 1].years * 12 }
+    invariant parabola.months_seen <= heights.size
+      and identical(parabola, parabola_of(heights[..parabola.months_seen]))
+
+    for at in parabola.months_seen..length.years * 12 {
+      invariant parabola.months_seen == at and identical(parabola, parabola_of(heights[..at]))
+
+      parabola.add(heights[at])
+    }
+
     found.push(parabola.acceleration())
   }
 
   found
 }
 
+spec fn are_own_fits(found: [Acceleration], all: [Length], heights: [F64?]) -> Bool {
+  every at in 0..found.size {
+    at < all.size
+      and all[at].years * 12 <= heights.size
+      and parabola_of(heights[..all[at].years * 12]).acceleration() returns own
+      and found[at] == own
+  }
+}
+
 // The triangle R of a QR factorization of the rows [1, t, t², height]. Unlike sums of powers, it
 // stays accurate when the heights are bunched far apart.
 type Parabola { triangle: [[F64; 4]; 3] = [[0.0; 4]; 3], months_seen: Size = 0 }
+
+// The parabola that has seen these months and no others.
+spec fn parabola_of(heights: [F64?]) -> Parabola {
+  if heights.is_empty() { return Parabola {} }
+  parabola_of(heights[..heights.size - 1]).plus(heights[heights.size - 1])
+}
+
+// `add` in a form that a claim can call.
+fn Parabola.plus(self, height: F64?) -> Parabola {
+  var next = copy self
+  next.add(height)
+  next
+}
 
 // Rotates the next month's row into the triangle.
 fn Parabola.add(edit self, height: F64?) {
