@@ -6,6 +6,7 @@ import system
 import ./amounts { TooLarge }
 import ./detection { RecordTooShort }
 import ./forcing { Scenario }
+import ./history { Causes }
 import ./report
 import ./study { NoMissions, NoSuchScenario, Study }
 import ./tables
@@ -44,7 +45,18 @@ fn monthly<E>(
   format(loaded, loaded.scenario(choice.scenario), loaded.trial(:scenario, choice.trial))
 }
 
+// It's the chosen one of the trials that `detect` counts for a scenario.
+spec fn is_chosen(command: Command, drawn: Trial) -> Bool {
+  command is :history(_, choice) | :budget(_, choice) | :observe(_, choice)
+    and drawn.purpose is :scenario
+    and drawn.number == choice.trial
+}
+
 fn output_of(command: Command) -> Text {
+  claim before Causes.of_trial(loaded, _, drawn) {
+    drawn.seed == loaded.seed and is_chosen(command, drawn)
+  }
+
   match command {
     :example => study.example
     :history(file, choice) => monthly(file, choice, tables.contributions)

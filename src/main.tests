@@ -1,5 +1,7 @@
 // These tests run the real main on a simulated machine.
 import server/scenarios { CommandResult, run_command, start_command }
+import ./fit
+import ./helpers { Sheet }
 
 const small = """
   \{
@@ -58,6 +60,42 @@ test "detect reports on every scenario, as text or CSV" with scenarios {
     expect text.contains("false alarms    high  middle")
       and text.contains("  held: not within 50 years\n")
     expect run_command("detect - --csv", input: input).stdout.lines().size == 1 + 3 * 50
+  })
+}
+
+test "observe prints the very trials that detect counts" with scenarios {
+  input = study.example.replace(`"trials": 2000`, `"trials": 5`).replace("2000,", "19,")
+  with_tool(() => {
+    var counts = List.filled(50, 0)
+    found = Sheet(run_command("detect - --csv", input: input).stdout)
+    for number in 1..=5 {
+      seen = Sheet(run_command("observe - --scenario middle --trial {number}", input: input).stdout)
+      heights = List.filled_by(600, row => seen.cell(row, "record_mm").to_float())
+      for at, acceleration in fit.accelerations(heights) {
+        if fit.float(acceleration) > found.number(at, "threshold_mm_per_yr2") { counts[at] += 1 }
+      }
+    }
+
+    expect counts.any(count => 0 < count < 5)
+    for at, count in counts {
+      expect found.cell(50 + at, "scenario") == "middle"
+      expect found.cell(50 + at, "detections") == "{count}"
+    }
+  })
+}
+
+test "history, budget and observe show one sea for one scenario and trial" with scenarios {
+  with_tool(() => {
+    [heights, budgets, seen] = ["history", "budget", "observe"].map(command => {
+      Sheet(run_command("{command} - --scenario held --trial 3", input: study.example).stdout)
+    }) else panic("there are three")
+
+    for row in 0..600 {
+      month = 93 * 12 + row
+      expect heights.cell(month, "total_mm") == seen.cell(row, "true_mm")
+      expect heights.number(month, "land_water_mm") == -budgets.number(month, "water_on_land_mm")
+      expect budgets.cell(month, "heating_w_per_m2") == "1.300000"
+    }
   })
 }
 
