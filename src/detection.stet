@@ -28,7 +28,7 @@ pub data Outcome {
 
 pub data RecordTooShort {}
 
-pub fn run(study: Study) -> Findings {
+pub fn run(study: Study) -> Findings uses nothing {
   // Every count is against the thresholds that were set, and those are the ones that are reported.
   claim before Survey.count_detections(_, _, _, limits) {
     last Survey.thresholds returned set and limits == set

@@ -52,7 +52,8 @@ spec fn is_chosen(command: Command, drawn: Trial) -> Bool {
     and drawn.number == choice.trial
 }
 
-fn output_of(command: Command) -> Text {
+// It can only read the study, so no clock, setting or fresh random number can change the output.
+fn output_of(command: Command) -> Text uses files.read, Stdin {
   claim before Causes.of_trial(loaded, _, drawn) {
     drawn.seed == loaded.seed and is_chosen(command, drawn)
   }

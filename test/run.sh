@@ -39,6 +39,20 @@ expect_text first 'high: 22 years'
 expect_exit 0 "$PROGRAM" detect - < study.json
 cmp first out
 
+# These are the figures in README.md. If they move, an old study and seed no longer repeat.
+while IFS= read -r line; do
+  expect_text first "$line"
+done <<'FIGURES'
+   10              120          0.372789          4.5%   15.2%   10.4%  4.5%
+   20              238          0.079393          4.9%   76.9%   33.7%  1.4%
+   30              358          0.033343          5.2%  100.0%   88.8%  0.8%
+   38              448          0.021619          4.1%  100.0%   99.9%  0.2%
+   45              526          0.063176          5.3%   87.0%   46.5%  2.8%
+  high: 22 years, but the rate falls back, and only holds from 48 years
+  middle: 31 years, but the rate falls back, and ends below the target
+  held: not within 50 years
+FIGURES
+
 # The longest period that can be written, with a record that spans it.
 sed -e 's/"from": "1900-01"/"from": "0000-01"/' -e 's/"from": "1993-01"/"from": "0000-01"/' \
   -e 's/2042-12/9999-12/' -e 's/trials": 2000/trials": 20/g' study.json > long.json
