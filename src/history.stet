@@ -31,6 +31,12 @@ pub fn run<E>(study: Study, causes: Causes, visit: fn(Drive, State) fails E) {
 }
 
 pub fn rises(study: Study, causes: Causes) -> List<Rise> {
+  // Each month has a rise, to which the land contributes just what it has lost by that month.
+  claim if succeeds {
+    result.size == study.period.months().size
+      and every at, rise in result { rise.land_water == -causes.stored_on_land[at] }
+  }
+
   var found = List<Rise>()
   run(study, causes, (_, state) => {
     found.push(Rise(study.planet.ocean.expansion(state.heat), state.water))

@@ -28,6 +28,22 @@ pub fn Planet.at_rest(self) -> State {
 }
 
 pub fn Planet.advance(self, edit state: State, forcing_w_per_m2: F64) {
+  // The month's forcing is all the heat that comes in.
+  claim if succeeds {
+    state.heat.supplied
+      == old state.heat.supplied + amounts.joules(forcing_w_per_m2 * seconds_per_month)
+  }
+
+  // The two budgets agree: the heat that's booked to melting is what the lost ice takes to melt.
+  claim if succeeds {
+    state.heat.melting
+      == amounts.joules(amounts.float_mm(state.water.melted.sum()) * glaciers.joules_per_mm)
+  }
+
+  // Warming neither moves the land's water, nor changes how much ice there was to begin with.
+  claim state.water.land == old state.water.land
+  claim state.water.starting_ice == old state.water.starting_ice
+
   state.heat.supply(amounts.joules(forcing_w_per_m2 * seconds_per_month))
 
   columns = @ocean.columns(state.heat)

@@ -1,6 +1,8 @@
 // These tests read the printed tables back, as a user would.
+import random
 import ./amounts { Mm }
-import ./helpers { Sheet, example }
+import ./helpers { Sheet, example, month, random_study, span }
+import ./planet { Planet }
 
 fn budget_of(study: Study) -> Sheet {
   Sheet(budget(study, study.scenarios[0], study.trial(:scenario, 1)))
@@ -58,6 +60,54 @@ test "the budgets close when they're rebuilt from the printed forcing, warming a
   }
 }
 
+fn Sheet.joules(self, row: Size, account: Str) -> Int {
+  @cell(row, "heat_{account}_j_per_m2").to_int() else panic("that's not a whole number")
+}
+
+test "on any planet, the printed accounts close exactly and each column is its own group's" (
+  planet: Planet,
+  seed: Int,
+) {
+  var rng = random.new(seed)
+  study = Study { ..random_study(edit rng), planet }
+  (budgets, heights) = (budget_of(study), history_of(study))
+  rises =
+    history.rises(study, Causes.of_trial(study, study.scenarios[0], study.trial(:scenario, 1)))
+  for row, rise in rises {
+    expect budgets.joules(row, "supplied") - budgets.joules(row, "radiated")
+      == budgets.joules(row, "in_ocean") + budgets.joules(row, "in_melting")
+    expect budgets.joules(row, "residual") == 0
+    expect budgets.mm(row, "water_melted_mm")
+      == budgets.mm(row, "water_on_land_mm") + budgets.mm(row, "water_in_ocean_mm")
+    expect budgets.mm(row, "water_residual_mm") == 0
+    expect heights.mm(row, "total_mm")
+      == heights.mm(row, "expansion_mm") + budgets.mm(row, "water_in_ocean_mm")
+
+    for at, group in planet.glaciers {
+      lost = heights.mm(row, "glacier_{group.name}_mm")
+      expect lost == rise.glaciers[at]
+      expect lost <= amounts.mm(group.ice_mm)
+    }
+  }
+}
+
+test "each month gets its own forcing, even from points and eruptions outside the period" {
+  heating: List<forcing.Point> = [
+    forcing.Point { month: month("1999-01"), w_per_m2: 0.0 },
+    forcing.Point { month: month("2001-01"), w_per_m2: 6.0 },
+  ]
+  sheet = budget_of(Study {
+    period: span("2000-01", "2000-02"),
+    planet: example().planet,
+    scenarios: [Scenario { name: "ramp", heating }],
+    eruptions: [forcing.Eruption { month: month("1999-01"), cooling_w_per_m2: 3.0 }],
+  })
+
+  // The cooling in month n of an eruption is 36 (exp(-n / 12) - exp(-(n + 1) / 12)).
+  expect sheet.rows.map(row => row[..3].join(" "))
+    == ["2000-01 3.000000 1.058905", "2000-02 3.250000 0.974239"]
+}
+
 test "eruptions lower the sea, and the last column shows it without them" {
   sheet = history_of(example())
   calm = history_of(Study { ..example(), eruptions: [] })
@@ -72,7 +122,7 @@ fn observations_of(study: Study) -> Sheet {
   Sheet(observations(study, study.scenarios[0], study.trial(:scenario, 1)))
 }
 
-table missions_in_example(month: Int) -> Str {
+table missions_in_example(year_and_month: Int) -> Str {
   199301..=200112 => "alpha"
   200201..=200208 => "alpha+beta"
   200311..=200312 => ""
@@ -91,8 +141,8 @@ test "each month names its missions, and every other cell is empty" {
   expect sheet.rows.size == 600
   expect sheet.cell(0, "month") == "1993-01"
   for row in 0..600 {
-    month = sheet.cell(row, "month").replace("-", "").to_int() else panic("that's not a month")
-    names = missions_in_example(month)
+    number = sheet.cell(row, "month").replace("-", "").to_int() else panic("that's not a month")
+    names = missions_in_example(number)
     expect sheet.cell(row, "missions") == names
     expect sheet.cell(row, "record_mm").is_empty() == names.is_empty()
     for mission in study.missions {
@@ -117,5 +167,21 @@ test "without noise, a reading is the history's total plus the printed offset" {
       error = sheet.number(row, "reading_{name}_mm") - sheet.number(row, "true_mm")
       expect error.is_near(sheet.number(row, "offset_{name}_mm"), 2e-6)
     }
+  }
+}
+
+test "without noise, the printed record keeps the first offset until a gap unties it" {
+  study = Study {
+    ..example(),
+    missions: example().missions.map(mission => missions.Mission { ..mission, noise_mm: 0.0 }),
+  }
+
+  sheet = observations_of(study)
+  (first, after_gap) = (sheet.number(0, "offset_alpha_mm"), sheet.number(599, "offset_epsilon_mm"))
+  for row in 0..600 {
+    names = sheet.cell(row, "missions")
+    if names.is_empty() { continue }
+    error = sheet.number(row, "record_mm") - sheet.number(row, "true_mm")
+    expect error.is_near(if names == "epsilon" { after_gap } else { first }, 2e-6)
   }
 }
