@@ -99,6 +99,11 @@ test "history, budget and observe show one sea for one scenario and trial" with 
   })
 }
 
+fn brief_record() -> Text {
+  mission = `{"name": "a", "flight": {"from": "2000-01", "to": "2000-03"}}`
+  small.replace(`"scenarios"`, "\"missions\": [{mission}], \"scenarios\"")
+}
+
 test "each kind of mistake has its message and exit code" with scenarios {
   with_tool(() => {
     expect run_command("budget x")
@@ -115,6 +120,12 @@ test "each kind of mistake has its message and exit code" with scenarios {
 
     expect run_command("observe small.json")
       == CommandResult { exit_code: 1, stderr: "searise: the study has no missions\n" }
+    expect run_command("detect -", input: brief_record()) == CommandResult {
+      exit_code: 1,
+      stderr: "searise: the record needs a whole year, and three measured months\n",
+    }
+
+    expect run_command("history small.json --trial 0").exit_code == 2
     expect run_command("--help").stdout.contains("usage")
   })
 }

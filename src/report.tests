@@ -54,3 +54,10 @@ test "the verdict says when the target is reached, and whether it holds" {
   expect verdict(plan, lengths, [10, 95, 89, 90])
     == "3 years, but the rate falls back, and only holds from 5 years"
 }
+
+test "the report goes by the study's own rate and target" {
+  plan = Plan { trials: 3000, false_alarm_percent: 0.25, target_percent: 0.5 }
+  text = for_people(Study { ..example(), detection: plan }, findings())
+  expect text.contains("The thresholds allow 0.25% false alarms")
+  expect text.ends_with("reach 0.5%:\n  hot: 1 year\n  mild: 1 year\n")
+}

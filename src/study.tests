@@ -1,9 +1,9 @@
 import ./helpers { span }
 import ./missions { Mission }
 
-// Returns what's wrong with the example once `from` has been changed to `to`.
-fn complaint(from: Str, to: Str) -> Text {
-  _ = parse(example.replace(from, to)) catch e { return "{e}" }
+// Returns what's wrong with a study once `from` has been changed to `to`.
+fn complaint(from: Str, to: Str, source: Str = example) -> Text {
+  _ = parse(source.replace(from, to)) catch e { return "{e}" }
   "nothing"
 }
 
@@ -29,6 +29,49 @@ test "a mistake in a study is refused, with where and why" {
   expect complaint(`"2030-06"`, `"2043-01"`) == `has a mission outside its period`
   expect complaint(`"threshold_trials": 2000`, `"threshold_trials": 18`)
     .contains("at least 100 / (threshold_trials + 1)")
+}
+
+test "a name can't be blank or hold a control character" {
+  expect complaint(`"beta"`, each(`""`, `"  "`, `"a\nb"`, `"a\u001bb"`))
+    == `"missions[1].name": can't be blank, or hold a + or a control character`
+}
+
+test "a flight may fill its period and an outage its flight, but not a month more" {
+  expect complaint(`"from": "1993-01"`, `"from": "1900-01"`) == "nothing"
+  expect complaint(`"from": "1993-01"`, `"from": "1899-12"`) == "has a mission outside its period"
+  expect complaint(`"2003-11", "to": "2003-12"`, `"2002-01", "to": "2009-01"`) == "nothing"
+  expect complaint(`"2003-11"`, `"2001-12"`) == `"missions[1]": has an outage outside its flight`
+}
+
+test "two missions may launch in one month" {
+  expect complaint(`"from": "2002-01"`, `"from": "1993-01"`) == "nothing"
+}
+
+const smallest = """
+  \{
+    "period": \{"from": "2000-01", "to": "2000-03"},
+    "planet": \{
+      "feedback_w_per_m2_k": 0,
+      "ocean": \{"mixing_cm2_per_s": 1, "layers": [\{"thickness_m": 50, "expansion_per_k": 2e-4}]}
+    },
+    "scenarios": [\{"name": "flat", "heating": [\{"month": "2000-01", "w_per_m2": 2}]}]
+  }
+  """
+
+test "what's left out has README.md's default" {
+  study = parse(smallest)
+  expect study.seed == 1
+  expect study.detection
+    == Plan { trials: 2000, threshold_trials: 2000, false_alarm_percent: 5, target_percent: 90 }
+}
+
+test "a study needs a layer, a scenario and a point of heating" {
+  layer = `{"thickness_m": 50, "expansion_per_k": 2e-4}`
+  point = `{"month": "2000-01", "w_per_m2": 2}`
+  scenario = `{"name": "flat", "heating": [` + point + "]}"
+  expect complaint(layer, "", smallest) == `"planet.ocean.layers": needs at least one layer`
+  expect complaint(scenario, "", smallest) == `"scenarios": needs at least one scenario`
+  expect complaint(point, "", smallest) == `"scenarios[0].heating": needs at least one point`
 }
 
 test "the record runs to the end of an older mission that outlives its successor" {

@@ -70,5 +70,11 @@ expect_text err 'planet.glaciers[0].ice_mm'
 expect_exit 2 "$PROGRAM" budget missing
 expect_text err 'no such file or folder'
 
+# A table that's cut short mustn't pass for a whole one.
+if [ -w /dev/full ]; then
+  expect_exit 3 sh -c '"$PROGRAM" history study.json > /dev/full'
+  expect_text err 'the output is incomplete'
+fi
+
 expect_exit 0 "$PROGRAM" --help
 expect_text out usage
