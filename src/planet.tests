@@ -35,6 +35,13 @@ test "in the end every layer warms by forcing over feedback, and swells to match
   expect amounts.float_mm(planet.ocean.expansion(state.heat)).is_near(300.0, 1e-3)
 }
 
+test "each layer swells by its own coefficient, and shrinks if that's negative" {
+  var planet = planet_of(2.0, 50.0, [50.0, 150.0])
+  planet.ocean.layers[1].expansion_per_k = -1e-4
+  state = planet.after(12_000, 3.0)
+  expect amounts.float_mm(planet.ocean.expansion(state.heat)).is_near(15.0 - 22.5, 1e-3)
+}
+
 test "heat spreads down a deep ocean as it does into a half-space" {
   planet = planet_of(0.0, 1.0, List.filled(300, 10.0))
   warmings = planet.warmings(planet.after(600, 1.0))

@@ -61,3 +61,9 @@ test "the report goes by the study's own rate and target" {
   expect text.contains("The thresholds allow 0.25% false alarms")
   expect text.ends_with("reach 0.5%:\n  hot: 1 year\n  mild: 1 year\n")
 }
+
+test "a rate is a share of the counted trials, however many set the thresholds" {
+  study = Study { ..example(), detection: Plan { trials: 3000, threshold_trials: each(19, 9000) } }
+  expect for_people(study, findings()).lines()[5].ends_with("5.0%  89.9%  100.0%")
+  expect as_csv(study, findings()).lines()[1].ends_with(",3000,150,2699,0.899667")
+}

@@ -86,3 +86,8 @@ test "the record runs to the end of an older mission that outlives its successor
   expect study.record_span() == span("1993-02", "2010-06")
   expect study.in_record(study.period.months()) == span("1993-02", "2010-06").months()
 }
+
+test "a scenario is chosen only by its whole name" {
+  expect parse(example).scenario("held").name == "held"
+  expect parse(example).scenario(each("h", "", "Held", "held ")) fails NoSuchScenario { .. }
+}

@@ -8,8 +8,8 @@ fn budget_of(study: Study) -> Sheet {
   Sheet(budget(study, study.scenarios[0], study.trial(:scenario, 1)))
 }
 
-fn history_of(study: Study) -> Sheet {
-  Sheet(contributions(study, study.scenarios[0], study.trial(:scenario, 1)))
+fn history_of(study: Study, scenario: Size = 0, number: trial.Number = 1) -> Sheet {
+  Sheet(contributions(study, study.scenarios[scenario], study.trial(:scenario, number)))
 }
 
 fn Sheet.mm(self, row: Size, column: Str) -> Mm {
@@ -109,8 +109,9 @@ test "each month gets its own forcing, even from points and eruptions outside th
 }
 
 test "eruptions lower the sea, and the last column shows it without them" {
-  sheet = history_of(example())
-  calm = history_of(Study { ..example(), eruptions: [] })
+  (scenario, number): (Size, trial.Number) = each((0, 1), (2, 7))
+  sheet = history_of(example(), scenario, number)
+  calm = history_of(Study { ..example(), eruptions: [] }, scenario, number)
   for row in 0..sheet.rows.size {
     without = sheet.mm(row, "total_without_eruptions_mm")
     expect without == calm.mm(row, "total_mm")
@@ -118,8 +119,8 @@ test "eruptions lower the sea, and the last column shows it without them" {
   }
 }
 
-fn observations_of(study: Study) -> Sheet {
-  Sheet(observations(study, study.scenarios[0], study.trial(:scenario, 1)))
+fn observations_of(study: Study, scenario: Size = 0, number: trial.Number = 1) -> Sheet {
+  Sheet(observations(study, study.scenarios[scenario], study.trial(:scenario, number)))
 }
 
 table missions_in_example(year_and_month: Int) -> Str {
@@ -158,8 +159,9 @@ test "without noise, a reading is the history's total plus the printed offset" {
     missions: example().missions.map(mission => missions.Mission { ..mission, noise_mm: 0.0 }),
   }
 
-  sheet = observations_of(study)
-  heights = history_of(study)
+  (scenario, number): (Size, trial.Number) = each((0, 1), (2, 7))
+  sheet = observations_of(study, scenario, number)
+  heights = history_of(study, scenario, number)
   for row in 0..600 {
     expect sheet.cell(row, "true_mm") == heights.cell(93 * 12 + row, "total_mm")
     for name in sheet.cell(row, "missions").split('+') {
