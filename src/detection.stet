@@ -170,6 +170,9 @@ fn Survey.count_detections(
 
 // One trial: the land swings, the missions measure, and their record is fitted.
 fn Survey.measured_accelerations(self, sea: [Mm], trial: Trial) -> List<Acceleration> {
+  // Whoever calls this, only a scenario's trial can have a sea that rises.
+  proved require trial.purpose is :scenario or is_still(sea)
+
   claim before fit.accelerations(fitted) { @has_same_gaps(fitted) }
 
   whole_period = land.stored(@study.land_water, @study.period.size(), trial)

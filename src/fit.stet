@@ -51,6 +51,7 @@ pub fn accelerations(heights: [F64?]) -> List<Acceleration> {
 
   var parabola = Parabola {}, found = List<Acceleration>()
   for done, length in lengths(heights.map(height => height is not none)) {
+    // The lengths so far are fitted, and the parabola has seen just the last one's months.
     invariant found.size == done and are_own_fits(found, all, heights)
     invariant parabola.months_seen == if done == 0 { 0 } else { all[done - 1].years * 12 }
     invariant parabola.months_seen <= heights.size
