@@ -66,26 +66,54 @@ optional. An unknown field, or a number far outside what's physical, is refused 
   false alarm rate, which is for one look at one length.
 
 ## How sure it is
+A proof here is about the runs that finish. None says that a run can't stop with an error.
+
 **Proved**
 - The heat and water budgets close exactly. They're kept in whole joules per square metre and whole
-  nanometres. That the amounts moved are the ones that the physics asks for is only tested.
+  nanometres. A step takes in just the forcing that it's given, and the heat that's booked to
+  melting matches the ice that's lost. The constants, the rounding to whole units, and that the
+  other amounts moved are the ones that the physics asks for, are only tested.
 - A month's contributions add up exactly to its total. Printing them is only tested.
+- The record's span begins with a launch, ends with a flight, and leaves out no month that a mission
+  measures. Matching those months to the sea's is only tested.
 - A month has a reading from each mission that's in flight and not in an outage, and from no other.
-  The record is empty exactly when there's none. The readings' values are only tested.
-- A threshold is the lowest one that's passed by no more than the asked share of the trials that set
-  it, counting one more trial as an alarm. Trials that set thresholds and trials that are counted
-  have different random streams. That the right trials reach each threshold, and hold no
-  acceleration, is only tested.
+  The record is empty exactly when there's none, and the fits are given just those gaps, for the
+  true acceleration too. The readings' values, and the fit's arithmetic, are only tested.
+- In joining a month's readings, the oldest one less its correction is taken, however many there
+  are, and each newer one is compared with that. That the correction is the mean over the shared
+  months is only tested.
+- Thresholds come from as many trials as were asked for, each drawn for that purpose, on a sea
+  that's still apart from the swings. A threshold is the lowest one that's passed by no more than
+  the study's `false_alarm_percent` of them, counting one more trial as an alarm. That a still sea
+  stands for any steady rise is only tested.
+- Only the trials that are drawn for scenarios are measured on any other sea. That the counts are of
+  the right trials, against those thresholds, is only tested, and so is the report.
+- Each trial has one random stream for its swings and another for its missions, and shares neither
+  with a trial of another number or purpose. Each swing and each mission asks for its own generator
+  from that stream. That their draws are independent is only tested.
+- `history`, `budget` and `observe` ask for the chosen trial, among those that are drawn for
+  scenarios. That they print it, for the chosen scenario, and agree with `detect`'s counts, is only
+  tested.
+- Every whole year with three measured months so far is a length, and its fit uses no later month of
+  the record. That the record's months owe nothing to later ones is only tested.
 
-**Checked on every step:** no glacier group loses more ice than it has.
+**Checked by the compiler:** the code that works out the output can read its input, but no clock,
+setting or fresh random number. A new version of Stet may change a normal draw's last digits.
+
+**Checked on every step:** no glacier group loses more ice than it has. The tool would stop if one
+did.
 
 **Tested**
 - The physics, against solutions on paper, and against its equations on generated planets. The
   budgets also close when they're rebuilt from the printed temperatures and heights.
-- The swings' and the errors' statistics, the ties between missions, and the fit, against exact
-  arithmetic.
+- The statistics and independence of the swings and errors, and the fit, against exact arithmetic.
+- The ties between missions, and all of `detect`'s findings, against slow, plain versions on
+  generated studies with overlaps, outages and gaps.
 - False alarms come at the asked rate, and detection rates match theory for white noise.
-- A short record's result uses nothing later, and a seed repeats its results.
+- Stopping a generated study early changes none of the lengths that it has reached.
+- A seed repeats its results, and the example gives the figures above.
+- Refusals and exit codes, except the one for results that are too large to count, which no study is
+  known to reach.
 
 Time grows with months × trials. The example takes 0.2 s on four cores, and stretched to 10,000
 years it takes 30 s and 300 MB.
