@@ -3,6 +3,7 @@ import ./basics { Span }
 import ./helpers { Sheet, example, month, random_part, random_study, span }
 import ./plain
 import ./missions { Mission }
+import ./ocean { Layer, Ocean }
 import ./study { Plan }
 import ./tables
 import ./planet
@@ -229,4 +230,26 @@ test "with nothing random and nothing to find, every trial ties and none is an a
   findings = run(study)
   expect findings.false_alarms.sum() == 0
   expect findings.outcomes[0].detections.sum() == 0
+}
+
+// With no feedback, level heating raises the sea by the same amount every month.
+fn steady_study(w_per_m2: forcing.Heating) -> Study {
+  period = span("2000-01", "2011-12")
+  layer = Layer { thickness_m: 50.0, expansion_per_k: 2e-4, mixing_cm2_per_s: none }
+  Study {
+    period,
+    planet: planet.Planet {
+      feedback_w_per_m2_k: 0.0,
+      ocean: Ocean { mixing_cm2_per_s: 1.0, layers: [layer] },
+    },
+    scenarios: [
+      Scenario { name: "level", heating: [forcing.Point { month: period.from, w_per_m2 }] },
+    ],
+    missions: [Mission { name: "perfect", flight: period }],
+    detection: Plan { trials: 20, threshold_trials: 19 },
+  }
+}
+
+test "a perfect mission detects no acceleration in a steady rise" {
+  expect run(steady_study(each(1.0, 1.5, 3.0))).outcomes[0].detections == List.filled(12, Size(0))
 }
