@@ -1,5 +1,6 @@
-import random
+import random { Rng }
 import ./basics { Span }
+import ./glaciers { Group }
 import ./helpers { Sheet, example, month, random_part, random_study, span }
 import ./plain
 import ./missions { Mission }
@@ -252,4 +253,63 @@ fn steady_study(w_per_m2: forcing.Heating) -> Study {
 
 test "a perfect mission detects no acceleration in a steady rise" {
   expect run(steady_study(each(1.0, 1.5, 3.0))).outcomes[0].detections == List.filled(12, Size(0))
+}
+
+// Level heating can only slow the rise or keep it steady, in an ocean that swells alike at every
+// depth, or in one layer with no feedback beside glaciers that have had a year to catch up.
+fn planet_that_never_speeds_up(edit rng: Rng) -> planet.Planet {
+  has_ice = rng.below(2) == 0
+  expansion_per_k = 1e-3 * rng.float()
+  layers = List.filled_by(if has_ice { 1 } else { rng.between(1, 6) }, _ => {
+    Layer { thickness_m: 10.0 + 500.0 * rng.float(), expansion_per_k, mixing_cm2_per_s: none }
+  })
+
+  // Groups that are alike also round alike, which is the worst case.
+  group = Group { name: "g", ice_mm: 1e4, loss_per_k: 1e-3 * rng.float(), response_years: 0.01 }
+  planet.Planet {
+    feedback_w_per_m2_k: if has_ice or rng.below(2) == 0 { 0.0 } else { 100.0 * rng.float() },
+    ocean: Ocean { mixing_cm2_per_s: 5.0 * rng.float(), layers },
+    glaciers: List.filled_by(if has_ice { rng.between(1, 30) } else { 0 }, at => {
+      Group { ..group, name: "g{at}" }
+    }),
+  }
+}
+
+test "a sea that never speeds up is detected no more often than a still one" (seed: Int) {
+  var rng = random.new(seed)
+  var study = random_study(edit rng)
+  study.period = span("1991-01", "1999-12")
+  study.planet = planet_that_never_speeds_up(edit rng)
+  study.scenarios = steady_study(5.0 * rng.float()).scenarios
+  study.eruptions = []
+
+  // All that's random is scaled down, as far as the size of the rounding and to nothing.
+  scale = [0.0, 1e-7, 1e-6, 1.0][rng.below(4)]
+  study.land_water =
+    study.land_water.map(swing => land.Swing { ..swing, spread_mm: scale * swing.spread_mm })
+  study.missions = study.missions.map(flown => Mission {
+    ..flown,
+    offset_spread_mm: scale * flown.offset_spread_mm,
+    noise_mm: scale * flown.noise_mm,
+  })
+
+  findings = run(study) catch RecordTooShort(_) { return }
+  survey = Survey(study)
+  when_still = List.filled_by(study.detection.trials, at => {
+    survey.measured_accelerations(survey.still_sea(), study.trial(:scenario, at + 1))
+  })
+
+  for length, limit in findings.thresholds {
+    expect findings.outcomes[0].detections[length]
+      <= when_still.count(found => found[length] > limit)
+  }
+}
+
+test "a perfect mission detects even a faint acceleration, at every length" {
+  var study = steady_study(2.0)
+  study.scenarios[0].heating =
+    study.scenarios[0].heating + [forcing.Point { month: month("2012-01"), w_per_m2: 2.001 }]
+  outcome = run(study).outcomes[0]
+  expect outcome.true_accelerations.all(found => found < 0.0002)
+  expect outcome.detections == List.filled(12, Size(20))
 }
