@@ -38,7 +38,10 @@
   334 kJ per kilogram. Every month is a twelfth of 365.25 days.
 - Trial N has the same swings and errors in every scenario, so that scenarios compare fairly.
 - The true acceleration is what the same fit finds in the measured months, with no swings or errors.
-- Accelerations are rounded to 1e-9 mm/yr², and a tie with the threshold isn't a detection.
+- Accelerations are rounded to 1e-9 mm/yr², and a tie with the threshold isn't a detection. A trial
+  also ties if it passes by no more than the sea's rounding could cause, at a nanometre for the
+  expansion and one for each glacier group. Over n months with no gap, that's about 0.004 / n²
+  mm/yr² for each nanometre, and never under 1e-9. A true acceleration that small may be rounding.
 - The report rounds percentages down.
 - Names can't be blank, repeat within their list, or hold a + or a control character.
 - A study is refused if its threshold trials are too few for its false alarm rate: 5% needs 19.

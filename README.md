@@ -61,9 +61,10 @@ optional. An unknown field, or a number far outside what's physical, is refused 
   by its mean difference from the record in the months that they've shared. With no overlap, its
   offset stays in.
 - **Detection** fits a parabola to the record's first 1, 2, 3… years, and asks whether the
-  acceleration is above that length's threshold. Thresholds come from separate trials that have the
-  same swings, missions and gaps, but no acceleration. A third set, again with none, gives the
-  false alarm rate, which is for one look at one length.
+  acceleration is above that length's threshold, by more than rounding the heights could explain.
+  Thresholds come from separate trials that have the same swings, missions and gaps, but no
+  acceleration. A third set, again with none, gives the false alarm rate, which is for one look at
+  one length.
 
 ## How sure it is
 A proof here is about the runs that finish. None says that a run can't stop with an error.
@@ -110,6 +111,7 @@ did.
 - The ties between missions, and all of `detect`'s findings, against slow, plain versions on
   generated studies with overlaps, outages and gaps.
 - False alarms come at the asked rate, and detection rates match theory for white noise.
+- A steady or slowing rise is detected no more often than a still sea, even with no noise at all.
 - Stopping a generated study early changes none of the lengths that it has reached.
 - A seed repeats its results, and the example gives the figures above.
 - Refusals and exit codes, except the one for results that are too large to count, which no study is

@@ -2,7 +2,7 @@
 import parallel
 import time { YearMonth }
 import ./amounts { Mm }
-import ./fit { Acceleration, Length }
+import ./fit { Acceleration, Length, Margin }
 import ./forcing { Scenario }
 import ./history { Causes }
 import ./land
@@ -70,6 +70,7 @@ type Survey {
   months: List<YearMonth>,
   is_measured: List<Bool>,
   lengths: List<Length>,
+  margins: List<Margin>,  // how far the rounding of a scenario's sea could move each length's fit
 }
   // A month counts as measured exactly when some mission is measuring.
   claim @is_measured.size == @months.size
@@ -88,8 +89,19 @@ fn Survey.new(study: Study) -> Survey {
   is_measured = months.map(month => study.missions.any(mission => mission.is_measuring(month)))
   lengths = fit.lengths(is_measured)
   if lengths.is_empty() { fail RecordTooShort {} }
-  Survey { study, months, is_measured, lengths }
+  Survey {
+    study,
+    months,
+    is_measured,
+    lengths,
+    margins: fit.margins(is_measured, rounding_mm(study)),
+  }
 }
+
+// The expansion and each group's melt are rounded to the nanometre, which bends even a steady rise.
+// A still sea has none of that, so the thresholds don't allow for it. Each part is given a whole
+// nanometre, to leave room for the rounding of heat and of floats.
+fn rounding_mm(study: Study) -> F64 { 1e-6 * F64(1 + study.planet.glaciers.size) }
 
 // The sea with no acceleration. It stands for any steady rise, since adding one changes neither
 // the missions' ties nor a fitted acceleration.
@@ -159,7 +171,9 @@ fn Survey.count_detections(
     List.filled(@lengths.size, Size(0)),
     (edit counts, at) => {
       for length, found in @measured_accelerations(sea, @study.trial(purpose, at + 1)) {
-        if threshold.is_detected(found, thresholds[length]) { counts[length] += 1 }
+        if threshold.is_detected(found, thresholds[length], @margins[length]) {
+          counts[length] += 1
+        }
       }
     },
     (edit counts, take more) => {

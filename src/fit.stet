@@ -78,6 +78,26 @@ spec fn are_own_fits(found: [Acceleration], all: [Length], heights: [F64?]) -> B
   }
 }
 
+// Accelerations that differ by no more than this can't be told apart.
+pub type Margin = Acceleration where it >= 0
+
+// At each of a record's `lengths`, the most that its acceleration can move if no height moves by
+// more than `error_mm`.
+pub fn margins(is_measured: [Bool], error_mm: F64) -> List<Margin> {
+  var parabola = Parabola {}, found = List<Margin>()
+  for length in lengths(is_measured) {
+    for at in parabola.months_seen..length.years * 12 {
+      parabola.add(if is_measured[at] { some(0.0) } else { none })
+    }
+
+    // Rotating the errors keeps their root sum of squares, so no more than that reaches the t² row.
+    most = 2.0 * error_mm * F64(length.measured_months).sqrt() / parabola.triangle[2][2]
+    found.push(Acceleration.units((most * 1e9).ceil().to_int() else fail TooLarge {}))
+  }
+
+  found
+}
+
 // The triangle R of a QR factorization of the rows [1, t, t², height]. Unlike sums of powers, it
 // stays accurate when the heights are bunched far apart.
 type Parabola { triangle: [[F64; 4]; 3] = [[0.0; 4]; 3], months_seen: Size = 0 }

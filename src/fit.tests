@@ -64,3 +64,31 @@ test "an acceleration is rounded to the nearest billionth" {
   expect accelerations(curve(120, 0.0, 0.0, 0.0123456786))[9] == 0.012345679
   expect accelerations(curve(120, 0.0, 0.0, -0.0123456786))[9] == -0.012345679
 }
+
+test "a margin covers the worst errors, by the bound that its exact weights give" (
+  is_measured: [Bool; 48],
+) {
+  found = margins(is_measured, 1.0)
+  expect found.size == lengths(is_measured).size
+  for at, length in lengths(is_measured) {
+    // The fit is linear, so the worst errors each push it the same way.
+    own = is_measured[..length.years * 12]
+    var worst = 0.0, squares = 0.0
+    for moved in 0..own.size {
+      nudged: List<i8?> = List.filled_by(own.size, month => {
+        if own[month] {
+          some(i8(if month == moved { 1 } else { 0 }))
+        } else {
+          none
+        }
+      })
+
+      weight = exact_acceleration(nudged)
+      worst += weight.abs()
+      squares += weight * weight
+    }
+
+    expect worst <= float(found[at]) + 1e-9
+    expect float(found[at]).is_near((F64(length.measured_months) * squares).sqrt(), 1e-7)
+  }
+}

@@ -125,5 +125,8 @@ fn Plain.thresholds(self) -> List<Acceleration> {
 
 fn Plain.counts(self, scenario: Scenario?, purpose: Purpose, limits: [Acceleration]) -> List<Size> {
   by_trial = @trials(scenario, purpose, @study.detection.trials)
-  List.filled_by(limits.size, length => by_trial.count(found => found[length] > limits[length]))
+  margins = fit.margins(@is_measured(), 1e-6 * F64(1 + @study.planet.glaciers.size))
+  List.filled_by(limits.size, length => {
+    by_trial.count(found => found[length] > limits[length] + margins[length])
+  })
 }

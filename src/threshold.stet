@@ -1,5 +1,5 @@
 // Turns the accelerations that chance alone produced into a test for a real one.
-import ./fit { Acceleration }
+import ./fit { Acceleration, Margin }
 
 // Its units are millionths of the whole.
 pub type Percent = Decimal(4) where 0 < it <= 100, "must be above 0, and at most 100"
@@ -21,7 +21,10 @@ pub fn can_be_set(trials: Size, false_alarms: Percent) -> Bool {
   1 <= rank(trials, false_alarms) <= trials
 }
 
-pub fn is_detected(found: Acceleration, threshold: Acceleration) -> Bool { found > threshold }
+// To pass the threshold by no more than the margin is a tie.
+pub fn is_detected(found: Acceleration, threshold: Acceleration, margin: Margin) -> Bool {
+  found - margin > threshold
+}
 
 pub fn of(by_chance: [Acceleration], false_alarms: Percent) -> Acceleration {
   require can_be_set(by_chance.size, false_alarms)
@@ -29,8 +32,10 @@ pub fn of(by_chance: [Acceleration], false_alarms: Percent) -> Acceleration {
   claim is_lowest_within(result, by_chance, false_alarms)
 
   // The test that trials are really given raises no more alarms than that.
-  claim (by_chance.count(found => is_detected(found, result)) + 1) * 1_000_000
-    <= false_alarms.units * (by_chance.size + 1)
+  claim every margin: Margin {
+    (by_chance.count(found => is_detected(found, result, margin)) + 1) * 1_000_000
+      <= false_alarms.units * (by_chance.size + 1)
+  }
 
   ordered = by_chance.sorted()
   ordered[ordered.size - Int(rank(ordered.size, false_alarms))]

@@ -18,7 +18,12 @@ test "there have to be enough trials for the share" {
 
 test "a tie with the threshold or a slowing rise isn't a detection" {
   limit = of(List.filled(40, Acceleration.units(0)), 5)
-  expect not is_detected(0, limit)
-  expect not is_detected(-3, limit)
-  expect is_detected(0.000000001, limit)
+  expect not is_detected(0, limit, margin: 0)
+  expect not is_detected(-3, limit, margin: 0)
+  expect is_detected(0.000000001, limit, margin: 0)
+}
+
+test "passing the threshold by just the margin is a tie" {
+  expect not is_detected(2.5, 2, margin: 0.5)
+  expect is_detected(2.500000001, 2, margin: 0.5)
 }
