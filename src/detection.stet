@@ -187,6 +187,9 @@ fn Survey.measured_accelerations(self, sea: [Mm], trial: Trial) -> List<Accelera
   // Whoever calls this, only a scenario's trial can have a sea that rises.
   proved require trial.purpose is :scenario or is_still(sea)
 
+  // All that's random is drawn for this trial, so it can't share a swing or an error with another.
+  claim before Trial.generator(owner, _, _) { owner == trial }
+
   claim before fit.accelerations(fitted) { @has_same_gaps(fitted) }
 
   whole_period = land.stored(@study.land_water, @study.period.size(), trial)

@@ -71,6 +71,13 @@ test "an offset is drawn once in a trial, and noise every month" {
   expect (math.dot(firsts, seconds) / 1e4).is_near(9.0, 0.7)
 }
 
+test "the record's errors are the trial's own, whatever it's drawn for" {
+  fleet = [Mission { ..mission("2000-01", "2000-01", 0.0), offset_spread_mm: 3.0, noise_mm: 2.0 }]
+  drawn = Trial { seed: each(1, 2), purpose: each(trial.Purpose.all), number: each(1, 2) }
+  var own = missions.instruments(fleet, drawn)
+  expect observe(fleet, fleet[0].flight.months(), [0.0], drawn)[0].height == own[0].measure(0.0)
+}
+
 type MonthIndex = Int where 0 <= it < 24
 
 test "cutting a record short changes none of its months" (

@@ -1,4 +1,4 @@
-// The tables that have a row for each month, as CSV.
+// The tables that have a row for each month, as CSV. Each draws only for the trial that it's given.
 import csv
 import ./amounts
 import ./forcing { Scenario }
@@ -13,6 +13,8 @@ fn fixed(number: F64) -> Text { number.to_fixed(6) }
 fn fixed_or_empty(number: F64?) -> Text { number.map(known => fixed(known)) else "" }
 
 pub fn contributions(study: Study, scenario: Scenario, trial: Trial) -> Text {
+  claim before Trial.generator(owner, _, _) { owner == trial }
+
   causes = Causes.of_trial(study, scenario, trial)
   rises = history.rises(study, causes)
   calm_rises = history.rises(study, Causes { ..causes, has_eruptions: false })
@@ -38,6 +40,8 @@ fn contribution_headings(study: Study) -> List<Text> {
 }
 
 pub fn budget(study: Study, scenario: Scenario, trial: Trial) -> Text {
+  claim before Trial.generator(owner, _, _) { owner == trial }
+
   var out = csv.Writer.for_programs(',', line_ending: :lf)
   out.write_row(budget_headings(study))
 
@@ -78,6 +82,8 @@ fn budget_headings(study: Study) -> List<Text> {
 }
 
 pub fn observations(study: Study, scenario: Scenario, trial: Trial) -> Text {
+  claim before Trial.generator(owner, _, _) { owner == trial }
+
   months = study.record_span().months()
   rises = history.rises(study, Causes.of_trial(study, scenario, trial))
   sea = study.in_record(rises).map(rise => amounts.float_mm(rise.total))
