@@ -38,6 +38,11 @@ pub fn run(study: Study) -> Findings uses nothing {
     last Survey.thresholds returned set and result.thresholds == set
   }
 
+  // Every length is reported.
+  claim if succeeds {
+    last Survey.new returned made and result.lengths == made.lengths
+  }
+
   survey = Survey(study)
   thresholds = survey.thresholds()
   false_alarms = survey.count_detections(survey.still_sea(), :false_alarm, thresholds)
@@ -72,6 +77,10 @@ type Survey {
   lengths: List<Length>,
   margins: List<Margin>,  // how far the rounding of a scenario's sea could move each length's fit
 }
+  // Its months are the record's, and its lengths are all that those months allow.
+  claim @study.record_span() returns span and @months == span.months()
+  claim @lengths == fit.lengths(@is_measured)
+
   // A month counts as measured exactly when some mission is measuring.
   claim @is_measured.size == @months.size
   claim every at, month in @months {
@@ -189,6 +198,17 @@ fn Survey.measured_accelerations(self, sea: [Mm], trial: Trial) -> List<Accelera
 
   // All that's random is drawn for this trial, so it can't share a swing or an error with another.
   claim before Trial.generator(owner, _, _) { owner == trial }
+
+  // The study's missions measure the given sea, less what's on land in the same month, and no more.
+  claim before record.observe(fleet, months, measured, _) {
+    fleet == @study.missions
+      and months == @months
+      and last land.stored returned on_land
+      and @study.in_record(on_land) returns in_record
+      and every at, height in measured {
+        identical(height, amounts.float_mm(sea[at] - in_record[at]))
+      }
+  }
 
   claim before fit.accelerations(fitted) { @has_same_gaps(fitted) }
 
