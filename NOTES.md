@@ -1,6 +1,14 @@
 # Notes
 
 ## Open questions
+- **Should any overlap tie two missions?** Today a mission is tied only by months that it has already
+  shared with one that launched before it. So a mission that first measures while no older one does
+  puts its whole offset into the record, even if a newer, tied one is measuring beside it, and it
+  spoils the newer ones' corrections. The thresholds allow for the step, but detection suffers. In
+  the example, give beta an outage from 2002-01 to 2002-08 in place of its own, and add a mission
+  from 2002-03 to 2006-12 with beta's spread and noise: `high` is then "not within 50 years". Write
+  the same months as a launch in 2002-09, and it needs 22. The alternative is to solve for all the
+  offsets afresh at each length, so that `observe`'s one record would no longer be what each fit sees.
 - **Do eruptions belong in the trials that set the thresholds?** The spec says that those trials
   contain no acceleration, and an eruption bends the sea's curve. So they're left out. An eruption
   can therefore hide acceleration or be mistaken for it, and the report gives the true acceleration

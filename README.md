@@ -57,9 +57,10 @@ optional. An unknown field, or a number far outside what's physical, is refused 
   knows nothing of freezing, boiling or a sea that runs dry.
 - **Height** is the layers' expansion, plus each group's melt, plus what the land has lost.
   `total_without_eruptions_mm` is for comparison, and isn't a contribution.
-- **The record** takes each month from the oldest mission that's measuring. A successor is corrected
-  by its mean difference from the record in the months that they've shared. With no overlap, its
-  offset stays in.
+- **The record** takes each month from the earliest-launched mission that's measuring. A successor is
+  corrected by its mean difference from the record in the earlier months that it shared with an
+  older mission. Until it has one, its offset stays in, and overlapping a newer mission doesn't
+  help. So begin a flight with its first measured month, and not with an outage (see NOTES.md).
 - **Detection** fits a parabola to the record's first 1, 2, 3… years, and asks whether the
   acceleration is above that length's threshold, by more than rounding the heights could explain.
   Thresholds come from separate trials that have the same swings, missions and gaps, but no

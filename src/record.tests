@@ -49,6 +49,18 @@ test "a newer mission fills an outage for as long as it flies" {
   expect errors([old_one, mission("2000-02", "2000-04", 30.0)]) == [2.0, 2.0, 2.0, 2.0, none, 2.0]
 }
 
+// This test and the next show the first of NOTES.md's open questions.
+test "an older mission that starts late isn't tied to a newer one, and spoils its correction" {
+  late = Mission { ..mission("2000-02", "2000-05", 30.0), outages: [span("2000-02", "2000-03")] }
+  fleet = [mission("2000-01", "2000-03", 2.0), late, mission("2000-02", "2000-06", -7.0)]
+  expect errors(fleet) == [2.0, 2.0, 2.0, 30.0, 30.0, 16.0]
+}
+
+test "a mission that starts in an older one's outage keeps its offset in those months" {
+  old_one = Mission { ..mission("2000-01", "2000-05", 2.0), outages: [span("2000-02", "2000-03")] }
+  expect errors([old_one, mission("2000-03", "2000-06", 30.0)]) == [2.0, none, 30.0, 2.0, 2.0, 2.0]
+}
+
 test "a successor is corrected by its mean excess over the shared months" {
   var ties = [Tie {}, Tie {}]
   expect splice(edit ties, [10.0, 13.0]) == 10.0
@@ -142,5 +154,23 @@ test "without noise, no offset puts a step in the record while flights overlap" 
 
     (some(before), some(after)) = (seen[at - 1].height, seen[at].height) else panic("it's flying")
     expect (after - before).is_near(sea[at] - sea[at - 1], 1e-9)
+  }
+}
+
+test "outages put no step in the record if each mission starts beside an older one" (seed: Int) {
+  var rng = random.new(seed)
+  period = span("2000-01", "2004-12")
+  months = period.months()
+  var fleet = List<Mission>()
+  for flown in random_fleet(period, edit rng) {
+    start = months.first_where(month => flown.is_measuring(month)) else continue
+    if fleet.is_empty() or fleet.any(older => older.is_measuring(start)) {
+      fleet.push(Mission { ..flown, offset_spread_mm: 0.0, noise_mm: 0.0 })
+    }
+  }
+
+  sea = List.filled_by(60, _ => 20.0 * rng.normal())
+  for at, seen in observe(fleet, months, sea, first_trial()) {
+    if seen.height is some(height) { expect (height - sea[at]).is_near(fleet[0].offset_mm, 1e-9) }
   }
 }
