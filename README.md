@@ -115,8 +115,7 @@ did.
 - A steady or slowing rise is detected no more often than a still sea, even with no noise at all.
 - Stopping a generated study early changes none of the lengths that it has reached.
 - A seed repeats its results, and the example gives the figures above.
-- Refusals and exit codes, except the one for results that are too large to count, which no study is
-  known to reach.
+- Refusals and exit codes.
 
 Time grows with months × trials. The example takes 0.2 s on four cores, and stretched to 10,000
 years it takes 30 s and 300 MB.

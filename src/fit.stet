@@ -92,7 +92,7 @@ pub fn margins(is_measured: [Bool], error_mm: F64) -> List<Margin> {
 
     // Rotating the errors keeps their root sum of squares, so no more than that reaches the t² row.
     most = 2.0 * error_mm * F64(length.measured_months).sqrt() / parabola.triangle[2][2]
-    found.push(Acceleration.units((most * 1e9).ceil().to_int() else fail TooLarge {}))
+    found.push(Acceleration.units((most * 1e9).ceil().to_int() else panic("the error is tiny")))
   }
 
   found

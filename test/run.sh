@@ -67,6 +67,29 @@ sed 's/"ice_mm": 400/"ice_mm": -1/' study.json > bad.json
 expect_exit 1 "$PROGRAM" detect bad.json
 expect_text err 'planet.glaciers[0].ice_mm'
 
+# 70,000 eruptions at once freeze so much water in the last of three measured months that the
+# acceleration can't be counted.
+awk 'BEGIN {
+  print "{\"eruptions\": ["
+  for (i = 70000; i > 0; i--)
+    print "{\"month\": \"2000-03\", \"cooling_w_per_m2\": 100}" (i > 1 ? "," : "],")
+}' > frozen.json
+cat >> frozen.json <<'REST'
+  "period": {"from": "2000-01", "to": "2000-12"},
+  "planet": {
+    "feedback_w_per_m2_k": 0,
+    "ocean": {"mixing_cm2_per_s": 1, "layers": [{"thickness_m": 50, "expansion_per_k": 2e-4}]},
+    "glaciers": [{"name": "vast", "ice_mm": 100000, "loss_per_k": 100, "response_years": 0.01}]
+  },
+  "scenarios": [{"name": "none", "heating": [{"month": "2000-01", "w_per_m2": 0}]}],
+  "missions": [{"name": "brief", "flight": {"from": "2000-01", "to": "2000-12"},
+    "outages": [{"from": "2000-04", "to": "2000-12"}]}]
+}
+REST
+expect_exit 1 "$PROGRAM" detect frozen.json
+expect_text err 'its results are too large to count'
+[ ! -s out ]
+
 expect_exit 2 "$PROGRAM" budget missing
 expect_text err 'no such file or folder'
 
