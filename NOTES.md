@@ -12,11 +12,18 @@
 - **Do eruptions belong in the trials that set the thresholds?** The spec says that those trials
   contain no acceleration, and an eruption bends the sea's curve. So they're left out. An eruption
   can therefore hide acceleration or be mistaken for it, and the report gives the true acceleration
-  both with and without eruptions.
-- **Is a slowing rise an acceleration?** Here it isn't: only a rise that speeds up is detected.
+  both with and without eruptions. With the example's swings and missions, no heating and no ice,
+  its last eruption moved to 1997-06 is detected as acceleration in 80% of trials at 21 years.
+- **Is a slowing rise an acceleration?** Here it isn't: only a fit above its threshold is detected.
 - **Should the thresholds know about a fixed offset?** Their trials fly the same missions, so they
   allow for an `offset_mm` that no overlap removes. Use `offset_spread_mm` for an offset that the
-  analyst doesn't know.
+  analyst doesn't know. A fixed offset after a gap can make a threshold negative, so that a record
+  which appears to slow counts as a detection.
+- **Should the numbers of trials have a cap?** The spec gives none, so a count with a few zeros too
+  many runs for days or fills memory, with no warning. On the example, each million
+  `threshold_trials` takes about 20 s and 500 MB.
+- **Should a field that has no effect be refused?** The bottom layer's `mixing_cm2_per_s`, and the
+  `period_months` of a swing with no memory, are accepted and change nothing.
 
 ## Rules that must always hold
 1. No heat appears or vanishes. What came in, less what was radiated, is in the ocean or melted ice.
@@ -44,7 +51,8 @@
 - Glaciers grow when it's cold enough, even past their starting size, and that gives heat back.
 - The ocean covers 71% of the Earth, and holds 4.1 MJ per cubic metre per kelvin. Melting takes
   334 kJ per kilogram. Every month is a twelfth of 365.25 days.
-- Trial N has the same swings and errors in every scenario, so that scenarios compare fairly.
+- Trial N has the same swings and errors in every scenario, so that scenarios compare fairly. Adding
+  a swing or a mission redraws those that are listed after it.
 - The true acceleration is what the same fit finds in the measured months, with no swings or errors.
 - Accelerations are rounded to 1e-9 mm/yr², and a tie with the threshold isn't a detection. A trial
   also ties if it passes by no more than the sea's rounding could cause, at a nanometre for the

@@ -15,7 +15,8 @@ finds how long their record must run to show acceleration beneath the natural wo
 `history`, `budget` and `observe` print CSV with a row for each month. They show trial 1 of the first
 scenario unless you choose another, and those are the very trials that `detect` counts. A study
 named `-` is read from standard input. The exit code is 1 for a bad study, 2 for a bad command line
-or an unreadable file, and 3 if output was lost.
+or an unreadable file, and 3 if a table or report couldn't be written. It's 141 if the output's
+reader goes away, as after `| head`.
 
 Here's part of `detect` on the example. Its last mission follows a gap, in year 38, so nothing ties
 down that mission's offset, and the longer record is for a while the worse one.
@@ -75,7 +76,8 @@ A proof here is about the runs that finish. None says that a run can't stop with
   nanometres. A step takes in just the forcing that it's given, and the heat that's booked to
   melting matches the ice that's lost. The constants, the rounding to whole units, and that the
   other amounts moved are the ones that the physics asks for, are only tested.
-- A month's contributions add up exactly to its total. Printing them is only tested.
+- A month's contributions add up exactly to its total. Printing each under its own heading is only
+  tested.
 - The record's span begins with a launch, ends with a flight, and leaves out no month that a mission
   measures. Matching those months to the sea's is only tested.
 - A month has a reading from each mission that's in flight and not in an outage, and from no other.
@@ -83,16 +85,16 @@ A proof here is about the runs that finish. None says that a run can't stop with
   true acceleration too. The readings' values, and the fit's arithmetic, are only tested.
 - In joining a month's readings, the oldest one less its correction is taken, however many there
   are, and each newer one is compared with that. That the correction is the mean over the shared
-  months is only tested.
+  months, and that the result goes unchanged into the record and the fit, is only tested.
 - Thresholds come from as many trials as were asked for, each drawn for that purpose, on a sea
   that's still apart from the swings. A threshold is the lowest one that's passed by no more than
   the study's `false_alarm_percent` of them, counting one more trial as an alarm. That a still sea
-  stands for any steady rise is only tested.
+  stands for any steady rise is only tested, and so is the margin that's allowed for rounding.
 - Only the trials that are drawn for scenarios are measured on any other sea. That the counts are of
   the right trials, against those thresholds, is only tested, and so is the report.
 - Each trial has one random stream for its swings and another for its missions, and shares neither
-  with a trial of another number or purpose. Each swing and each mission asks for its own generator
-  from that stream. That their draws are independent is only tested.
+  with a trial of another number or purpose. It draws from no other trial's streams. Each swing and
+  each mission asks for its own generator. That their draws are independent is only tested.
 - `history`, `budget` and `observe` ask for the chosen trial, among those that are drawn for
   scenarios. That they print it, for the chosen scenario, and agree with `detect`'s counts, is only
   tested.
@@ -117,5 +119,7 @@ did.
 - A seed repeats its results, and the example gives the figures above.
 - Refusals and exit codes.
 
-Time grows with months × trials. The example takes 0.2 s on four cores, and stretched to 10,000
-years it takes 30 s and 300 MB.
+The time that `detect` takes grows with months × trials × the number of missions, outages and swings,
+and its memory with years × `threshold_trials`. The example takes 0.2 s on four cores, and stretched
+to 10,000 years it takes 30 s and 300 MB. One mission of 800 years takes 1 s, or 13 s with an outage
+in every year.

@@ -27,8 +27,8 @@ fn Trial.stream(self, source: Source) -> Int {
   (@number * 3 + Int(@purpose)) * 2 + Int(source)
 }
 
-// Each swing and each mission has its own generator, so that adding one leaves the others' draws
-// as they were.
+// Each swing and each mission has its own generator, so that adding one at the end of its list
+// leaves the others' draws as they were.
 pub fn Trial.generator(self, source: Source, position: Size) -> Rng {
   // It's derived from the study's seed, the stream that's proved separate above, and the position.
   claim before random.stream(seed, index) {
