@@ -137,3 +137,73 @@ test "a reader that goes away ends the tool with 141" with scenarios {
     expect process.wait_for_exit(1m) == 141
   })
 }
+
+// Two years of a sea that never moves, so that a record shows only its missions' offsets.
+fn calm_study(fleet: Str, plan: Str = "\{}") -> Text {
+  small
+    .replace("2000-03", "2001-12")
+    .replace(`"w_per_m2": 2`, `"w_per_m2": 0`)
+    .replace(`"scenarios"`, "\"missions\": [{fleet}], \"detection\": {plan}, \"scenarios\"")
+}
+
+test "a mission that begins with outages is tied to one that measured before it" with scenarios {
+  input = calm_study(
+    `{"name": "a", "flight": {"from": "2000-01", "to": "2000-03"}, "offset_mm": 0},`
+      + `{"name": "b", "flight": {"from": "2000-02", "to": "2000-08"}, "offset_mm": 75, "outages":`
+      + ` [{"from": "2000-04", "to": "2000-04"}, {"from": "2000-02", "to": "2000-03"}]},`
+      + `{"name": "c", "flight": {"from": "2000-03", "to": "2000-06"}, "offset_mm": -20}`
+  )
+
+  with_tool(() => {
+    expect run_command("observe -", input: input).stdout == """
+      month,missions,true_mm,record_mm,reading_a_mm,offset_a_mm,reading_b_mm,offset_b_mm,reading_c_mm,offset_c_mm
+      2000-01,a,0.000000,0.000000,0.000000,0.000000,,,,
+      2000-02,a,0.000000,0.000000,0.000000,0.000000,,,,
+      2000-03,a+c,0.000000,0.000000,0.000000,0.000000,,,-20.000000,-20.000000
+      2000-04,c,0.000000,0.000000,,,,,-20.000000,-20.000000
+      2000-05,b+c,0.000000,0.000000,,,75.000000,75.000000,-20.000000,-20.000000
+      2000-06,b+c,0.000000,0.000000,,,75.000000,75.000000,-20.000000,-20.000000
+      2000-07,b,0.000000,0.000000,,,75.000000,75.000000,,
+      2000-08,b,0.000000,0.000000,,,75.000000,75.000000,,
+
+      """
+  })
+}
+
+test "a later outage doesn't change a mission's age, and no month is revised" with scenarios {
+  input = calm_study(
+    `{"name": "a", "flight": {"from": "2000-01", "to": "2000-04"}, "offset_mm": 0,`
+      + ` "outages": [{"from": "2000-02", "to": "2000-03"}]},`
+      + `{"name": "b", "flight": {"from": "2000-02", "to": "2000-06"}, "offset_mm": 75}`
+  )
+
+  with_tool(() => {
+    expect run_command("observe -", input: input).stdout == """
+      month,missions,true_mm,record_mm,reading_a_mm,offset_a_mm,reading_b_mm,offset_b_mm
+      2000-01,a,0.000000,0.000000,0.000000,0.000000,,
+      2000-02,b,0.000000,75.000000,,,75.000000,75.000000
+      2000-03,b,0.000000,75.000000,,,75.000000,75.000000
+      2000-04,a+b,0.000000,0.000000,0.000000,0.000000,75.000000,75.000000
+      2000-05,b,0.000000,0.000000,,,75.000000,75.000000
+      2000-06,b,0.000000,0.000000,,,75.000000,75.000000
+
+      """
+  })
+}
+
+test "a late start puts no step in any of detect's trials" with scenarios {
+  input = calm_study(
+    `{"name": "a", "flight": {"from": "2000-01", "to": "2000-09"}, "offset_mm": 0},`
+      + `{"name": "b", "flight": {"from": "2000-06", "to": "2001-12"}, "offset_mm": 75,`
+      + ` "outages": [{"from": "2000-06", "to": "2000-09"}]},`
+      + `{"name": "c", "flight": {"from": "2000-08", "to": "2001-02"}, "offset_mm": -20}`,
+    plan: `{"trials": 20, "threshold_trials": 19}`,
+  )
+
+  with_tool(() => {
+    expect run_command("detect - --csv", input: input).stdout.lines()[1..3] == [
+      "flat,1,12,0.000000000,0.000000000,0.000000000,20,0,0,0.000000",
+      "flat,2,24,0.000000000,0.000000000,0.000000000,20,0,0,0.000000",
+    ]
+  })
+}

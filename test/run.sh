@@ -53,6 +53,13 @@ done <<'FIGURES'
   held: not within 50 years
 FIGURES
 
+# Beta spends its first eight months in commissioning, and a later launch bridges them.
+bridge='{"name": "bridge", "flight": {"from": "2002-03", "to": "2006-12"}, "offset_spread_mm": 10, "noise_mm": 2},'
+sed 's/"2003-11", "to": "2003-12"}]},/"2002-01", "to": "2002-08"}]},'"$bridge/" study.json > late.json
+expect_text late.json bridge
+expect_exit 0 "$PROGRAM" detect late.json
+expect_text out 'high: 22 years'
+
 # The longest period that can be written, with a record that spans it.
 sed -e 's/"from": "1900-01"/"from": "0000-01"/' -e 's/"from": "1993-01"/"from": "0000-01"/' \
   -e 's/2042-12/9999-12/' -e 's/trials": 2000/trials": 20/g' study.json > long.json
