@@ -20,14 +20,19 @@ pub fn random_part(whole: Span, edit rng: Rng) -> Span {
   Span { from: min(one, other), to: max(one, other) }
 }
 
-// Up to five missions, which may overlap, outlive their successors or leave gaps.
+// Up to five missions, which may start late, overlap, outlive their successors or leave gaps.
 pub fn random_fleet(period: Span, edit rng: Rng) -> List<Mission> {
   fleet = List.filled_by(rng.between(1, 5), at => {
     flight = random_part(period, edit rng)
+    var outages = List.filled_by(rng.below(3), _ => random_part(flight, edit rng))
+    if rng.below(3) == 0 {
+      outages.push(Span { from: flight.from, to: random_part(flight, edit rng).from })
+    }
+
     Mission {
       name: "m{at}",
       flight,
-      outages: List.filled_by(rng.below(3), _ => random_part(flight, edit rng)),
+      outages,
       offset_mm: F64(rng.between(-50, 50)),
       offset_spread_mm: F64(rng.below(4)),
       noise_mm: F64(rng.below(4)),

@@ -1,5 +1,6 @@
 import math
 import random
+import ./basics { Span }
 import ./helpers { random_fleet, span }
 
 fn mission(from: Str, to: Str, offset_mm: missions.Offset) -> Mission {
@@ -108,18 +109,31 @@ test "cutting a record short changes none of its months" (
   expect observe(fleet, months[..cut], sea[..cut], first_trial()) == whole[..cut]
 }
 
+// Of the missions that read in the last of these months, the one that read first. If several did,
+// it's the one that's listed first.
+fn plain_oldest(by_month: [List<F64?>]) -> Size? {
+  latest = try by_month.last()
+  for then in by_month {
+    for at, slot in then {
+      if slot is not none and latest[at] is not none { return at }
+    }
+  }
+
+  none
+}
+
 // README.md's rule for the record, worked out afresh for each month from all the earlier readings.
 fn plain_record(by_month: [List<F64?>]) -> List<F64?> {
   var heights = List<F64?>()
   for now, readings in by_month {
-    oldest = readings.find_where(slot => slot is not none) else {
+    oldest = plain_oldest(by_month[..now + 1]) else {
       heights.push(none)
       continue
     }
 
     var excesses = List<F64>()
     for earlier, then in by_month[..now] {
-      if then[oldest] is some(reading) and then[..oldest].any(slot => slot is not none) {
+      if then[oldest] is some(reading) and plain_oldest(by_month[..earlier + 1]) != oldest {
         excesses.push(reading - (heights[earlier] else panic("a mission was measuring")))
       }
     }
@@ -133,8 +147,8 @@ fn plain_record(by_month: [List<F64?>]) -> List<F64?> {
 
 test "any fleet's record matches the plain rule" (seed: Int) {
   var rng = random.new(seed)
-  period = span("2000-01", "2004-12")
-  sea = List.filled_by(60, _ => 20.0 * rng.normal())
+  period = each(crowded_year(), span("2000-01", "2004-12"))
+  sea = List.filled_by(period.size(), _ => 20.0 * rng.normal())
   seen = observe(random_fleet(period, edit rng), period.months(), sea, first_trial())
   expect seen.map(month => month.height) == plain_record(seen.map(month => month.readings))
 }
@@ -157,20 +171,52 @@ test "without noise, no offset puts a step in the record while flights overlap" 
   }
 }
 
+// Within a single year, missions often start together or overlap for just a month.
+fn crowded_year() -> Span { span("2000-01", "2000-12") }
+
+fn noiseless_fleet(period: Span, edit rng: random.Rng) -> List<Mission> {
+  random_fleet(period, edit rng)
+    .map(flown => Mission { ..flown, offset_spread_mm: 0.0, noise_mm: 0.0 })
+}
+
+// The same measured months, with each mission launched in the first of its own. Those that start
+// together keep their order, and those that never measure are left out.
+fn relaunched(fleet: [Mission]) -> List<Mission> {
+  started = fleet.filter_map(flown => {
+    from = try flown.flight.months().first_where(month => flown.is_measuring(month))
+    Mission {
+      ..flown,
+      flight: Span { from, to: flown.flight.to },
+      outages: flown.outages.filter(outage => outage.from > from),
+    }
+  })
+
+  started.sorted_by(flown => flown.flight.from)
+}
+
+test "a late start gives the same heights as a later launch or as outages" (seed: Int) {
+  var rng = random.new(seed)
+  period = each(crowded_year(), span("2000-01", "2004-12"))
+  fleet = noiseless_fleet(period, edit rng)
+  sea = List.filled_by(period.size(), _ => 20.0 * rng.normal())
+  expect observe(fleet, period.months(), sea, first_trial()).map(seen => seen.height)
+    == observe(relaunched(fleet), period.months(), sea, first_trial()).map(seen => seen.height)
+}
+
 test "outages put no step in the record if each mission starts beside an older one" (seed: Int) {
   var rng = random.new(seed)
-  period = span("2000-01", "2004-12")
-  months = period.months()
-  var fleet = List<Mission>()
-  for flown in random_fleet(period, edit rng) {
-    start = months.first_where(month => flown.is_measuring(month)) else continue
-    if fleet.is_empty() or fleet.any(older => older.is_measuring(start)) {
-      fleet.push(Mission { ..flown, offset_spread_mm: 0.0, noise_mm: 0.0 })
+  period = each(crowded_year(), span("2000-01", "2004-12"))
+  drawn = noiseless_fleet(period, edit rng)
+  var tied = List<Mission>()
+  for flown in relaunched(drawn) {
+    if tied.is_empty() or tied.any(older => older.is_measuring(flown.flight.from)) {
+      tied.push(flown)
     }
   }
 
-  sea = List.filled_by(60, _ => 20.0 * rng.normal())
-  for at, seen in observe(fleet, months, sea, first_trial()) {
-    if seen.height is some(height) { expect (height - sea[at]).is_near(fleet[0].offset_mm, 1e-9) }
+  fleet = drawn.filter(flown => tied.any(kept => kept.name == flown.name))
+  sea = List.filled_by(period.size(), _ => 20.0 * rng.normal())
+  for at, seen in observe(fleet, period.months(), sea, first_trial()) {
+    if seen.height is some(height) { expect (height - sea[at]).is_near(tied[0].offset_mm, 1e-9) }
   }
 }
