@@ -1,14 +1,6 @@
 # Notes
 
 ## Open questions
-- **Should any overlap tie two missions?** Today a mission is tied only by months that it has already
-  shared with one that launched before it. So a mission that first measures while no older one does
-  puts its whole offset into the record, even if a newer, tied one is measuring beside it, and it
-  spoils the newer ones' corrections. The thresholds allow for the step, but detection suffers. In
-  the example, give beta an outage from 2002-01 to 2002-08 in place of its own, and add a mission
-  from 2002-03 to 2006-12 with beta's spread and noise: `high` is then "not within 50 years". Write
-  the same months as a launch in 2002-09, and it needs 22. The alternative is to solve for all the
-  offsets afresh at each length, so that `observe`'s one record would no longer be what each fit sees.
 - **Do eruptions belong in the trials that set the thresholds?** The spec says that those trials
   contain no acceleration, and an eruption bends the sea's curve. So they're left out. An eruption
   can therefore hide acceleration or be mistaken for it, and the report gives the true acceleration
@@ -36,6 +28,10 @@
    counted. On average they raise no more false alarms than were asked for.
 6. The result for a record's length uses nothing that was measured later.
 7. The same study and seed always give the same numbers.
+8. Given the same readings, a month's height is the same whether a late start is written as a later
+   launch or as outages, so long as missions that start measuring together keep their order.
+9. With no noise, if every mission but the oldest first measures beside an older one, the record is
+   the true sea plus the oldest one's offset, whatever the outages.
 
 ## Other rules
 - A record runs from the first launch to the end of the last flight, and gaps count toward its
@@ -43,7 +39,9 @@
 - Only whole years are reported, and a length with fewer than three measured months is left out.
   `detect` refuses a record that has no length left, and it and `observe` refuse a study with no
   missions.
-- Of two missions that launch in one month, the one that's listed first counts as older.
+- An outage after a mission's first measured month doesn't change its age, and a mission that never
+  measures plays no part in the joining. Age decides only the joining: the `missions` cell, the
+  columns and the random draws follow the list.
 - A flight has to lie inside the period, and an outage inside its flight. An eruption or a heating
   point may lie outside the period, and counts as far as it reaches into it.
 - A row shows the state at its month's end, and the month's mean forcing. Expansion and melt are

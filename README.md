@@ -58,10 +58,11 @@ optional. An unknown field, or a number far outside what's physical, is refused 
   knows nothing of freezing, boiling or a sea that runs dry.
 - **Height** is the layers' expansion, plus each group's melt, plus what the land has lost.
   `total_without_eruptions_mm` is for comparison, and isn't a contribution.
-- **The record** takes each month from the earliest-launched mission that's measuring. A successor is
-  corrected by its mean difference from the record in the earlier months that it shared with an
-  older mission. Until it has one, its offset stays in, and overlapping a newer mission doesn't
-  help. So begin a flight with its first measured month, and not with an outage (see NOTES.md).
+- **The record** takes each month from the oldest mission that's measuring. The older of two is the
+  one whose first measured month is earlier, or if that's the same month, the one that's listed
+  first. So a late start can be written as a later launch or as outages. A mission is corrected by
+  its mean difference from the record in the earlier months that it shared with an older one. Until
+  it has such a month its offset stays in, and no month is revised afterwards.
 - **Detection** fits a parabola to the record's first 1, 2, 3… years, and asks whether the
   acceleration is above that length's threshold, by more than rounding the heights could explain.
   Thresholds come from separate trials that have the same swings, missions and gaps, but no
@@ -83,7 +84,8 @@ A proof here is about the runs that finish. None says that a run can't stop with
 - A month has a reading from each mission that's in flight and not in an outage, and from no other.
   The record is empty exactly when there's none, and the fits are given just those gaps, for the
   true acceleration too. The readings' values, and the fit's arithmetic, are only tested.
-- In joining a month's readings, the oldest one less its correction is taken, however many there
+- Missions are ranked by their first measured months, and then by their places in the list. In
+  joining a month's readings, the oldest mission's less its correction is taken, however many there
   are, and each newer one is compared with that. That the correction is the mean over the shared
   months, and that the result goes unchanged into the record and the fit, is only tested.
 - Thresholds come from as many trials as were asked for, each drawn for that purpose, on a sea
@@ -113,6 +115,8 @@ did.
 - The statistics and independence of the swings and errors, and the fit, against exact arithmetic.
 - The ties between missions, and all of `detect`'s findings, against slow, plain versions on
   generated studies with overlaps, outages and gaps.
+- A late start gives the same heights as a later launch or as outages. With no noise, missions that
+  each start beside an older one give the true sea plus the oldest one's offset.
 - False alarms come at the asked rate, and detection rates match theory for white noise.
 - A steady or slowing rise is detected no more often than a still sea, even with no noise at all.
 - Stopping a generated study early changes none of the lengths that it has reached.

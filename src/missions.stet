@@ -39,6 +39,64 @@ pub fn Mission.is_measuring(self, month: YearMonth) -> Bool {
   @flight.has(month) and not @outages.any(outage => outage.has(month))
 }
 
+// This is none if outages fill the whole flight.
+fn Mission.first_measured(self) -> YearMonth? {
+  claim if result is some(first) { @is_measuring(first) }
+  claim every month: YearMonth {
+    if @is_measuring(month) { result is some(first) and first <= month }
+  }
+
+  var month = @flight.from
+  while not @is_measuring(month) {
+    invariant every earlier: YearMonth {
+      if earlier < month { not @is_measuring(earlier) }
+    }
+
+    if month >= @flight.to { return none }
+    month = month.plus_months(1) else panic("the flight has a later month")
+  }
+
+  month
+}
+
+// The places in the list of the missions that ever measure, from the oldest to the newest.
+pub fn by_age(missions: [Mission]) -> List<Size> {
+  claim is_by_age(result, missions)
+
+  var starts = List<(YearMonth, Size)>()
+  for at, mission in missions {
+    invariant every start in starts {
+      start.1 < at and missions[start.1].first_measured() == start.0
+    }
+
+    invariant every done in 0..at {
+      if missions[done].first_measured() is some(first) { starts.has((first, done)) }
+    }
+
+    invariant every j in 0..starts.size {
+      every i in 0..j { starts[i].1 < starts[j].1 }
+    }
+
+    if mission.first_measured() is some(first) { starts.push((first, at)) }
+  }
+
+  starts.sorted().map(((_, at)) => at)
+}
+
+// It leaves out no mission that measures. The older of two is the one that measures first, or if
+// they start together, the one that's listed first.
+pub spec fn is_by_age(order: [Size], missions: [Mission]) -> Bool {
+  (every at in order { at < missions.size })
+    and (every at, mission in missions { order.has(at) or mission.first_measured() is none })
+    and every newer in 0..order.size {
+      every older in 0..newer {
+        missions[order[older]].first_measured() is some(one)
+          and missions[order[newer]].first_measured() is some(other)
+          and (one < other or (one == other and order[older] < order[newer]))
+      }
+    }
+}
+
 // A mission's instrument in one trial.
 pub type Instrument { pub readonly offset_mm: F64, noise_mm: F64, rng: Rng }
 

@@ -18,11 +18,15 @@ pub fn observe(
   claim result.size == months.size
   claim every at in 0..months.size { follows_schedule(result[at], fleet, months[at]) }
 
+  // Every month is joined by the missions' ages, and not by their places in the list.
+  claim before splice(_, _, order) { missions.is_by_age(order, fleet) }
+
+  by_age = missions.by_age(fleet)
   var instruments = missions.instruments(fleet, trial), ties = List.filled(fleet.size, Tie {})
   var observations = List<Observation>()
   for at, month in months {
     readings = read_all(fleet, edit instruments, month, sea[at])
-    height = splice(edit ties, readings)
+    height = splice(edit ties, readings, by_age)
     observations.push(Observation { readings, height })
   }
 
@@ -66,20 +70,23 @@ fn Tie.correction(self) -> F64 {
 
 // The oldest mission that's measuring supplies the month's height, and the newer ones are compared
 // with it. So a height never depends on a later month, and cutting the record short changes none.
-fn splice(edit ties: [Tie], readings: [F64?]) -> F64? {
+fn splice(edit ties: [Tie], readings: [F64?], by_age: [Size]) -> F64? {
   proved require ties.size == readings.size
+  proved require every rank, at in by_age { at < readings.size and not by_age[..rank].has(at) }
+  proved require every at, slot in readings { slot is none or by_age.has(at) }
 
   claim (result is none) == every slot in readings { slot is none }
 
   // However many are measuring, the height is the oldest one's reading, less its correction.
-  claim if readings.find_where(slot => slot is not none) is some(oldest) {
-    readings[oldest] is some(reading)
-      and identical(result, some(reading - (old ties)[oldest].correction()))
+  claim every rank, at in by_age {
+    if readings[at] is some(reading) and not has_reading(readings, by_age[..rank]) {
+      identical(result, some(reading - (old ties)[at].correction()))
+    }
   }
 
   // Each of the newer ones has the month added to its tie, and no other tie changes.
-  claim every at in 0..readings.size {
-    if readings[at] is some(reading) and any older in 0..at { readings[older] is not none } {
+  claim every rank, at in by_age {
+    if readings[at] is some(reading) and has_reading(readings, by_age[..rank]) {
       result is some(height)
         and ties[at].months == (old ties)[at].months + 1
         and identical(ties[at].excess_mm, (old ties)[at].excess_mm + (reading - height))
@@ -88,9 +95,32 @@ fn splice(edit ties: [Tie], readings: [F64?]) -> F64? {
     }
   }
 
+  claim every at in 0..readings.size { by_age.has(at) or identical(ties[at], (old ties)[at]) }
+
   var height: F64? = none
-  for at, slot in readings {
-    reading = slot else continue
+  for done, at in by_age {
+    invariant (height is not none) == has_reading(readings, by_age[..done])
+    invariant every rank, seen in by_age[..done] {
+      if readings[seen] is some(reading) and not has_reading(readings, by_age[..rank]) {
+        identical(height, some(reading - (old ties)[seen].correction()))
+      }
+    }
+
+    invariant every rank, seen in by_age[..done] {
+      if readings[seen] is some(reading) and has_reading(readings, by_age[..rank]) {
+        height is some(known)
+          and ties[seen].months == (old ties)[seen].months + 1
+          and identical(ties[seen].excess_mm, (old ties)[seen].excess_mm + (reading - known))
+      } else {
+        identical(ties[seen], (old ties)[seen])
+      }
+    }
+
+    invariant every other in 0..readings.size {
+      by_age[..done].has(other) or identical(ties[other], (old ties)[other])
+    }
+
+    reading = readings[at] else continue
     if height is some(known) {
       ties[at].excess_mm += reading - known
       ties[at].months += 1
@@ -100,4 +130,8 @@ fn splice(edit ties: [Tie], readings: [F64?]) -> F64? {
   }
 
   height
+}
+
+spec fn has_reading(readings: [F64?], among: [Size]) -> Bool {
+  any at in among { at < readings.size and readings[at] is not none }
 }

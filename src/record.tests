@@ -50,11 +50,21 @@ test "a newer mission fills an outage for as long as it flies" {
   expect errors([old_one, mission("2000-02", "2000-04", 30.0)]) == [2.0, 2.0, 2.0, 2.0, none, 2.0]
 }
 
-// This test and the next show the first of NOTES.md's open questions.
-test "an older mission that starts late isn't tied to a newer one, and spoils its correction" {
+test "a mission that starts late is tied to one that's listed after it" {
   late = Mission { ..mission("2000-02", "2000-05", 30.0), outages: [span("2000-02", "2000-03")] }
   fleet = [mission("2000-01", "2000-03", 2.0), late, mission("2000-02", "2000-06", -7.0)]
-  expect errors(fleet) == [2.0, 2.0, 2.0, 30.0, 30.0, 16.0]
+  expect errors(fleet) == [2.0, 2.0, 2.0, 2.0, 2.0, 2.0]
+}
+
+test "of two that start measuring together, the one that's listed first is older" {
+  late = Mission { ..mission("2000-01", "2000-04", 30.0), outages: [span("2000-01", "2000-02")] }
+  expect errors([late, mission("2000-03", "2000-06", -7.0)]) == [none, none, 30.0, 30.0, 30.0, 30.0]
+}
+
+test "a mission that never measures plays no part" {
+  dud = Mission { ..mission("2000-01", "2000-06", 500.0), outages: [span("2000-01", "2000-06")] }
+  fleet = [dud, mission("2000-02", "2000-03", 2.0), mission("2000-03", "2000-05", 30.0)]
+  expect errors(fleet) == [none, 2.0, 2.0, 2.0, 2.0, none]
 }
 
 test "a mission that starts in an older one's outage keeps its offset in those months" {
@@ -64,10 +74,10 @@ test "a mission that starts in an older one's outage keeps its offset in those m
 
 test "a successor is corrected by its mean excess over the shared months" {
   var ties = [Tie {}, Tie {}]
-  expect splice(edit ties, [10.0, 13.0]) == 10.0
-  expect splice(edit ties, [20.0, 27.0]) == 20.0
-  expect splice(edit ties, [none, 40.0]) == 35.0
-  expect splice(edit ties, [none, 50.0]) == 45.0
+  expect splice(edit ties, [10.0, 13.0], [0, 1]) == 10.0
+  expect splice(edit ties, [20.0, 27.0], [0, 1]) == 20.0
+  expect splice(edit ties, [none, 40.0], [0, 1]) == 35.0
+  expect splice(edit ties, [none, 50.0], [0, 1]) == 45.0
 }
 
 test "an offset is drawn once in a trial, and noise every month" {
