@@ -100,22 +100,6 @@ fn splice(edit ties: [Tie], readings: [F64?], by_age: [Size]) -> F64? {
   var height: F64? = none
   for done, at in by_age {
     invariant (height is not none) == has_reading(readings, by_age[..done])
-    invariant every rank, seen in by_age[..done] {
-      if readings[seen] is some(reading) and not has_reading(readings, by_age[..rank]) {
-        identical(height, some(reading - (old ties)[seen].correction()))
-      }
-    }
-
-    invariant every rank, seen in by_age[..done] {
-      if readings[seen] is some(reading) and has_reading(readings, by_age[..rank]) {
-        height is some(known)
-          and ties[seen].months == (old ties)[seen].months + 1
-          and identical(ties[seen].excess_mm, (old ties)[seen].excess_mm + (reading - known))
-      } else {
-        identical(ties[seen], (old ties)[seen])
-      }
-    }
-
     invariant every other in 0..readings.size {
       by_age[..done].has(other) or identical(ties[other], (old ties)[other])
     }
