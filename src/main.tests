@@ -207,3 +207,47 @@ test "a late start puts no step in any of detect's trials" with scenarios {
     ]
   })
 }
+
+test "budget prints a faint cooling as a zero with no sign" with scenarios {
+  input = small
+    .replace("2000-03", "2000-02")
+    .replace(`"feedback_w_per_m2_k": 0`, `"feedback_w_per_m2_k": 1.2`)
+    .replace("2e-4}", `2e-4}, {"thickness_m": 3000, "expansion_per_k": 1e-4}`)
+    .replace(`"w_per_m2": 2`, `"w_per_m2": -0.1`)
+
+  with_tool(() => {
+    expect run_command("budget -", input: input).stdout.lines()[1..] == [
+      "2000-01,-0.100000,0.000000,-0.001763,0.000000,-262980,-5562,-257418,0,0,0.000000,0.000000,0.000000,0.000000",
+      "2000-02,-0.100000,0.000000,-0.003482,0.000000,-525960,-16550,-509410,0,0,0.000000,0.000000,0.000000,0.000000",
+    ]
+    expect not run_command("budget -", input: study.example).stdout.contains("-0.000000")
+  })
+}
+
+test "observe prints a tiny offset with no sign, and keeps the list's order" with scenarios {
+  input = calm_study(
+    `{"name": "a", "flight": {"from": "2000-01", "to": "2000-04"}, "offset_mm": 10,`
+      + ` "outages": [{"from": "2000-01", "to": "2000-02"}]},`
+      + `{"name": "b", "flight": {"from": "2000-02", "to": "2000-03"}, "offset_mm": -1e-07},`
+      + `{"name": "dud", "flight": {"from": "2000-02", "to": "2000-03"}, "offset_mm": 500,`
+      + ` "outages": [{"from": "2000-02", "to": "2000-03"}]},`
+      + `{"name": "c", "flight": {"from": "2000-05", "to": "2000-07"}, "offset_mm": 30,`
+      + ` "outages": [{"from": "2000-05", "to": "2000-05"}]},`
+      + `{"name": "d", "flight": {"from": "2000-06", "to": "2000-08"}, "offset_mm": -40}`
+  )
+
+  with_tool(() => {
+    expect run_command("observe -", input: input).stdout == """
+      month,missions,true_mm,record_mm,reading_a_mm,offset_a_mm,reading_b_mm,offset_b_mm,reading_dud_mm,offset_dud_mm,reading_c_mm,offset_c_mm,reading_d_mm,offset_d_mm
+      2000-01,,0.000000,,,,,,,,,,,
+      2000-02,b,0.000000,0.000000,,,0.000000,0.000000,,,,,,
+      2000-03,a+b,0.000000,0.000000,10.000000,10.000000,0.000000,0.000000,,,,,,
+      2000-04,a,0.000000,0.000000,10.000000,10.000000,,,,,,,,
+      2000-05,,0.000000,,,,,,,,,,,
+      2000-06,c+d,0.000000,30.000000,,,,,,,30.000000,30.000000,-40.000000,-40.000000
+      2000-07,c+d,0.000000,30.000000,,,,,,,30.000000,30.000000,-40.000000,-40.000000
+      2000-08,d,0.000000,30.000000,,,,,,,,,-40.000000,-40.000000
+
+      """
+  })
+}

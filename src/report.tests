@@ -67,3 +67,11 @@ test "a rate is a share of the counted trials, however many set the thresholds" 
   expect for_people(study, findings()).lines()[5].ends_with("5.0%  89.9%  100.0%")
   expect as_csv(study, findings()).lines()[1].ends_with(",3000,150,2699,0.899667")
 }
+
+test "a threshold has a minus sign only if it isn't printed as zero" {
+  found = Findings { ..findings(), thresholds: [-0.000000499, -0.000000501] }
+  expect for_people(study_of(3000), found).lines()[5..7] == [
+    "    1               12          0.000000          5.0%  89.9%  100.0%",
+    "    2               20         -0.000001          4.7%  90.0%    1.0%",
+  ]
+}
