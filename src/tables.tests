@@ -1,8 +1,10 @@
 // These tests read the printed tables back, as a user would.
 import random
 import ./amounts { Mm }
+import ./detection { RecordTooShort }
 import ./helpers { Sheet, example, month, random_study, span }
 import ./planet { Planet }
+import ./report
 
 fn budget_of(study: Study) -> Sheet {
   Sheet(budget(study, study.scenarios[0], study.trial(:scenario, 1)))
@@ -185,5 +187,46 @@ test "without noise, the printed record keeps the first offset until a gap untie
     if names.is_empty() { continue }
     error = sheet.number(row, "record_mm") - sheet.number(row, "true_mm")
     expect error.is_near(if names == "epsilon" { after_gap } else { first }, 2e-6)
+  }
+}
+
+// Any study, with all its causes and errors scaled down until they straddle the last printed digit.
+fn faint_study(edit rng: random.Rng) -> Study {
+  var study = random_study(edit rng)
+  scale = [0.0, 1e-9, 1e-8, 1e-7, 1e-6][rng.below(5)]
+  study.planet.glaciers = []
+  for edit scenario in study.scenarios {
+    scenario.heating = [forcing.Point { month: study.period.from, w_per_m2: scale * rng.normal() }]
+  }
+
+  for edit eruption in study.eruptions { eruption.cooling_w_per_m2 *= scale }
+  for edit swing in study.land_water { swing.spread_mm *= scale }
+  study.missions = study.missions.map(flown => missions.Mission {
+    ..flown,
+    offset_mm: scale * flown.offset_mm,
+    offset_spread_mm: scale * flown.offset_spread_mm,
+    noise_mm: scale * flown.noise_mm,
+  })
+
+  study
+}
+
+test "no table or report has a zero with a minus sign" (seed: Int) {
+  var rng = random.new(seed)
+  study = faint_study(edit rng)
+  findings = detection.run(study) catch RecordTooShort(_) { return }
+  (scenario, drawn) = (study.scenarios[0], study.trial(:scenario, 1))
+  printed = [
+    contributions(study, scenario, drawn),
+    budget(study, scenario, drawn),
+    observations(study, scenario, drawn),
+    report.for_people(study, findings),
+    report.as_csv(study, findings),
+  ]
+
+  for text in printed {
+    for cell in text.split_in(ascii_set(", %\n")) {
+      if cell.to_float() == 0.0 { expect not cell.starts_with("-") }
+    }
   }
 }
