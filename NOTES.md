@@ -57,5 +57,6 @@
   expansion and one for each glacier group. Over n months with no gap, that's about 0.004 / n²
   mm/yr² for each nanometre, and never under 1e-9. A true acceleration that small may be rounding.
 - The report rounds percentages down.
+- In every table and report, a number that's printed as zero has no minus sign.
 - Names can't be blank, repeat within their list, or hold a + or a control character.
 - A study is refused if its threshold trials are too few for its false alarm rate: 5% needs 19.

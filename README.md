@@ -121,6 +121,7 @@ did.
 - A steady or slowing rise is detected no more often than a still sea, even with no noise at all.
 - Stopping a generated study early changes none of the lengths that it has reached.
 - A seed repeats its results, and the example gives the figures above.
+- No table or report prints a zero with a minus sign.
 - Refusals and exit codes.
 
 The time that `detect` takes grows with months × trials × the number of missions, outages and swings,

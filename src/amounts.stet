@@ -18,7 +18,20 @@ pub fn mm(height: F64) -> Mm {
 
 pub fn float_mm(height: Mm) -> F64 { F64(height.units) / 1e6 }
 
+// A float as every table and report prints it: to six places, with no sign if it shows as zero.
+pub fn fixed(number: F64) -> Text {
+  text = number.to_fixed(6)
+  if text == "-0.000000" { "0.000000" } else { text }
+}
+
 expect mm(-1.2345678) == -1.234568
 expect float_mm(2.5) == 2.5
 expect mm(1e13) fails TooLarge {}
 expect joules(F64.nan()) fails TooLarge {}
+
+test fixed {
+  -0.0     => "0.000000"
+  -4.99e-7 => "0.000000"
+  -5.01e-7 => "-0.000001"
+  -10.0    => "-10.000000"
+}

@@ -1,6 +1,7 @@
 // Words the findings, for people or as CSV.
 import csv
 import unicode
+import ./amounts { fixed }
 import ./detection { Findings }
 import ./fit
 import ./study { Plan, Study }
@@ -34,7 +35,7 @@ fn rates_table(plan: Plan, findings: Findings) -> Text {
   var rows: List<List<Text>> = [headings]
   for at, length in findings.lengths {
     var row: List<Text> = ["{length.years}", "{length.measured_months}"]
-    row.push(fit.float(findings.thresholds[at]).to_fixed(6))
+    row.push(fixed(fit.float(findings.thresholds[at])))
     row.push(percentage(findings.false_alarms[at], plan))
     for outcome in findings.outcomes { row.push(percentage(outcome.detections[at], plan)) }
     rows.push(row)
@@ -116,7 +117,7 @@ pub fn as_csv(study: Study, findings: Findings) -> Text {
         "{trials}",
         "{findings.false_alarms[at]}",
         "{outcome.detections[at]}",
-        (F64(outcome.detections[at]) / F64(trials)).to_fixed(6),
+        fixed(F64(outcome.detections[at]) / F64(trials)),
       ])
     }
   }

@@ -1,14 +1,12 @@
 // The tables that have a row for each month, as CSV. Each draws only for the trial that it's given.
 import csv
-import ./amounts
+import ./amounts { fixed }
 import ./forcing { Scenario }
 import ./history { Causes }
 import ./missions
 import ./record
 import ./study { Study }
 import ./trial { Trial }
-
-fn fixed(number: F64) -> Text { number.to_fixed(6) }
 
 fn fixed_or_empty(number: F64?) -> Text { number.map(known => fixed(known)) else "" }
 
