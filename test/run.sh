@@ -104,6 +104,10 @@ expect_text err 'no such file or folder'
 if [ -w /dev/full ]; then
   expect_exit 3 sh -c '"$PROGRAM" history study.json > /dev/full'
   expect_text err 'the output is incomplete'
+  expect_exit 3 sh -c '"$PROGRAM" --help > /dev/full'
+  expect_text err 'the output is incomplete'
+  expect_exit 3 sh -c '"$PROGRAM" detect --help > /dev/full'
+  expect_text err 'the output is incomplete'
 fi
 
 expect_exit 0 "$PROGRAM" --help
