@@ -100,14 +100,24 @@ expect_text err 'its results are too large to count'
 expect_exit 2 "$PROGRAM" budget missing
 expect_text err 'no such file or folder'
 
-# A table that's cut short mustn't pass for a whole one.
+# Output that's cut short mustn't pass for whole, whatever asked for it.
+expect_lost() {
+  expect_exit 3 sh -c '"$PROGRAM" "$@" > /dev/full' sh "$@"
+  expect_text err 'the output is incomplete'
+}
+
 if [ -w /dev/full ]; then
-  expect_exit 3 sh -c '"$PROGRAM" history study.json > /dev/full'
-  expect_text err 'the output is incomplete'
-  expect_exit 3 sh -c '"$PROGRAM" --help > /dev/full'
-  expect_text err 'the output is incomplete'
-  expect_exit 3 sh -c '"$PROGRAM" detect --help > /dev/full'
-  expect_text err 'the output is incomplete'
+  for request in --help -h help example; do expect_lost "$request"; done
+
+  # The commands are taken from the help, so that a new one is tried too.
+  commands=$("$PROGRAM" --help | sed -n 's/^  \([a-z][a-z]*\) .*/\1/p')
+  [ "$(echo "$commands" | wc -l)" -ge 5 ]
+  for command in $commands; do
+    expect_lost "$command" --help
+    expect_lost "$command" -h
+    expect_lost help "$command"
+    [ "$command" = example ] || expect_lost "$command" study.json
+  done
 fi
 
 expect_exit 0 "$PROGRAM" --help
