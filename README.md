@@ -15,8 +15,8 @@ finds how long their record must run to show acceleration beneath the natural wo
 `history`, `budget` and `observe` print CSV with a row for each month. They show trial 1 of the first
 scenario unless you choose another, and those are the very trials that `detect` counts. A study
 named `-` is read from standard input. The exit code is 1 for a bad study, 2 for a bad command line
-or an unreadable file, and 3 if a table or report couldn't be written. It's 141 if the output's
-reader goes away, as after `| head`.
+or an unreadable file, and 3 if the output couldn't be written, even if it's only the help. It's 141
+if the output's reader goes away, as after `| head`.
 
 Here's part of `detect` on the example. Its last mission follows a gap, in year 38, so nothing ties
 down that mission's offset, and the longer record is for a while the worse one.

@@ -75,8 +75,21 @@ fn report_error(exit_code: u8, message: Str) -> u8 {
   io.report(exit_code, "searise: {system.unquoted_line(message)}")
 }
 
+// All of standard output goes through here, so that losing any of it has one exit code.
+fn print(output: Str) -> u8 {
+  io.with_stdout(add => add(output)) catch e {
+    return report_error(3, "the output is incomplete: {e}")
+  }
+
+  0
+}
+
 fn main() -> u8 {
-  command = cli.read<Command>("searise") catch e { return cli.report(e) }
+  command = cli.read<Command>("searise", prints_help: false) catch e {
+    if e.reason is not :help { return cli.report(e) }
+    return print(e.help.map(line => "{line}\n").join(""))
+  }
+
   output = output_of(command) catch failure {
     return match failure {
       json.Error(e) => report_error(1, "invalid study: {e}")
@@ -89,9 +102,5 @@ fn main() -> u8 {
     }
   }
 
-  io.with_stdout(add => add(output)) catch e {
-    return report_error(3, "the output is incomplete: {e}")
-  }
-
-  0
+  print(output)
 }

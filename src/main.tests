@@ -130,9 +130,22 @@ test "each kind of mistake has its message and exit code" with scenarios {
   })
 }
 
+test "help is printed whole, and is no error" with scenarios {
+  with_tool(() => {
+    stdout = """
+      usage: searise detect [options] STUDY
+      report how often acceleration is detected
+        --csv  print CSV, with counts and true accelerations
+        -h, --help
+
+      """
+    expect run_command("detect --help") == CommandResult { stdout }
+  })
+}
+
 test "a reader that goes away ends the tool with 141" with scenarios {
   with_tool(() => {
-    process = start_command("budget small.json")
+    process = start_command(each("budget small.json", "--help"))
     process.close_output()
     expect process.wait_for_exit(1m) == 141
   })
