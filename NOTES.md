@@ -11,9 +11,6 @@
   allow for an `offset_mm` that no overlap removes. Use `offset_spread_mm` for an offset that the
   analyst doesn't know. A fixed offset after a gap can make a threshold negative, so that a record
   which appears to slow counts as a detection.
-- **Should the numbers of trials have a cap?** The spec gives none, so a count with a few zeros too
-  many runs for days or fills memory, with no warning. On the example, each million
-  `threshold_trials` takes about 20 s and 500 MB.
 - **Should a field that has no effect be refused?** The bottom layer's `mixing_cm2_per_s`, and the
   `period_months` of a swing with no memory, are accepted and change nothing.
 
@@ -60,3 +57,5 @@
 - In every table and report, a number that's printed as zero has no minus sign.
 - Names can't be blank, repeat within their list, or hold a + or a control character.
 - A study is refused if its threshold trials are too few for its false alarm rate: 5% needs 19.
+- Every command that reads a study refuses one with over 1,000,000 `trials` or `threshold_trials`,
+  even a command that runs no trials. `--trial` can be higher than either.

@@ -49,7 +49,7 @@ optional. An unknown field, or a number far outside what's physical, is refused 
 | *eruptions* | Each has a month, and a cooling_w_per_m2 that fades exponentially over *decay_months* (12). |
 | *land_water* | Random swings, which add up. Each has a standard deviation spread_mm, fades over memory_months, and may tend to recur every *period_months*. |
 | *missions* | In order of launch, each with a name, a flight span and *outages*. Its calibration offset is *offset_mm*, plus a draw for each trial with deviation *offset_spread_mm*. Each month adds noise with deviation *noise_mm*. All three are 0 by default. |
-| *detection* | *trials* (2000), *threshold_trials* (2000), *false_alarm_percent* (5) and *target_percent* (90). |
+| *detection* | *trials* (2000), *threshold_trials* (2000), *false_alarm_percent* (5) and *target_percent* (90). Each number of trials may be at most 1,000,000. |
 | *seed* | Decides all that's random (1). |
 
 ## The method

@@ -264,3 +264,31 @@ test "observe prints a tiny offset with no sign, and keeps the list's order" wit
       """
   })
 }
+
+const brief_mission =
+  `{"name": "a", "flight": {"from": "2000-01", "to": "2000-02"}, "offset_mm": 5}`
+
+test "every command that reads a study refuses more than a million trials" with scenarios {
+  field = each("trials", "threshold_trials")
+  input = calm_study(brief_mission, plan: "\{\"{field}\": 1000001}")
+  with_tool(() => {
+    for command in ["history", "budget", "observe", "detect"] {
+      expect run_command("{command} -", input: input) == CommandResult {
+        exit_code: 1,
+        stderr: "searise: invalid study: \"detection.{field}\": must be from 1 to 1000000\n",
+      }
+    }
+  })
+}
+
+test "--trial can go past the cap on a study's trials" with scenarios {
+  input = calm_study(brief_mission, plan: `{"trials": 1000000, "threshold_trials": 1000000}`)
+  with_tool(() => {
+    expect run_command("observe - --trial 1000001", input: input).stdout == """
+      month,missions,true_mm,record_mm,reading_a_mm,offset_a_mm
+      2000-01,a,0.000000,5.000000,5.000000,5.000000
+      2000-02,a,0.000000,5.000000,5.000000,5.000000
+
+      """
+  })
+}

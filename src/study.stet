@@ -15,10 +15,13 @@ pub type Scenarios = List<Scenario>
   where it.size > 0, "needs at least one scenario",
     are_distinct(it.map(scenario => scenario.name)), "has two scenarios with one name"
 
+// The cap keeps a few zeros too many from running for days or filling memory.
+pub type TrialCount = Int where 1 <= it <= 1_000_000, "must be from 1 to 1000000"
+
 // How acceleration is to be looked for.
 pub data Plan is Json {
-  trials: trial.Number = 2000,  // for each scenario, and again to count false alarms
-  threshold_trials: trial.Number = 2000,
+  trials: TrialCount = 2000,  // for each scenario, and again to count false alarms
+  threshold_trials: TrialCount = 2000,
   false_alarm_percent: Percent = 5,
   target_percent: Percent = 90,  // the detection rate that makes a record long enough
 }
@@ -37,7 +40,17 @@ pub data Study is Json {
 } where missions.all(mission => period.encloses(mission.flight)), "has a mission outside its period"
 
 // A misspelled field is refused, since skipping it would quietly change the results.
-pub fn parse(source: [u8]) -> Study { json.decode_strict<Study>(source, accepts_non_finite: false) }
+pub fn parse(source: [u8]) -> Study {
+  json.decode_strict<Study>(source, accepts_non_finite: false) catch e {
+    // A count that's too long for an Int never reaches TrialCount's rule, which names the cap.
+    is_count = e.path is "detection.trials" | "detection.threshold_trials"
+    if is_count and "{e.reason}" == "is out of range" {
+      fail json.Error { ..e, reason: "must be from 1 to 1000000" }
+    }
+
+    fail e
+  }
+}
 
 pub fn Study.trial(self, purpose: trial.Purpose, number: trial.Number) -> Trial {
   Trial { seed: @seed, purpose, number }

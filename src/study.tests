@@ -43,6 +43,16 @@ test "a flight may fill its period and an outage its flight, but not a month mor
   expect complaint(`"2003-11"`, `"2001-12"`) == `"missions[1]": has an outage outside its flight`
 }
 
+test "there may be a million trials of each kind, and no more" {
+  field = each("trials", "threshold_trials")
+  given = "\"{field}\": 2000"
+  expect complaint(given, "\"{field}\": 1000000") == "nothing"
+  for count in ["0", "1000001", "72057594037927937", "100000000000000000000"] {
+    expect complaint(given, "\"{field}\": {count}")
+      == "\"detection.{field}\": must be from 1 to 1000000"
+  }
+}
+
 test "two missions may launch in one month" {
   expect complaint(`"from": "2002-01"`, `"from": "1993-01"`) == "nothing"
 }

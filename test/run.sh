@@ -70,6 +70,23 @@ done
 expect_exit 0 "$PROGRAM" detect long.json --csv
 [ "$(wc -l < out)" -eq 30001 ]
 
+# The most trials that are allowed, on a record of one year.
+cat > many.json <<'STUDY'
+{
+  "period": {"from": "2000-01", "to": "2000-12"},
+  "planet": {
+    "feedback_w_per_m2_k": 1.2,
+    "ocean": {"mixing_cm2_per_s": 1, "layers": [{"thickness_m": 50, "expansion_per_k": 2e-4}]}
+  },
+  "scenarios": [{"name": "calm", "heating": [{"month": "2000-01", "w_per_m2": 0}]}],
+  "missions": [{"name": "a", "flight": {"from": "2000-01", "to": "2000-12"}, "noise_mm": 1}],
+  "detection": {"trials": 1000000, "threshold_trials": 1000000}
+}
+STUDY
+expect_exit 0 "$PROGRAM" detect many.json
+expect_text out 'Each rate is from 1,000,000 trials'
+expect_text out 'come from 1,000,000 other trials'
+
 sed 's/"ice_mm": 400/"ice_mm": -1/' study.json > bad.json
 expect_exit 1 "$PROGRAM" detect bad.json
 expect_text err 'planet.glaciers[0].ice_mm'
