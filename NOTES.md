@@ -1,19 +1,5 @@
 # Notes
 
-## Open questions
-- **Do eruptions belong in the trials that set the thresholds?** The spec says that those trials
-  contain no acceleration, and an eruption bends the sea's curve. So they're left out. An eruption
-  can therefore hide acceleration or be mistaken for it, and the report gives the true acceleration
-  both with and without eruptions. With the example's swings and missions, no heating and no ice,
-  its last eruption moved to 1997-06 is detected as acceleration in 80% of trials at 21 years.
-- **Is a slowing rise an acceleration?** Here it isn't: only a fit above its threshold is detected.
-- **Should the thresholds know about a fixed offset?** Their trials fly the same missions, so they
-  allow for an `offset_mm` that no overlap removes. Use `offset_spread_mm` for an offset that the
-  analyst doesn't know. A fixed offset after a gap can make a threshold negative, so that a record
-  which appears to slow counts as a detection.
-- **Should a field that has no effect be refused?** The bottom layer's `mixing_cm2_per_s`, and the
-  `period_months` of a swing with no memory, are accepted and change nothing.
-
 ## Rules that must always hold
 1. No heat appears or vanishes. What came in, less what was radiated, is in the ocean or melted ice.
 2. No water appears or vanishes. What the glaciers and the land lose, the ocean gains, and no
@@ -48,6 +34,10 @@
   334 kJ per kilogram. Every month is a twelfth of 365.25 days.
 - Trial N has the same swings and errors in every scenario, so that scenarios compare fairly. Adding
   a swing or a mission redraws those that are listed after it.
+- Eruptions stay out of the trials that set the thresholds.
+- Only a rise that speeds up is looked for: a fit has to be above its threshold, and one that's far
+  below it is no detection.
+- Threshold trials fly the same missions as the others, fixed offsets included.
 - The true acceleration is what the same fit finds in the measured months, with no swings or errors.
 - Accelerations are rounded to 1e-9 mm/yr², and a tie with the threshold isn't a detection. A trial
   also ties if it passes by no more than the sea's rounding could cause, at a nanometre for the
@@ -56,6 +46,8 @@
 - The report rounds percentages down.
 - In every table and report, a number that's printed as zero has no minus sign.
 - Names can't be blank, repeat within their list, or hold a + or a control character.
+- A field that happens to have no effect is accepted, such as the bottom layer's `mixing_cm2_per_s`,
+  or the `period_months` of a swing with no memory.
 - A study is refused if its threshold trials are too few for its false alarm rate: 5% needs 19.
 - Every command that reads a study refuses one with over 1,000,000 `trials` or `threshold_trials`,
   even a command that runs no trials. `--trial` can be higher than either.

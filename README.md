@@ -67,7 +67,16 @@ optional. An unknown field, or a number far outside what's physical, is refused 
   acceleration is above that length's threshold, by more than rounding the heights could explain.
   Thresholds come from separate trials that have the same swings, missions and gaps, but no
   acceleration. A third set, again with none, gives the false alarm rate, which is for one look at
-  one length.
+  one length. Only a rise that speeds up is looked for.
+
+**An eruption can hide acceleration, or be detected as it.** It bends the sea's curve, and it's left
+out of the trials that set the thresholds. `detect --csv` gives the true acceleration both with and
+without eruptions.
+
+**`offset_mm` is an offset that the analyst knows,** since the threshold trials fly the same
+missions, fixed offsets included. One that no overlap removes can make a threshold negative, so that
+a record which appears to slow counts as a detection. Use `offset_spread_mm` for an offset that the
+analyst doesn't know.
 
 ## How sure it is
 A proof here is about the runs that finish. None says that a run can't stop with an error.

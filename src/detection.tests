@@ -255,6 +255,20 @@ test "a perfect mission detects no acceleration in a steady rise" {
   expect run(steady_study(each(1.0, 1.5, 3.0))).outcomes[0].detections == List.filled(12, Size(0))
 }
 
+test "thresholds allow for a fixed offset after a gap, even if that makes them negative" {
+  study = Study {
+    ..steady_study(0.0),
+    missions: [
+      Mission { name: "a", flight: span("2000-01", "2009-12") },
+      Mission { name: "b", flight: span("2011-01", "2011-12"), offset_mm: -30.0 },
+    ],
+  }
+
+  findings = run(study)
+  expect findings.thresholds[10] == 0 and findings.thresholds[11] < 0
+  expect findings.outcomes[0].detections.sum() == 0
+}
+
 // Level heating can only slow the rise or keep it steady, in an ocean that swells alike at every
 // depth, or in one layer with no feedback beside glaciers that have had a year to catch up.
 fn planet_that_never_speeds_up(edit rng: Rng) -> planet.Planet {

@@ -53,6 +53,11 @@ test "there may be a million trials of each kind, and no more" {
   }
 }
 
+test "a field that has no effect is accepted" {
+  expect complaint(`"thickness_m": 1700`, `"thickness_m": 1700, "mixing_cm2_per_s": 3`) == "nothing"
+  expect complaint(`"memory_months": 18`, `"memory_months": 0`) == "nothing"
+}
+
 test "two missions may launch in one month" {
   expect complaint(`"from": "2002-01"`, `"from": "1993-01"`) == "nothing"
 }
