@@ -136,4 +136,4 @@ did.
 The time that `detect` takes grows with months × trials × the number of missions, outages and swings,
 and its memory with years × `threshold_trials`. The example takes 0.2 s on four cores, and stretched
 to 10,000 years it takes 30 s and 300 MB. One mission of 800 years takes 1 s, or 13 s with an outage
-in every year.
+in every year. With a million trials of each kind, the example takes 100 s and 500 MB.
