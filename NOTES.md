@@ -1,5 +1,10 @@
 # Notes
 
+## Open questions
+- Where should a record begin if `from` falls in a gap between flights? A mission counts as kept
+  unless it's in `leave_out`, even if its flight ends before `from`. So the record begins at `from`,
+  and the rest of the gap counts toward its length. It could begin at the next launch instead.
+
 ## Rules that must always hold
 1. No heat appears or vanishes. What came in, less what was radiated, is in the ocean or melted ice.
 2. No water appears or vanishes. What the glaciers and the land lose, the ocean gains, and no
@@ -9,19 +14,31 @@
    is left empty, and is never filled in.
 5. Thresholds come only from trials with no acceleration, and those are never the trials that are
    counted. On average they raise no more false alarms than were asked for.
-6. The result for a record's length uses nothing that was measured later.
+6. In every analysis, the result for a record's length uses nothing that was measured later, and no
+   gap is filled.
 7. The same study and seed always give the same numbers.
 8. Given the same readings, a month's height is the same whether a late start is written as a later
    launch or as outages, so long as missions that start measuring together keep their order.
 9. With no noise, if every mission but the oldest first measures beside an older one, the record is
    the true sea plus the oldest one's offset, whatever the outages.
+10. With `fit_offsets`, no mission's offset, fixed or drawn, changes any result, apart from rounding.
+11. Every analysis works on the same trials, with the readings that `observe` prints. Adding,
+    removing or reordering analyses changes no other analysis's results.
+12. Under no analysis is a steady rise detected more often than a still sea.
 
 ## Other rules
 - A record runs from the first launch to the end of the last flight, and gaps count toward its
-  length. `observe` prints just those months.
+  length. `observe` prints just those months. An analysis's record runs from the first launch that
+  it keeps, or from `from` if that's later, to the end of the last flight that it keeps.
 - Only whole years are reported, and a length with fewer than three measured months is left out.
-  `detect` refuses a record that has no length left, and it and `observe` refuse a study with no
-  missions.
+  With `fit_offsets`, the three have to be in one chain. `detect` refuses a record that has no
+  length left, and it and `observe` refuse a study with no missions.
+- An analysis with no length isn't a bad study, even if it leaves out every mission or begins after
+  the last flight. Only `compare` and `detect` for that analysis refuse it, by name and before they
+  run any trials. Plain `detect` names no analysis.
+- `from` may lie outside the period, and `leave_out` may name a mission twice.
+- In an analysis, a mission's age counts from its first reading that isn't ignored. So the missions
+  that are measuring in the month of `from` are ranked by the list.
 - An outage after a mission's first measured month doesn't change its age, and a mission that never
   measures plays no part in the joining. Age decides only the joining: the `missions` cell, the
   columns and the random draws follow the list.
@@ -34,15 +51,17 @@
   334 kJ per kilogram. Every month is a twelfth of 365.25 days.
 - Trial N has the same swings and errors in every scenario, so that scenarios compare fairly. Adding
   a swing or a mission redraws those that are listed after it.
-- Eruptions stay out of the trials that set the thresholds.
+- Eruptions stay out of the trials that set the thresholds, so removing them changes no threshold.
 - Only a rise that speeds up is looked for: a fit has to be above its threshold, and one that's far
   below it is no detection.
 - Threshold trials fly the same missions as the others, fixed offsets included.
-- The true acceleration is what the same fit finds in the measured months, with no swings or errors.
+- The true acceleration is what the analysis's own fit finds in its measured months, with no swings
+  or errors, and with nothing removed.
 - Accelerations are rounded to 1e-9 mm/yr², and a tie with the threshold isn't a detection. A trial
   also ties if it passes by no more than the sea's rounding could cause, at a nanometre for the
   expansion and one for each glacier group. Over n months with no gap, that's about 0.004 / n²
   mm/yr² for each nanometre, and never under 1e-9. A true acceleration that small may be rounding.
+  With `fit_offsets` it's more if there are several chains, since each has its own level.
 - The report rounds percentages down.
 - In every table and report, a number that's printed as zero has no minus sign.
 - Names can't be blank, repeat within their list, or hold a + or a control character.
