@@ -200,7 +200,7 @@ fn Survey.measured_accelerations(self, sea: [Mm], trial: Trial) -> List<Accelera
   claim before Trial.generator(owner, _, _) { owner == trial }
 
   // The study's missions measure the given sea, less what's on land in the same month, and no more.
-  claim before record.observe(fleet, months, measured, _) {
+  claim before record.measure(fleet, months, measured, _) {
     fleet == @study.missions
       and months == @months
       and last land.stored returned on_land
@@ -215,9 +215,8 @@ fn Survey.measured_accelerations(self, sea: [Mm], trial: Trial) -> List<Accelera
   whole_period = land.stored(@study.land_water, @study.period.size(), trial)
   stored = @study.in_record(whole_period)
   heights = List.filled_by(sea.size, at => amounts.float_mm(sea[at] - stored[at]))
-  fit.accelerations(
-    record.observe(@study.missions, @months, heights, trial).map(seen => seen.height)
-  )
+  by_month = record.measure(@study.missions, @months, heights, trial)
+  fit.accelerations(record.join(@study.missions, @months, by_month))
 }
 
 // What the same fit finds in the same months, with no swings, offsets or noise.

@@ -3,8 +3,10 @@ import time { YearMonth }
 import ./missions { Instrument, Mission }
 import ./trial { Trial }
 
-// One month, in millimetres. There's a place in `readings` for each mission.
-pub data Observation { readings: List<F64?>, height: F64? }
+// One month's readings, in millimetres. There's a place for each mission.
+pub type Readings = List<F64?>
+
+pub data Observation { readings: Readings, height: F64? }
 
 // `sea` has the true height in each of `months`.
 pub fn observe(
@@ -18,19 +20,56 @@ pub fn observe(
   claim result.size == months.size
   claim every at in 0..months.size { follows_schedule(result[at], fleet, months[at]) }
 
+  by_month = measure(fleet, months, sea, trial)
+  heights = join(fleet, months, by_month)
+  var observations = List<Observation>()
+  for at, readings in take by_month {
+    observations.push(Observation { readings, height: heights[at] })
+  }
+
+  observations
+}
+
+// The missions' readings in each of `months`, where `sea` has the true heights.
+pub fn measure(fleet: [Mission], months: [YearMonth], sea: [F64], trial: Trial) -> List<Readings> {
+  require sea.size == months.size
+
+  claim are_scheduled(result, fleet, months)
+
+  var instruments = missions.instruments(fleet, trial), by_month = List<Readings>()
+  for at, month in months {
+    by_month.push(read_all(fleet, edit instruments, month, sea[at]))
+  }
+
+  by_month
+}
+
+// The record's height in each of `months`.
+pub fn join(fleet: [Mission], months: [YearMonth], by_month: [Readings]) -> List<F64?> {
+  proved require are_scheduled(by_month, fleet, months)
+
+  // A month is empty exactly when no mission is measuring.
+  claim result.size == months.size
+  claim every at, month in months {
+    (result[at] is none) == every mission in fleet { not mission.is_measuring(month) }
+  }
+
   // Every month is joined by the missions' ages, and not by their places in the list.
   claim before splice(_, _, order) { missions.is_by_age(order, fleet) }
 
   by_age = missions.by_age(fleet)
-  var instruments = missions.instruments(fleet, trial), ties = List.filled(fleet.size, Tie {})
-  var observations = List<Observation>()
-  for at, month in months {
-    readings = read_all(fleet, edit instruments, month, sea[at])
-    height = splice(edit ties, readings, by_age)
-    observations.push(Observation { readings, height })
-  }
+  var ties = List.filled(fleet.size, Tie {}), heights = List<F64?>()
+  for at in 0..months.size { heights.push(splice(edit ties, by_month[at], by_age)) }
+  heights
+}
 
-  observations
+// Each month has a reading from each mission that's measuring, and from no other.
+pub spec fn are_scheduled(by_month: [Readings], fleet: [Mission], months: [YearMonth]) -> Bool {
+  by_month.size == months.size and every at, readings in by_month {
+    readings.size == fleet.size and every place, slot in readings {
+      (slot is not none) == fleet[place].is_measuring(months[at])
+    }
+  }
 }
 
 // The month has a reading from each mission that's measuring and from no other, and it has a height
@@ -48,7 +87,7 @@ fn read_all(
   edit instruments: [Instrument],
   month: YearMonth,
   sea_mm: F64,
-) -> List<F64?> {
+) -> Readings {
   claim result.size == fleet.size
   claim every at in 0..fleet.size { (result[at] is not none) == fleet[at].is_measuring(month) }
 
