@@ -2,10 +2,13 @@
 import parallel
 import time { YearMonth }
 import ./amounts { Mm }
+import ./analysis { Analysis, standard }
+import ./basics { Span }
 import ./fit { Acceleration, Length, Margin }
 import ./forcing { Scenario }
 import ./history { Causes }
 import ./land
+import ./missions { Mission }
 import ./record
 import ./study { Study }
 import ./threshold
@@ -13,6 +16,7 @@ import ./trial { Purpose, Trial }
 
 // Each list of numbers here and in an Outcome has one for each of `lengths`.
 pub data Findings {
+  record_from: YearMonth,
   lengths: List<Length>,
   thresholds: List<Acceleration>,
   false_alarms: List<Size>,
@@ -28,7 +32,7 @@ pub data Outcome {
 
 pub data RecordTooShort {}
 
-pub fn run(study: Study) -> Findings uses nothing {
+pub fn run(study: Study, analysis: Analysis = standard) -> Findings uses nothing {
   // Every count is against the thresholds that were set, and those are the ones that are reported.
   claim before Survey.count_detections(_, _, _, limits) {
     last Survey.thresholds returned set and limits == set
@@ -43,7 +47,7 @@ pub fn run(study: Study) -> Findings uses nothing {
     last Survey.new returned made and result.lengths == made.lengths
   }
 
-  survey = Survey(study)
+  survey = Survey(study, analysis)
   thresholds = survey.thresholds()
   false_alarms = survey.count_detections(survey.still_sea(), :false_alarm, thresholds)
   outcomes = study.scenarios.map(scenario => {
@@ -58,33 +62,50 @@ pub fn run(study: Study) -> Findings uses nothing {
     }
   })
 
-  Findings { lengths: survey.lengths, thresholds, false_alarms, outcomes }
+  Findings {
+    record_from: survey.span.from,
+    lengths: survey.lengths,
+    thresholds,
+    false_alarms,
+    outcomes,
+  }
 }
 
-// A scenario's sea level in each month of the record, before the land's swings. They don't affect
-// the heat or the ice, so one run of the planet serves every trial.
+// Whether `run` would have anything to report. This runs no trials.
+pub fn has_length(study: Study, analysis: Analysis) -> Bool {
+  _ = Survey(study, analysis) catch _ { return false }
+  true
+}
+
+// A scenario's sea level in each month of the study's record, before the land's swings. They don't
+// affect the heat or the ice, so one run of the planet serves every trial.
 fn driven_sea(study: Study, scenario: Scenario, has_eruptions: Bool) -> List<Mm> {
   stored_on_land = List.filled(study.period.size(), Mm.units(0))
   rises = history.rises(study, Causes { scenario, has_eruptions, stored_on_land })
   study.in_record(rises).map(rise => rise.total)
 }
 
-// What all of a study's trials share.
+// What all of one analysis's trials share.
 type Survey {
   study: read Study,
+  analysis: read Analysis,
+  flown_months: List<YearMonth>,  // the study's whole record, over which every trial is flown
+  span: Span,                     // the part of it that's the analysis's record
   months: List<YearMonth>,
+  fleet: List<Mission>,  // the missions as the analysis sees them
   is_measured: List<Bool>,
   lengths: List<Length>,
   margins: List<Margin>,  // how far the rounding of a scenario's sea could move each length's fit
 }
   // Its months are the record's, and its lengths are all that those months allow.
-  claim @study.record_span() returns span and @months == span.months()
+  claim @study.record_span() returns flown and @flown_months == flown.months()
+  claim @analysis.record_span(@study.missions) == @span and @months == @span.months()
   claim @lengths == fit.lengths(@is_measured)
 
-  // A month counts as measured exactly when some mission is measuring.
+  // A month counts as measured exactly when it has a reading that isn't ignored.
   claim @is_measured.size == @months.size
   claim every at, month in @months {
-    @is_measured[at] == any mission in @study.missions { mission.is_measuring(month) }
+    @is_measured[at] == any mission in @study.missions { @analysis.has_reading(mission, month) }
   }
 
 // These heights fill no gap, and leave out no month that's measured.
@@ -93,19 +114,29 @@ spec fn Survey.has_same_gaps(self, heights: [F64?]) -> Bool {
     and every at, height in heights { (height is not none) == @is_measured[at] }
 }
 
-fn Survey.new(study: Study) -> Survey {
-  months = study.record_span().months()
-  is_measured = months.map(month => study.missions.any(mission => mission.is_measuring(month)))
+fn Survey.new(study: Study, analysis: Analysis = standard) -> Survey {
+  flown_months = study.record_span().months()
+  span = analysis.record_span(study.missions) else fail RecordTooShort {}
+  months = span.months()
+  fleet = study.missions.map(mission => analysis.view_of(mission))
+  is_measured = months.map(month => fleet.any(mission => mission.is_measuring(month)))
   lengths = fit.lengths(is_measured)
   if lengths.is_empty() { fail RecordTooShort {} }
   Survey {
     study,
+    analysis,
+    flown_months,
+    span,
     months,
+    fleet,
     is_measured,
     lengths,
     margins: fit.margins(is_measured, rounding_mm(study)),
   }
 }
+
+// How many of the flown months come before the analysis's record.
+fn Survey.skipped(self) -> Size { @flown_months[0].months_until(@span.from) }
 
 // The expansion and each group's melt are rounded to the nanometre, which bends even a steady rise.
 // A still sea has none of that, so the thresholds don't allow for it. Each part is given a whole
@@ -115,9 +146,9 @@ fn rounding_mm(study: Study) -> F64 { 1e-6 * F64(1 + study.planet.glaciers.size)
 // The sea with no acceleration. It stands for any steady rise, since adding one changes neither
 // the missions' ties nor a fitted acceleration.
 fn Survey.still_sea(self) -> List<Mm> {
-  claim result.size == @months.size and is_still(result)
+  claim result.size == @flown_months.size and is_still(result)
 
-  List.filled(@months.size, Mm.units(0))
+  List.filled(@flown_months.size, Mm.units(0))
 }
 
 spec fn is_still(sea: [Mm]) -> Bool {
@@ -191,7 +222,7 @@ fn Survey.count_detections(
   )
 }
 
-// One trial: the land swings, the missions measure, and their record is fitted.
+// One trial: the land swings, the missions measure, and their readings are analysed.
 fn Survey.measured_accelerations(self, sea: [Mm], trial: Trial) -> List<Acceleration> {
   // Whoever calls this, only a scenario's trial can have a sea that rises.
   proved require trial.purpose is :scenario or is_still(sea)
@@ -202,7 +233,7 @@ fn Survey.measured_accelerations(self, sea: [Mm], trial: Trial) -> List<Accelera
   // The study's missions measure the given sea, less what's on land in the same month, and no more.
   claim before record.measure(fleet, months, measured, _) {
     fleet == @study.missions
-      and months == @months
+      and months == @flown_months
       and last land.stored returned on_land
       and @study.in_record(on_land) returns in_record
       and every at, height in measured {
@@ -215,17 +246,19 @@ fn Survey.measured_accelerations(self, sea: [Mm], trial: Trial) -> List<Accelera
   whole_period = land.stored(@study.land_water, @study.period.size(), trial)
   stored = @study.in_record(whole_period)
   heights = List.filled_by(sea.size, at => amounts.float_mm(sea[at] - stored[at]))
-  by_month = record.measure(@study.missions, @months, heights, trial)
-  fit.accelerations(record.join(@study.missions, @months, by_month))
+  var flown = record.measure(@study.missions, @flown_months, heights, trial)
+  @analysis.prepare(@study.missions, edit flown)
+  fit.accelerations(record.join(@fleet, @months, flown[@skipped()..][..@months.size]))
 }
 
 // What the same fit finds in the same months, with no swings, offsets or noise.
 fn Survey.true_accelerations(self, sea: [Mm]) -> List<Acceleration> {
-  require sea.size == @months.size
+  require sea.size == @flown_months.size
 
   claim before fit.accelerations(fitted) { @has_same_gaps(fitted) }
 
-  fit.accelerations(List.filled_by(sea.size, at => {
-    if @is_measured[at] { some(amounts.float_mm(sea[at])) } else { none }
+  heights = sea[@skipped()..][..@months.size].map(height => amounts.float_mm(height))
+  fit.accelerations(List.filled_by(heights.size, at => {
+    if @is_measured[at] { some(heights[at]) } else { none }
   }))
 }

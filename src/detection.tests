@@ -1,7 +1,7 @@
 import random { Rng }
 import ./basics { Span }
 import ./glaciers { Group }
-import ./helpers { Sheet, example, month, random_part, random_study, span }
+import ./helpers { Sheet, example, month, random_analysis, random_part, random_study, span }
 import ./plain
 import ./missions { Mission }
 import ./ocean { Layer, Ocean }
@@ -151,10 +151,12 @@ test "stopping any study early changes nothing about the lengths that it has rea
   var rng = random.new(seed)
   study = random_study(edit rng)
   stopped = study.until(random_part(study.record_span(), edit rng).to)
-  early = run(stopped) catch RecordTooShort(_) { return }
-  whole = run(study)
+  chosen = each(standard, random_analysis(study, edit rng))
+  early = run(stopped, chosen) catch RecordTooShort(_) { return }
+  whole = run(study, chosen)
   reached = early.lengths.size
   expect early == Findings {
+    record_from: whole.record_from,
     lengths: whole.lengths[..reached],
     thresholds: whole.thresholds[..reached],
     false_alarms: whole.false_alarms[..reached],
@@ -307,8 +309,9 @@ test "a sea that never speeds up is detected no more often than a still one" (se
     noise_mm: scale * flown.noise_mm,
   })
 
-  findings = run(study) catch RecordTooShort(_) { return }
-  survey = Survey(study)
+  chosen = each(standard, random_analysis(study, edit rng))
+  findings = run(study, chosen) catch RecordTooShort(_) { return }
+  survey = Survey(study, chosen)
   when_still = List.filled_by(study.detection.trials, at => {
     survey.measured_accelerations(survey.still_sea(), study.trial(:scenario, at + 1))
   })
@@ -326,4 +329,31 @@ test "a perfect mission detects even a faint acceleration, at every length" {
   outcome = run(study).outcomes[0]
   expect outcome.true_accelerations.all(found => found < 0.0002)
   expect outcome.detections == List.filled(12, Size(20))
+}
+
+test "any analysis's findings match the plain version's" (seed: Int) {
+  var rng = random.new(seed)
+  study = random_study(edit rng)
+  chosen = random_analysis(study, edit rng)
+  expected = plain.findings(study, chosen)
+  expect has_length(study, chosen) == (expected is not none)
+  expect (some(run(study, chosen)) catch RecordTooShort(_) { none }) == expected
+}
+
+test "a record that's cut to begin in a gap counts the rest of the gap" {
+  findings = run(short_study(1, 19), Analysis { name: "late", from: month("2001-03") })
+  expect findings.record_from == month("2001-03")
+  expect findings.lengths.map(length => length.measured_months) == [8, 20, 32]
+}
+
+test "listing other analyses, in any order, changes nothing about this one" (seed: Int) {
+  var rng = random.new(seed)
+  study = random_study(edit rng)
+  var listed =
+    List.filled_by(3, at => Analysis { ..random_analysis(study, edit rng), name: "{at}" })
+  chosen = ([standard] + listed)[rng.below(4)]
+  alone = run(study, chosen) catch RecordTooShort(_) { return }
+  rng.shuffle(edit listed)
+  crowded = Study { ..study, analyses: listed }
+  expect run(crowded, crowded.analysis(chosen.name)) == alone
 }

@@ -2,6 +2,7 @@
 import csv
 import random { Rng }
 import time { YearMonth }
+import ./analysis { Analysis }
 import ./basics { Span }
 import ./missions { Mission }
 import ./threshold
@@ -61,6 +62,16 @@ pub fn random_study(edit rng: Rng) -> Study {
       false_alarm_percent: threshold.Percent.units(rng.between(100_000, 900_000)),
     },
     seed: rng.between(-1000, 1000),
+  }
+}
+
+// It may leave out any of the missions, and begin before the period, in a gap or after the end.
+pub fn random_analysis(drawn: Study, edit rng: Rng) -> Analysis {
+  from = random_part(span("1991-01", "2000-06"), edit rng).from
+  Analysis {
+    name: "drawn",
+    leave_out: drawn.missions.filter(_ => rng.below(4) == 0).map(mission => mission.name),
+    from: if rng.below(2) == 0 { from } else { none },
   }
 }
 

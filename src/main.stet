@@ -4,11 +4,12 @@ import io
 import json
 import system
 import ./amounts { TooLarge }
+import ./analysis { Analysis }
 import ./detection { RecordTooShort }
 import ./forcing { Scenario }
 import ./history { Causes }
 import ./report
-import ./study { NoMissions, NoSuchScenario, Study }
+import ./study { NoMissions, NoSuchAnalysis, NoSuchScenario, Study }
 import ./tables
 import ./trial { Trial }
 
@@ -19,19 +20,20 @@ type Command =
   | history(study: cli.FileOrDash, Choice)  // print each month's contributions to the rise, as CSV
   | budget(study: cli.FileOrDash, Choice)   // print each month's heat and water budgets, as CSV
   | observe(study: cli.FileOrDash, Choice)  // print what the missions measure each month, as CSV
-  | detect(study: cli.FileOrDash, Layout)   // report how often acceleration is detected
+  | detect(study: cli.FileOrDash, Request)  // report how often acceleration is detected
 
 data Choice {
   scenario: Text?,          // which scenario (default: the study's first)
   trial: trial.Number = 1,  // which draw of the random swings and errors
 }
 
-data Layout {
-  csv: Bool,  // print CSV, with counts and true accelerations
+data Request {
+  analysis: Text?,  // which analysis (default: standard)
+  csv: Bool,        // print CSV, with counts and true accelerations
 }
 
 Command is cli.Cli
-Layout is cli.Cli
+Request is cli.Cli { analysis as "--analysis NAME" }
 Choice is cli.Cli { scenario as "--scenario NAME" }
 
 fn load(file: cli.FileOrDash) -> Study { study.parse(io.reader_or_stdin(file.path()).read_all()) }
@@ -43,6 +45,28 @@ fn monthly<E>(
 ) -> Text {
   loaded = load(file)
   format(loaded, loaded.scenario(choice.scenario), loaded.trial(:scenario, choice.trial))
+}
+
+data NoLength { analysis: Text }
+
+fn check_length(loaded: Study, chosen: Analysis) {
+  if not detection.has_length(loaded, chosen) { fail NoLength { analysis: chosen.name } }
+}
+
+fn detect(loaded: Study, request: Request) -> Text {
+  var chosen = copy analysis.standard, heading = ""
+  if request.analysis is some(name) {
+    chosen = loaded.analysis(name)
+    check_length(loaded, chosen)
+    heading = "Analysis: {name}\n"
+  }
+
+  findings = detection.run(loaded, chosen)
+  if request.csv {
+    report.as_csv(loaded, findings)
+  } else {
+    heading + report.for_people(loaded, findings)
+  }
 }
 
 // It's the chosen one of the trials that `detect` counts for a scenario.
@@ -63,13 +87,11 @@ fn output_of(command: Command) -> Text uses files.read, Stdin {
     :history(file, choice) => monthly(file, choice, tables.contributions)
     :budget(file, choice) => monthly(file, choice, tables.budget)
     :observe(file, choice) => monthly(file, choice, tables.observations)
-    :detect(file, layout) => {
-      loaded = load(file)
-      findings = detection.run(loaded)
-      if layout.csv { report.as_csv(loaded, findings) } else { report.for_people(loaded, findings) }
-    }
+    :detect(file, request) => detect(load(file), request)
   }
 }
+
+const too_short = "the record needs a whole year, and three measured months"
 
 fn report_error(exit_code: u8, message: Str) -> u8 {
   io.report(exit_code, "searise: {system.unquoted_line(message)}")
@@ -95,10 +117,11 @@ fn main() -> u8 {
       json.Error(e) => report_error(1, "invalid study: {e}")
       TooLarge(_) => report_error(1, "invalid study: its results are too large to count")
       NoMissions(_) => report_error(1, "the study has no missions")
-      RecordTooShort(_) =>
-        report_error(1, "the record needs a whole year, and three measured months")
+      RecordTooShort(_) => report_error(1, too_short)
+      NoLength(e) => report_error(1, "the analysis {e.analysis} has no length: {too_short}")
       io.Error(e) => report_error(2, "{e}")
       NoSuchScenario(e) => report_error(2, "no scenario is named {e.name}. There's {e.choices}")
+      NoSuchAnalysis(e) => report_error(2, "no analysis is named {e.name}. There's {e.choices}")
     }
   }
 

@@ -135,7 +135,8 @@ test "help is printed whole, and is no error" with scenarios {
     stdout = """
       usage: searise detect [options] STUDY
       report how often acceleration is detected
-        --csv  print CSV, with counts and true accelerations
+        --analysis NAME  which analysis (default: standard)
+        --csv            print CSV, with counts and true accelerations
         -h, --help
 
       """
@@ -290,5 +291,117 @@ test "--trial can go past the cap on a study's trials" with scenarios {
       2000-02,a,0.000000,5.000000,5.000000,5.000000
 
       """
+  })
+}
+
+// A study from 2000-01 to `last`, of a one-layer ocean, with few trials. `rest` has its other
+// fields.
+fn one_layer_study(last: Str, rest: Str) -> Text {
+  """
+    \{
+      "period": \{"from": "2000-01", "to": "{last}"},
+      "planet": \{
+        "feedback_w_per_m2_k": 1.2,
+        "ocean": \{"mixing_cm2_per_s": 1, "layers": [\{"thickness_m": 50, "expansion_per_k": 2e-4}]}
+      },
+      "detection": \{"trials": 20, "threshold_trials": 19},
+      {rest}
+    }
+    """
+}
+
+const calm = `{"name": "calm", "heating": [{"month": "2000-01", "w_per_m2": 0}]}`
+
+const ramp = `{"name": "ramp", "heating":`
+  + ` [{"month": "2000-01", "w_per_m2": 0}, {"month": "2004-01", "w_per_m2": 8}]}`
+
+test "an analysis ignores readings in its ages, ties and lengths" with scenarios {
+  input = one_layer_study(
+    "2003-12",
+    """
+      "scenarios": [{ramp}],
+      "missions": [
+        \{"name": "a", "flight": \{"from": "2000-01", "to": "2001-02"}, "offset_mm": 4,
+          "outages": [\{"from": "2000-06", "to": "2000-09"}]},
+        \{"name": "b", "flight": \{"from": "2000-03", "to": "2001-10"}, "offset_mm": 75},
+        \{"name": "c", "flight": \{"from": "2001-09", "to": "2003-12"}, "offset_mm": -20},
+        \{"name": "d", "flight": \{"from": "2002-01", "to": "2002-09"}, "offset_mm": 60}
+      ],
+      "analyses": [\{"name": "late", "from": "2000-07", "leave_out": ["c"]}]
+      """,
+  )
+
+  with_tool(() => {
+    expect run_command("detect - --analysis late --csv", input: input).stdout == """
+      scenario,years,months_measured,true_mm_per_yr2,true_without_eruptions_mm_per_yr2,threshold_mm_per_yr2,trials,false_alarms,detections,detection_rate
+      ramp,1,12,3.320156931,3.320156931,0.000000000,20,0,20,1.000000
+      ramp,2,22,2.937143084,2.937143084,-19.364533883,20,0,20,1.000000
+
+      """
+    expect run_command("detect - --analysis late", input: input).stdout == """
+      Analysis: late
+      How often acceleration is detected in a record that begins in 2000-07
+      Each rate is from 20 trials. The thresholds allow 5% false alarms,
+      and come from 19 other trials with no acceleration.
+
+      years  months measured  threshold mm/yr²  false alarms    ramp
+          1               12          0.000000          0.0%  100.0%
+          2               22        -19.364534          0.0%  100.0%
+
+      Record needed for the rate to reach 90%:
+        ramp: 1 year
+
+      """
+  })
+}
+
+// One mission measures a calm sea for one year.
+fn year_with(analyses: Str) -> Text {
+  one_layer_study(
+    "2000-12",
+    """
+      "scenarios": [{calm}],
+      "missions": [\{"name": "a", "flight": \{"from": "2000-01", "to": "2000-12"}}],
+      "analyses": [{analyses}]
+      """,
+  )
+}
+
+test "standard can be named, and an unknown analysis gets the choices" with scenarios {
+  input = year_with(`{"name": "refit"}`)
+  with_tool(() => {
+    expect run_command("detect - --analysis standard", input: input).stdout
+      == "Analysis: standard\n" + run_command("detect -", input: input).stdout
+    expect run_command("detect - --analysis nonesuch", input: input) == CommandResult {
+      exit_code: 2,
+      stderr: "searise: no analysis is named nonesuch. There's standard, refit\n",
+    }
+  })
+}
+
+test "leaving out an unknown mission makes a bad study for every command" with scenarios {
+  input = year_with(`{"name": "fewer", "leave_out": ["zeta"]}`)
+  with_tool(() => {
+    for command in ["history", "budget", "observe", "detect"] {
+      expect run_command("{command} -", input: input) == CommandResult {
+        exit_code: 1,
+        stderr: "searise: invalid study: \"analyses[0].leave_out\": no mission is named zeta\n",
+      }
+    }
+  })
+}
+
+test "an analysis with no length is refused by name, and spoils no other" with scenarios {
+  cause = each(`"from": "2000-02"`, `"from": "2001-01"`, `"leave_out": ["a"]`)
+  input = year_with(`{"name": "refit"}, {"name": "latecomer", ` + cause + "}")
+  with_tool(() => {
+    expect run_command("detect - --analysis latecomer", input: input) == CommandResult {
+      exit_code: 1,
+      stderr: "searise: the analysis latecomer has no length: {too_short}\n",
+    }
+
+    for command in ["observe -", "detect -", "detect - --analysis refit"] {
+      expect run_command(command, input: input).exit_code == 0
+    }
   })
 }

@@ -4,18 +4,20 @@
 // together.
 import time { YearMonth }
 import ./amounts { Mm }
+import ./analysis { Analysis, standard }
 import ./detection { Findings, Outcome }
 import ./fit { Acceleration, Length }
 import ./forcing { Scenario }
 import ./history { Causes }
 import ./land
-import ./record
+import ./missions { Mission }
+import ./record { Readings }
 import ./study { Study }
 import ./trial { Purpose, Trial }
 
 // Returns none if the record is too short.
-pub fn findings(study: Study) -> Findings? {
-  plain = Plain(study)
+pub fn findings(study: Study, analysis: Analysis = standard) -> Findings? {
+  plain = Plain { study, analysis }
   lengths = plain.lengths()
   if lengths.is_empty() { return none }
 
@@ -23,11 +25,12 @@ pub fn findings(study: Study) -> Findings? {
   outcomes = study.scenarios.map(scenario => Outcome {
     scenario: scenario.name,
     true_accelerations: plain.truth(scenario),
-    without_eruptions: Plain(Study { ..study, eruptions: [] }).truth(scenario),
+    without_eruptions: Plain { study: Study { ..study, eruptions: [] }, analysis }.truth(scenario),
     detections: plain.counts(scenario, :scenario, thresholds),
   })
 
   Findings {
+    record_from: plain.months()[0],
     lengths,
     thresholds,
     false_alarms: plain.counts(none, :false_alarm, thresholds),
@@ -35,22 +38,31 @@ pub fn findings(study: Study) -> Findings? {
   }
 }
 
-// The record runs from the period's month `first` to its month `last`.
-type Plain { study: Study, first: Size, last: Size }
+type Plain { study: Study, analysis: Analysis }
 
-fn Plain.new(study: Study) -> Plain {
-  is_flown = study.period.months().map(month => study.missions.any(one => one.flight.has(month)))
-  Plain {
-    study,
-    first: is_flown.find(true) else panic("it has a mission"),
-    last: is_flown.find_last_where(flown => flown) else panic("it has a mission"),
-  }
+fn Plain.is_left_out(self, mission: Mission) -> Bool { @analysis.leave_out.has(mission.name) }
+
+fn Plain.months(self) -> List<YearMonth> {
+  kept = @study.missions.filter(mission => not @is_left_out(mission)).map(mission => mission.flight)
+  @study.period.months().filter(month => {
+    kept.any(flight => flight.from <= month)
+      and kept.any(flight => flight.to >= month)
+      and month >= (@analysis.from else month)
+  })
 }
 
-fn Plain.months(self) -> List<YearMonth> { @study.period.months()[@first..@last + 1] }
+// The record's readings. `reading_of` takes a month's place in the period, and a mission's in the
+// list.
+fn Plain.kept_readings(self, reading_of: fn(Size, Size) -> F64?) -> List<Readings> {
+  @months().map(month => List.filled_by(@study.missions.size, place => {
+    mission = @study.missions[place]
+    if @is_left_out(mission) or not mission.is_measuring(month) { return none }
+    reading_of(@study.period.from.months_until(month), place)
+  }))
+}
 
 fn Plain.is_measured(self) -> List<Bool> {
-  @months().map(month => @study.missions.any(mission => mission.is_measuring(month)))
+  @kept_readings((_, _) => some(0.0)).map(readings => readings.any(slot => slot is not none))
 }
 
 fn Plain.lengths(self) -> List<Length> {
@@ -63,7 +75,7 @@ fn Plain.lengths(self) -> List<Length> {
   whole_years.filter(length => length.measured_months >= 3)
 }
 
-// With no scenario, only the land moves the sea.
+// The sea in each month of the period. With no scenario, only the land moves the sea.
 fn Plain.sea(self, scenario: Scenario?, stored_on_land: List<Mm>) -> List<F64> {
   totals = match scenario {
     some(heated) => history.rises(@study, Causes {
@@ -74,10 +86,11 @@ fn Plain.sea(self, scenario: Scenario?, stored_on_land: List<Mm>) -> List<F64> {
     none => stored_on_land.map(stored => -stored)
   }
 
-  totals[@first..@last + 1].map(total => amounts.float_mm(total))
+  totals.map(total => amounts.float_mm(total))
 }
 
-fn Plain.fit_each_length(self, heights: [F64?]) -> List<Acceleration> {
+fn Plain.fit_each_length(self, by_month: [Readings]) -> List<Acceleration> {
+  heights = joined(by_month)
   @lengths().map(length => {
     fit.accelerations(heights[..12 * length.years]).last() else panic("it has three months")
   })
@@ -85,12 +98,7 @@ fn Plain.fit_each_length(self, heights: [F64?]) -> List<Acceleration> {
 
 fn Plain.truth(self, scenario: Scenario) -> List<Acceleration> {
   sea = @sea(scenario, List.filled(@study.period.size(), Mm.units(0)))
-  var heights = List<F64?>()
-  for at, measured in @is_measured() {
-    heights.push(if measured { sea[at] } else { none })
-  }
-
-  @fit_each_length(heights)
+  @fit_each_length(@kept_readings((at, _) => some(sea[at])))
 }
 
 // Each trial's accelerations, at each length.
@@ -103,9 +111,8 @@ fn Plain.trials(
   List.filled_by(count, at => {
     drawn = Trial { seed: @study.seed, purpose, number: at + 1 }
     sea = @sea(scenario, land.stored(@study.land_water, @study.period.size(), drawn))
-    @fit_each_length(
-      record.observe(@study.missions, @months(), sea, drawn).map(seen => seen.height)
-    )
+    seen = record.observe(@study.missions, @study.period.months(), sea, drawn)
+    @fit_each_length(@kept_readings((month, place) => seen[month].readings[place]))
   })
 }
 
@@ -129,4 +136,40 @@ fn Plain.counts(self, scenario: Scenario?, purpose: Purpose, limits: [Accelerati
   List.filled_by(limits.size, length => {
     by_trial.count(found => found[length] > limits[length] + margins[length])
   })
+}
+
+// Of the missions that read in the last of these months, the one that read first. If several did,
+// it's the one that's listed first.
+fn oldest_of(by_month: [List<F64?>]) -> Size? {
+  latest = try by_month.last()
+  for then in by_month {
+    for at, slot in then {
+      if slot is not none and latest[at] is not none { return at }
+    }
+  }
+
+  none
+}
+
+// README.md's rule for the record, worked out afresh for each month from all the earlier readings.
+pub fn joined(by_month: [List<F64?>]) -> List<F64?> {
+  var heights = List<F64?>()
+  for now, readings in by_month {
+    oldest = oldest_of(by_month[..now + 1]) else {
+      heights.push(none)
+      continue
+    }
+
+    var excesses = List<F64>()
+    for earlier, then in by_month[..now] {
+      if then[oldest] is some(reading) and oldest_of(by_month[..earlier + 1]) != oldest {
+        excesses.push(reading - (heights[earlier] else panic("a mission was measuring")))
+      }
+    }
+
+    correction = if excesses.is_empty() { 0.0 } else { excesses.sum() / F64(excesses.size) }
+    heights.push(readings[oldest].map(reading => reading - correction))
+  }
+
+  heights
 }

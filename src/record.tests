@@ -2,6 +2,7 @@ import math
 import random
 import ./basics { Span }
 import ./helpers { random_fleet, span }
+import ./plain
 
 fn mission(from: Str, to: Str, offset_mm: missions.Offset) -> Mission {
   Mission { name: "from {from}", flight: span(from, to), offset_mm }
@@ -119,48 +120,12 @@ test "cutting a record short changes none of its months" (
   expect observe(fleet, months[..cut], sea[..cut], first_trial()) == whole[..cut]
 }
 
-// Of the missions that read in the last of these months, the one that read first. If several did,
-// it's the one that's listed first.
-fn plain_oldest(by_month: [List<F64?>]) -> Size? {
-  latest = try by_month.last()
-  for then in by_month {
-    for at, slot in then {
-      if slot is not none and latest[at] is not none { return at }
-    }
-  }
-
-  none
-}
-
-// README.md's rule for the record, worked out afresh for each month from all the earlier readings.
-fn plain_record(by_month: [List<F64?>]) -> List<F64?> {
-  var heights = List<F64?>()
-  for now, readings in by_month {
-    oldest = plain_oldest(by_month[..now + 1]) else {
-      heights.push(none)
-      continue
-    }
-
-    var excesses = List<F64>()
-    for earlier, then in by_month[..now] {
-      if then[oldest] is some(reading) and plain_oldest(by_month[..earlier + 1]) != oldest {
-        excesses.push(reading - (heights[earlier] else panic("a mission was measuring")))
-      }
-    }
-
-    correction = if excesses.is_empty() { 0.0 } else { excesses.sum() / F64(excesses.size) }
-    heights.push(readings[oldest].map(reading => reading - correction))
-  }
-
-  heights
-}
-
 test "any fleet's record matches the plain rule" (seed: Int) {
   var rng = random.new(seed)
   period = each(crowded_year(), span("2000-01", "2004-12"))
   sea = List.filled_by(period.size(), _ => 20.0 * rng.normal())
   seen = observe(random_fleet(period, edit rng), period.months(), sea, first_trial())
-  expect seen.map(month => month.height) == plain_record(seen.map(month => month.readings))
+  expect seen.map(month => month.height) == plain.joined(seen.map(month => month.readings))
 }
 
 test "without noise, no offset puts a step in the record while flights overlap" (seed: Int) {

@@ -11,7 +11,7 @@ pub fn for_people(study: Study, findings: Findings) -> Text {
   plan = study.detection
   false_alarms = plain(plan.false_alarm_percent)
   var text = """
-    How often acceleration is detected in a record that begins in {study.record_span().from}
+    How often acceleration is detected in a record that begins in {findings.record_from}
     Each rate is from {plan.trials.with_noun("trial", "trials")}. The thresholds allow {false_alarms}% false alarms,
     and come from {plan.threshold_trials.with_noun("other trial", "other trials")} with no acceleration.
 

@@ -1,6 +1,6 @@
 import ./detection { Outcome }
 import ./fit { Length }
-import ./helpers { example }
+import ./helpers { example, month }
 
 fn study_of(trials: Size) -> Study { Study { ..example(), detection: Plan { trials } } }
 
@@ -13,6 +13,7 @@ fn findings() -> Findings {
   }
 
   Findings {
+    record_from: month("1993-01"),
     lengths: [Length { years: 1, measured_months: 12 }, Length { years: 2, measured_months: 20 }],
     thresholds: [1.5, 0.0625],
     false_alarms: [150, 141],

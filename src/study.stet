@@ -1,6 +1,7 @@
 // A study is all that the user supplies, as one JSON file.
 import json { Json }
 import time { YearMonth }
+import ./analysis { Analyses, Analysis, standard }
 import ./basics { Span, are_distinct, is_within }
 import ./forcing { Eruption, Scenario }
 import ./land { Swing }
@@ -36,12 +37,13 @@ pub data Study is Json {
   land_water: List<Swing> = [],
   missions: Missions = [],
   detection: Plan = Plan {},
+  analyses: Analyses = [],
   seed: Int = 1,
 } where missions.all(mission => period.encloses(mission.flight)), "has a mission outside its period"
 
 // A misspelled field is refused, since skipping it would quietly change the results.
 pub fn parse(source: [u8]) -> Study {
-  json.decode_strict<Study>(source, accepts_non_finite: false) catch e {
+  study = json.decode_strict<Study>(source, accepts_non_finite: false) catch e {
     // A count that's too long for an Int never reaches TrialCount's rule, which names the cap.
     is_count = e.path is "detection.trials" | "detection.threshold_trials"
     if is_count and "{e.reason}" == "is out of range" {
@@ -49,6 +51,25 @@ pub fn parse(source: [u8]) -> Study {
     }
 
     fail e
+  }
+
+  study.check_left_out()
+  study
+}
+
+// This isn't one of Study's rules, since their messages can't name the mission.
+fn Study.check_left_out(self) {
+  for at, listed in @analyses {
+    for name in listed.leave_out {
+      if not @missions.any(mission => mission.name == name) {
+        unknown = json.Error {
+          path: "analyses[{at}].leave_out",
+          reason: "no mission is named {name}",
+        }
+
+        fail unknown.with_logged_path("analyses[{at}].leave_out")
+      }
+    }
   }
 }
 
@@ -93,4 +114,14 @@ pub fn Study.scenario(self, name: Text?) -> Scenario {
   wanted = name else return @scenarios[0]
   @scenarios.first_where(scenario => scenario.name == wanted)
     else fail NoSuchScenario { name: wanted, choices: @scenarios.map(each => each.name).join(", ") }
+}
+
+pub fn Study.all_analyses(self) -> List<Analysis> { [standard] + @analyses }
+
+pub data NoSuchAnalysis { name: Text, choices: Text }
+
+pub fn Study.analysis(self, name: Str) -> Analysis {
+  all = @all_analyses()
+  all.first_where(each => each.name == name)
+    else fail NoSuchAnalysis { name, choices: all.map(each => each.name).join(", ") }
 }

@@ -106,3 +106,26 @@ test "a scenario is chosen only by its whole name" {
   expect parse(example).scenario("held").name == "held"
   expect parse(example).scenario(each("h", "", "Held", "held ")) fails NoSuchScenario { .. }
 }
+
+fn complaint_about(analyses: Str) -> Text {
+  mission = `{"name": "a", "flight": {"from": "2000-01", "to": "2000-03"}}`
+  fields = "\"missions\": [{mission}], \"analyses\": [{analyses}], \"scenarios\""
+  complaint(`"scenarios"`, fields, smallest)
+}
+
+test "a bad analysis is refused, with where and why" {
+  expect complaint_about(`{"name": "x"}, {"name": "x"}`)
+    == `"analyses": has two analyses with one name`
+  expect complaint_about(`{"name": "standard"}`)
+    == `"analyses": can't have another analysis named standard`
+  expect complaint_about(`{"name": "x+y"}`)
+    == `"analyses[0].name": can't be blank, or hold a + or a control character`
+  expect complaint_about(`{"name": "x"}, {"name": "y", "leave_out": ["a", "A"]}`)
+    == `"analyses[1].leave_out": no mission is named A`
+  expect complaint_about(`{"name": "x", "form": "2000-01"}`).ends_with("Did you mean from?")
+}
+
+test "an analysis may begin outside the period, or leave a mission out twice" {
+  expect complaint_about(`{"name": "x", "from": "1000-01", "leave_out": ["a", "a"]}`) == "nothing"
+  expect complaint_about(`{"name": "x", "from": "9999-12"}`) == "nothing"
+}
