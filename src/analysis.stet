@@ -1,14 +1,19 @@
 // An analysis is one way to treat the readings. It has no say in what the missions read.
 import json { Json }
 import time { YearMonth }
+import ./amounts { Mm, float_mm }
 import ./basics { Name, Span, are_distinct }
 import ./missions { Mission }
 import ./record { Readings }
+
+pub type Share = F64 where 0.0 <= it <= 100.0, "must be from 0 to 100"
 
 pub data Analysis is Json {
   name: Name,
   leave_out: List<Text> = [],  // the names of the missions whose readings are ignored
   from: YearMonth? = none,     // all readings before this month are ignored
+  remove_land_water_percent: Share = 0.0,
+  remove_eruptions_percent: Share = 0.0,
 }
 
 // Every study has this one, without listing it.
@@ -48,12 +53,21 @@ pub spec fn Analysis.has_reading(self, mission: Mission, month: YearMonth) -> Bo
     and not (@from is some(first) and month < first)
 }
 
-// Drops the readings of the missions that are left out.
-pub fn Analysis.prepare(self, fleet: [Mission], edit by_month: [Readings]) {
+// What's subtracted from a month's readings, given what the land and the eruptions add to its sea.
+// It isn't rounded to the nanometre, as that could bend a steady rise by more than the fit's
+// margin.
+pub fn Analysis.removed_mm(self, land_water: Mm, eruptions: Mm) -> F64 {
+  @remove_land_water_percent / 100.0 * float_mm(land_water)
+    + @remove_eruptions_percent / 100.0 * float_mm(eruptions)
+}
+
+// Drops the readings of the missions that are left out, and lowers the rest by what's removed.
+pub fn Analysis.prepare(self, fleet: [Mission], edit by_month: [Readings], removed_mm: [F64]) {
   is_kept = fleet.map(mission => @keeps(mission))
-  for edit readings in by_month {
+  for at, edit readings in by_month {
     for place, edit slot in readings {
-      if not is_kept[place] { slot = none }
+      reading = slot else continue
+      slot = if is_kept[place] { reading - removed_mm[at] } else { none }
     }
   }
 }

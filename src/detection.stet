@@ -51,13 +51,15 @@ pub fn run(study: Study, analysis: Analysis = standard) -> Findings uses nothing
   thresholds = survey.thresholds()
   false_alarms = survey.count_detections(survey.still_sea(), :false_alarm, thresholds)
   outcomes = study.scenarios.map(scenario => {
-    sea = driven_sea(study, scenario, has_eruptions: true)
+    sea = Sea {
+      heights: driven_heights(study, scenario, has_eruptions: true),
+      without_eruptions: driven_heights(study, scenario, has_eruptions: false),
+    }
+
     Outcome {
       scenario: scenario.name,
-      true_accelerations: survey.true_accelerations(sea),
-      without_eruptions: survey.true_accelerations(
-        driven_sea(study, scenario, has_eruptions: false)
-      ),
+      true_accelerations: survey.true_accelerations(sea.heights),
+      without_eruptions: survey.true_accelerations(sea.without_eruptions),
       detections: survey.count_detections(sea, :scenario, thresholds),
     }
   })
@@ -77,9 +79,11 @@ pub fn has_length(study: Study, analysis: Analysis) -> Bool {
   true
 }
 
-// A scenario's sea level in each month of the study's record, before the land's swings. They don't
-// affect the heat or the ice, so one run of the planet serves every trial.
-fn driven_sea(study: Study, scenario: Scenario, has_eruptions: Bool) -> List<Mm> {
+// The sea level in each month of the study's record, before the land's swings.
+data Sea { heights: List<Mm>, without_eruptions: List<Mm> }
+
+// The land's swings don't affect the heat or the ice, so one run of the planet serves every trial.
+fn driven_heights(study: Study, scenario: Scenario, has_eruptions: Bool) -> List<Mm> {
   stored_on_land = List.filled(study.period.size(), Mm.units(0))
   rises = history.rises(study, Causes { scenario, has_eruptions, stored_on_land })
   study.in_record(rises).map(rise => rise.total)
@@ -145,14 +149,15 @@ fn rounding_mm(study: Study) -> F64 { 1e-6 * F64(1 + study.planet.glaciers.size)
 
 // The sea with no acceleration. It stands for any steady rise, since adding one changes neither
 // the missions' ties nor a fitted acceleration.
-fn Survey.still_sea(self) -> List<Mm> {
-  claim result.size == @flown_months.size and is_still(result)
+fn Survey.still_sea(self) -> Sea {
+  claim result.heights.size == @flown_months.size and is_still(result)
 
-  List.filled(@flown_months.size, Mm.units(0))
+  heights = List.filled(@flown_months.size, Mm.units(0))
+  Sea { heights, without_eruptions: heights }
 }
 
-spec fn is_still(sea: [Mm]) -> Bool {
-  every height in sea { height == 0 }
+spec fn is_still(sea: Sea) -> Bool {
+  sea.without_eruptions == sea.heights and every height in sea.heights { height == 0 }
 }
 
 // The accelerations that chance alone produces, in each of the trials that set the thresholds.
@@ -195,7 +200,7 @@ fn Survey.thresholds(self) -> List<Acceleration> {
 
 fn Survey.count_detections(
   self,
-  sea: [Mm],
+  sea: Sea,
   purpose: Purpose,
   thresholds: [Acceleration],
 ) -> List<Size> {
@@ -223,7 +228,7 @@ fn Survey.count_detections(
 }
 
 // One trial: the land swings, the missions measure, and their readings are analysed.
-fn Survey.measured_accelerations(self, sea: [Mm], trial: Trial) -> List<Acceleration> {
+fn Survey.measured_accelerations(self, sea: Sea, trial: Trial) -> List<Acceleration> {
   // Whoever calls this, only a scenario's trial can have a sea that rises.
   proved require trial.purpose is :scenario or is_still(sea)
 
@@ -237,7 +242,7 @@ fn Survey.measured_accelerations(self, sea: [Mm], trial: Trial) -> List<Accelera
       and last land.stored returned on_land
       and @study.in_record(on_land) returns in_record
       and every at, height in measured {
-        identical(height, amounts.float_mm(sea[at] - in_record[at]))
+        identical(height, amounts.float_mm(sea.heights[at] - in_record[at]))
       }
   }
 
@@ -245,13 +250,18 @@ fn Survey.measured_accelerations(self, sea: [Mm], trial: Trial) -> List<Accelera
 
   whole_period = land.stored(@study.land_water, @study.period.size(), trial)
   stored = @study.in_record(whole_period)
-  heights = List.filled_by(sea.size, at => amounts.float_mm(sea[at] - stored[at]))
+  heights = List.filled_by(stored.size, at => amounts.float_mm(sea.heights[at] - stored[at]))
+  removed_mm = List.filled_by(stored.size, at => {
+    @analysis.removed_mm(-stored[at], sea.heights[at] - sea.without_eruptions[at])
+  })
+
   var flown = record.measure(@study.missions, @flown_months, heights, trial)
-  @analysis.prepare(@study.missions, edit flown)
+  @analysis.prepare(@study.missions, edit flown, removed_mm)
   fit.accelerations(record.join(@fleet, @months, flown[@skipped()..][..@months.size]))
 }
 
-// What the same fit finds in the same months, with no swings, offsets or noise.
+// What the same fit finds in the same months, with no swings, offsets or noise, and nothing
+// removed.
 fn Survey.true_accelerations(self, sea: [Mm]) -> List<Acceleration> {
   require sea.size == @flown_months.size
 

@@ -112,7 +112,10 @@ test "a steady rise under the same wobbles measures the same as a still sea" {
   trial = study.trial(:threshold, each(1..=5))
   rising = List.filled_by(144, at => Mm.units(80_000_000 + at * 275_000))
   still = survey.measured_accelerations(survey.still_sea(), trial)
-  for at, found in survey.measured_accelerations(rising, trial) {
+  for at, found in survey.measured_accelerations(
+    Sea { heights: rising, without_eruptions: rising },
+    trial,
+  ) {
     expect (found - still[at]).abs() <= 0.000000001
   }
 }
@@ -356,4 +359,30 @@ test "listing other analyses, in any order, changes nothing about this one" (see
   rng.shuffle(edit listed)
   crowded = Study { ..study, analyses: listed }
   expect run(crowded, crowded.analysis(chosen.name)) == alone
+}
+
+test "removing a share of the swings or the eruptions is like having that much less of them" {
+  study = short_study(30, 19)
+  cleaner = Analysis { name: "x", remove_land_water_percent: 75.0, remove_eruptions_percent: 100.0 }
+  quieter = Study {
+    ..study,
+    eruptions: [],
+    land_water: study.land_water.map(swing => land.Swing {
+      ..swing,
+      spread_mm: swing.spread_mm / 4.0,
+    }),
+  }
+
+  (cleaned, quiet) = (run(study, cleaner), run(quieter))
+  for at, limit in cleaned.thresholds { expect (limit - quiet.thresholds[at]).abs() < 0.0001 }
+  expect cleaned.outcomes[0].detections == quiet.outcomes[0].detections
+  expect cleaned.outcomes[0].true_accelerations == run(study).outcomes[0].true_accelerations
+}
+
+test "a steady rise whose eruptions are all removed is never detected" {
+  eruption = forcing.Eruption { month: month("2000-02"), cooling_w_per_m2: 3.0 }
+  study = Study { ..steady_study(each(1.0, 1.5, 3.0)), eruptions: [eruption] }
+  cleaner = Analysis { name: "x", remove_eruptions_percent: 100.0 }
+  expect run(study).outcomes[0].detections.sum() > 0
+  expect run(study, cleaner).outcomes[0].detections.sum() == 0
 }

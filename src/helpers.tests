@@ -72,6 +72,8 @@ pub fn random_analysis(drawn: Study, edit rng: Rng) -> Analysis {
     name: "drawn",
     leave_out: drawn.missions.filter(_ => rng.below(4) == 0).map(mission => mission.name),
     from: if rng.below(2) == 0 { from } else { none },
+    remove_land_water_percent: [0.0, 100.0, 100.0 * rng.float()][rng.below(3)],
+    remove_eruptions_percent: [0.0, 100.0, 100.0 * rng.float()][rng.below(3)],
   }
 }
 

@@ -355,6 +355,32 @@ test "an analysis ignores readings in its ages, ties and lengths" with scenarios
   })
 }
 
+test "what's removed leaves the trials, and stays in the true accelerations" with scenarios {
+  input = one_layer_study(
+    "2002-12",
+    """
+      "scenarios": [{calm}, {ramp}],
+      "eruptions": [\{"month": "2000-04", "cooling_w_per_m2": 3}],
+      "land_water": [\{"spread_mm": 3, "memory_months": 12}],
+      "missions": [\{"name": "a", "flight": \{"from": "2000-01", "to": "2002-12"}}],
+      "analyses": [
+        \{"name": "clean", "remove_land_water_percent": 100, "remove_eruptions_percent": 100}
+      ]
+      """,
+  )
+
+  with_tool(() => {
+    expect run_command("detect - --csv --analysis clean", input: input).stdout.lines()[1..] == [
+      "calm,1,12,0.322083548,0.000000000,0.000000000,20,0,0,0.000000",
+      "calm,2,24,2.850864549,0.000000000,0.000000000,20,0,0,0.000000",
+      "calm,3,36,2.088204346,0.000000000,0.000000000,20,0,0,0.000000",
+      "ramp,1,12,4.098255536,3.776175800,0.000000000,20,0,20,1.000000",
+      "ramp,2,24,6.182819113,3.331954127,0.000000000,20,0,20,1.000000",
+      "ramp,3,36,5.035137647,2.946933304,0.000000000,20,0,20,1.000000",
+    ]
+  })
+}
+
 // One mission measures a calm sea for one year.
 fn year_with(analyses: Str) -> Text {
   one_layer_study(

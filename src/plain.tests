@@ -76,17 +76,20 @@ fn Plain.lengths(self) -> List<Length> {
 }
 
 // The sea in each month of the period. With no scenario, only the land moves the sea.
-fn Plain.sea(self, scenario: Scenario?, stored_on_land: List<Mm>) -> List<F64> {
-  totals = match scenario {
+fn Plain.sea(
+  self,
+  scenario: Scenario?,
+  stored_on_land: List<Mm>,
+  has_eruptions: Bool = true,
+) -> List<Mm> {
+  match scenario {
     some(heated) => history.rises(@study, Causes {
       scenario: heated,
-      has_eruptions: true,
+      has_eruptions,
       stored_on_land,
     }).map(rise => rise.total)
     none => stored_on_land.map(stored => -stored)
   }
-
-  totals.map(total => amounts.float_mm(total))
 }
 
 fn Plain.fit_each_length(self, by_month: [Readings]) -> List<Acceleration> {
@@ -98,7 +101,7 @@ fn Plain.fit_each_length(self, by_month: [Readings]) -> List<Acceleration> {
 
 fn Plain.truth(self, scenario: Scenario) -> List<Acceleration> {
   sea = @sea(scenario, List.filled(@study.period.size(), Mm.units(0)))
-  @fit_each_length(@kept_readings((at, _) => some(sea[at])))
+  @fit_each_length(@kept_readings((at, _) => some(amounts.float_mm(sea[at]))))
 }
 
 // Each trial's accelerations, at each length.
@@ -110,9 +113,16 @@ fn Plain.trials(
 ) -> List<List<Acceleration>> {
   List.filled_by(count, at => {
     drawn = Trial { seed: @study.seed, purpose, number: at + 1 }
-    sea = @sea(scenario, land.stored(@study.land_water, @study.period.size(), drawn))
-    seen = record.observe(@study.missions, @study.period.months(), sea, drawn)
-    @fit_each_length(@kept_readings((month, place) => seen[month].readings[place]))
+    stored = land.stored(@study.land_water, @study.period.size(), drawn)
+    (sea, calm) = (@sea(scenario, stored), @sea(scenario, stored, has_eruptions: false))
+    heights = sea.map(total => amounts.float_mm(total))
+    seen = record.observe(@study.missions, @study.period.months(), heights, drawn)
+    @fit_each_length(@kept_readings((month, place) => {
+      of_land = @analysis.remove_land_water_percent / 100.0 * amounts.float_mm(-stored[month])
+      of_eruptions =
+        @analysis.remove_eruptions_percent / 100.0 * amounts.float_mm(sea[month] - calm[month])
+      seen[month].readings[place].map(reading => reading - (of_land + of_eruptions))
+    }))
   })
 }
 

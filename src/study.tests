@@ -125,6 +125,18 @@ test "a bad analysis is refused, with where and why" {
   expect complaint_about(`{"name": "x", "form": "2000-01"}`).ends_with("Did you mean from?")
 }
 
+test "a share that's removed is from 0 to 100" {
+  field = each("remove_land_water_percent", "remove_eruptions_percent")
+  for share in ["0", "33.333333", "100"] {
+    expect complaint_about("\{\"name\": \"x\", \"{field}\": {share}}") == "nothing"
+  }
+
+  for share in ["-0.1", "100.1"] {
+    expect complaint_about("\{\"name\": \"x\", \"{field}\": {share}}")
+      == "\"analyses[0].{field}\": must be from 0 to 100"
+  }
+}
+
 test "an analysis may begin outside the period, or leave a mission out twice" {
   expect complaint_about(`{"name": "x", "from": "1000-01", "leave_out": ["a", "a"]}`) == "nothing"
   expect complaint_about(`{"name": "x", "from": "9999-12"}`) == "nothing"
