@@ -5,6 +5,7 @@ import time { YearMonth }
 import ./analysis { Analysis }
 import ./basics { Span }
 import ./missions { Mission }
+import ./record { Readings }
 import ./threshold
 import ./forcing { Eruption }
 import ./study { Plan, Study }
@@ -75,6 +76,14 @@ pub fn random_analysis(drawn: Study, edit rng: Rng) -> Analysis {
     remove_land_water_percent: [0.0, 100.0, 100.0 * rng.float()][rng.below(3)],
     remove_eruptions_percent: [0.0, 100.0, 100.0 * rng.float()][rng.below(3)],
   }
+}
+
+// Up to seven missions that read at random, so seldom that they rarely meet or in most months.
+pub fn random_readings(months: Size, edit rng: Rng) -> List<Readings> {
+  (count, one_in) = (rng.between(1, 7), rng.between(2, 16))
+  List.filled_by(months, _ => List.filled_by(count, _ => {
+    if rng.below(one_in) == 0 { some(20.0 * rng.normal()) } else { none }
+  }))
 }
 
 // A printed table, read back.

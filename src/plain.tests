@@ -183,3 +183,21 @@ pub fn joined(by_month: [List<F64?>]) -> List<F64?> {
 
   heights
 }
+
+// For each mission, the first in the list that it has shared a month with, even through others.
+pub fn chains(by_month: [Readings]) -> List<Size> {
+  var firsts: List<Size> = List.filled_by(by_month[0].size, mission => mission)
+  for _ in 0..firsts.size {
+    for month in by_month {
+      for one, slot in month {
+        for other, beside in month {
+          if slot is not none and beside is not none {
+            firsts[one] = min(firsts[one], firsts[other])
+          }
+        }
+      }
+    }
+  }
+
+  firsts
+}
