@@ -90,9 +90,7 @@ pub fn margins(is_measured: [Bool], error_mm: F64) -> List<Margin> {
       parabola.add(if is_measured[at] { some(0.0) } else { none })
     }
 
-    // Rotating the errors keeps their root sum of squares, so no more than that reaches the t² row.
-    most = 2.0 * error_mm * F64(length.measured_months).sqrt() / parabola.triangle[2][2]
-    found.push(Acceleration.units((most * 1e9).ceil().to_int() else panic("the error is tiny")))
+    found.push(parabola.margin(length, error_mm))
   }
 
   found
@@ -100,7 +98,9 @@ pub fn margins(is_measured: [Bool], error_mm: F64) -> List<Margin> {
 
 // The triangle R of a QR factorization of the rows [1, t, t², height]. Unlike sums of powers, it
 // stays accurate when the heights are bunched far apart.
-type Parabola { triangle: [[F64; 4]; 3] = [[0.0; 4]; 3], months_seen: Size = 0 }
+pub type Parabola { triangle: [[F64; 4]; 3] = [[0.0; 4]; 3], months_seen: Size = 0 }
+
+pub fn Parabola.new() -> Parabola { Parabola {} }
 
 // The parabola that has seen these months and no others.
 spec fn parabola_of(heights: [F64?]) -> Parabola {
@@ -115,11 +115,29 @@ fn Parabola.plus(self, height: F64?) -> Parabola {
   next
 }
 
-// Rotates the next month's row into the triangle.
-fn Parabola.add(edit self, height: F64?) {
+// Adds the next month. If its weight is shared `among` several heights, this one gets its share.
+pub fn Parabola.add(edit self, height: F64?, among: Size = 1) {
   years = F64(@months_seen) / 12.0
   @months_seen += 1
-  var row = [1.0, years, years * years, height else return]
+  known = height else return
+  scale = 1.0 / F64(among).sqrt()
+  @rotate_in([scale, scale * years, scale * years * years, scale * known])
+}
+
+// Adds all of the other's heights, less an offset.
+pub fn Parabola.include(edit self, other: Parabola, offset_mm: F64) {
+  for row in other.triangle {
+    @rotate_in([row[0], row[1], row[2], row[3] - offset_mm * row[0]])
+  }
+}
+
+// Adds all of the other's heights, and lets them have a level of their own. That level can always
+// meet the first row exactly, so only the other two say anything about the curve.
+pub fn Parabola.include_at_own_level(edit self, other: Parabola) {
+  for row in other.triangle[1..] { @rotate_in(row) }
+}
+
+fn Parabola.rotate_in(edit self, take row: [F64; 4]) {
   for pivot in 0..3 {
     if row[pivot] == 0.0 { continue }
     edit kept = @triangle[pivot]
@@ -135,7 +153,14 @@ fn Parabola.add(edit self, height: F64?) {
 }
 
 // Twice the coefficient of t².
-fn Parabola.acceleration(self) -> Acceleration {
+pub fn Parabola.acceleration(self) -> Acceleration {
   exact = 2.0 * @triangle[2][3] / @triangle[2][2]
   Acceleration.units((exact * 1e9).round().to_int() else fail TooLarge {})
+}
+
+// The most that the acceleration can move if no month's height moves by more than `error_mm`.
+pub fn Parabola.margin(self, length: Length, error_mm: F64) -> Margin {
+  // Rotating the errors keeps their root sum of squares, so no more than that reaches the t² row.
+  most = 2.0 * error_mm * F64(length.measured_months).sqrt() / @triangle[2][2]
+  Acceleration.units((most * 1e9).ceil().to_int() else panic("the error is tiny"))
 }

@@ -1,0 +1,124 @@
+import random
+import ./helpers { random_readings }
+import ./plain
+
+fn accelerations(by_month: [Readings]) -> List<fit.Acceleration> {
+  each_length(by_month[0].size, by_month).map(own => own.parabola.acceleration())
+}
+
+// Each mission reads a sea that speeds up by 0.5 mm/yr² in its own months, with a large offset.
+fn schedule(months: Size, measured: [List<Size>]) -> List<Readings> {
+  List.filled_by(months, at => List.filled_by(measured.size, mission => {
+    years = F64(at) / 12.0
+    height = 3.0 * years + 0.25 * years * years
+    if measured[mission].has(at) { some(height + 1000.0 * F64(mission)) } else { none }
+  }))
+}
+
+fn lengths(by_month: [Readings]) -> List<(Size, Size)> {
+  each_length(by_month[0].size, by_month).map(own => (own.length.years, own.length.measured_months))
+}
+
+test "a length needs three months in one chain, and a shared month counts once" {
+  expect lengths(schedule(12, [[0, 1], [5, 6], [9, 11]])).is_empty()
+  expect lengths(schedule(12, [[0, 1], [0, 1], [0, 1]])).is_empty()
+  expect lengths(schedule(12, [[0, 1], [1, 2]])) == [(1, 3)]
+  expect lengths(schedule(35, [[0, 1, 20], [5, 6, 20]])) == [(2, 5)]
+}
+
+test "no step between chains bends the parabola, even if they take turns" {
+  expect accelerations(schedule(24, [[0, 2, 4, 14], [1, 3, 5, 13], [20, 23]])) == [0.5, 0.5]
+}
+
+test "chains that are thousands of years apart still fit" {
+  by_month = schedule(120_000, [[0], [60_000, 119_000], [119_000, 119_999]])
+  expect accelerations(by_month) == [0.5]
+}
+
+// The unknowns that best fit these equations, each of which has its factors and then its value.
+fn least_squares(equations: [List<F64>]) -> List<F64> {
+  count = equations[0].size - 1
+  var normal = List.filled_by(count, row => List.filled_by(count + 1, column => {
+    equations.sum(equation => equation[row] * equation[column])
+  }))
+
+  for pivot in 0..count {
+    if normal[pivot][pivot] < 1e-9 { continue }  // This unknown is free, and is left at 0.
+    for row in 0..count {
+      if row == pivot { continue }
+      factor = normal[row][pivot] / normal[pivot][pivot]
+      for column in 0..=count { normal[row][column] -= factor * normal[pivot][column] }
+    }
+  }
+
+  List.filled_by(count, at => if normal[at][at] < 1e-9 {
+    0.0
+  } else {
+    normal[at][count] / normal[at][at]
+  })
+}
+
+fn only(chosen: Size, count: Size) -> List<F64> {
+  List.filled_by(count, at => if at == chosen { 1.0 } else { 0.0 })
+}
+
+// README.md's rule, as two whole systems of equations. It's none if no chain has three months.
+fn plain_acceleration(by_month: [Readings]) -> F64? {
+  missions = by_month[0].size
+  chains = plain.chains(by_month)
+  chain_of = by_month.map(month => month.find_where(slot => slot is not none).map(at => chains[at]))
+  if not chains.any(chain => chain_of.count(own => own == chain) >= 3) { return none }
+
+  var readings = List<List<F64>>()
+  for at, month in by_month {
+    for mission, slot in month {
+      if slot is some(mm) {
+        readings.push(only(at, by_month.size) + only(mission, missions) + [mm])
+      }
+    }
+  }
+
+  heights = least_squares(readings)
+  var curve = List<List<F64>>()
+  for at, slot in chain_of {
+    years = F64(at) / 12.0
+    if slot is some(chain) {
+      curve.push(only(chain, missions) + [years, years * years, heights[at]])
+    }
+  }
+
+  2.0 * least_squares(curve)[missions + 1]
+}
+
+test "each length matches a plain fit of just its own months" (seed: Int) {
+  var rng = random.new(seed)
+  by_month = random_readings(36, edit rng)
+  found = each_length(by_month[0].size, by_month)
+  for years in 1..=3 {
+    own = by_month[..12 * years]
+    got = found.first_where(one => one.length.years == years) else {
+      expect plain_acceleration(own) is none
+      continue
+    }
+
+    expected = plain_acceleration(own) else panic("no chain has three months")
+    expect fit.float(got.parabola.acceleration()).is_near(expected, 1e-7 * (1.0 + expected.abs()))
+    expect got.length.measured_months == own.count(month => month.any(slot => slot is not none))
+  }
+}
+
+test "a margin covers the worst errors in the sea, by the bound that its weights give" (seed: Int) {
+  var rng = random.new(seed)
+  by_month = random_readings(12, edit rng)
+  [own] = each_length(by_month[0].size, by_month) else return
+  weights = List.filled_by(12, moved => {
+    nudge = only(moved, 12)
+    plain_acceleration(List.filled_by(12, at => by_month[at].map(slot => slot.map(_ => nudge[at]))))
+      else panic("it has the same months")
+  })
+
+  margin = fit.float(own.parabola.margin(own.length, 1.0))
+  squares = weights.sum(weight => weight * weight)
+  expect weights.sum(weight => weight.abs()) <= margin
+  expect margin.is_near((F64(own.length.measured_months) * squares).sqrt(), 1e-7 * margin)
+}
