@@ -14,6 +14,7 @@ pub data Analysis is Json {
   from: YearMonth? = none,     // all readings before this month are ignored
   remove_land_water_percent: Share = 0.0,
   remove_eruptions_percent: Share = 0.0,
+  fit_offsets: Bool = false,  // in place of the usual joining
 }
 
 // Every study has this one, without listing it.

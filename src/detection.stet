@@ -9,7 +9,8 @@ import ./forcing { Scenario }
 import ./history { Causes }
 import ./land
 import ./missions { Mission }
-import ./record
+import ./record { Readings }
+import ./refit
 import ./study { Study }
 import ./threshold
 import ./trial { Purpose, Trial }
@@ -104,12 +105,20 @@ type Survey {
   // Its months are the record's, and its lengths are all that those months allow.
   claim @study.record_span() returns flown and @flown_months == flown.months()
   claim @analysis.record_span(@study.missions) == @span and @months == @span.months()
-  claim @lengths == fit.lengths(@is_measured)
+  claim @analysis.fit_offsets or @lengths == fit.lengths(@is_measured)
 
-  // A month counts as measured exactly when it has a reading that isn't ignored.
+  // Its missions measure exactly when the study's have a reading that the analysis keeps.
+  claim @fleet.size == @study.missions.size
+  claim every place, mission in @study.missions {
+    every month: YearMonth {
+      @fleet[place].is_measuring(month) == @analysis.has_reading(mission, month)
+    }
+  }
+
+  // A month counts as measured exactly when one of them is measuring.
   claim @is_measured.size == @months.size
   claim every at, month in @months {
-    @is_measured[at] == any mission in @study.missions { @analysis.has_reading(mission, month) }
+    @is_measured[at] == any mission in @fleet { mission.is_measuring(month) }
   }
 
 // These heights fill no gap, and leave out no month that's measured.
@@ -124,19 +133,17 @@ fn Survey.new(study: Study, analysis: Analysis = standard) -> Survey {
   months = span.months()
   fleet = study.missions.map(mission => analysis.view_of(mission))
   is_measured = months.map(month => fleet.any(mission => mission.is_measuring(month)))
-  lengths = fit.lengths(is_measured)
-  if lengths.is_empty() { fail RecordTooShort {} }
-  Survey {
-    study,
-    analysis,
-    flown_months,
-    span,
-    months,
-    fleet,
-    is_measured,
-    lengths,
-    margins: fit.margins(is_measured, rounding_mm(study)),
+  error_mm = rounding_mm(study)
+  (lengths, margins) = if analysis.fit_offsets {
+    schedule = record.measure_exactly(fleet, months, List.filled(months.size, 0.0))
+    fits = refit.each_length(fleet.size, schedule)
+    (fits.map(own => own.length), fits.map(own => own.parabola.margin(own.length, error_mm)))
+  } else {
+    (fit.lengths(is_measured), fit.margins(is_measured, error_mm))
   }
+
+  if lengths.is_empty() { fail RecordTooShort {} }
+  Survey { study, analysis, flown_months, span, months, fleet, is_measured, lengths, margins }
 }
 
 // How many of the flown months come before the analysis's record.
@@ -246,8 +253,6 @@ fn Survey.measured_accelerations(self, sea: Sea, trial: Trial) -> List<Accelerat
       }
   }
 
-  claim before fit.accelerations(fitted) { @has_same_gaps(fitted) }
-
   whole_period = land.stored(@study.land_water, @study.period.size(), trial)
   stored = @study.in_record(whole_period)
   heights = List.filled_by(stored.size, at => amounts.float_mm(sea.heights[at] - stored[at]))
@@ -257,7 +262,7 @@ fn Survey.measured_accelerations(self, sea: Sea, trial: Trial) -> List<Accelerat
 
   var flown = record.measure(@study.missions, @flown_months, heights, trial)
   @analysis.prepare(@study.missions, edit flown, removed_mm)
-  fit.accelerations(record.join(@fleet, @months, flown[@skipped()..][..@months.size]))
+  @accelerations(flown[@skipped()..][..@months.size])
 }
 
 // What the same fit finds in the same months, with no swings, offsets or noise, and nothing
@@ -265,10 +270,21 @@ fn Survey.measured_accelerations(self, sea: Sea, trial: Trial) -> List<Accelerat
 fn Survey.true_accelerations(self, sea: [Mm]) -> List<Acceleration> {
   require sea.size == @flown_months.size
 
-  claim before fit.accelerations(fitted) { @has_same_gaps(fitted) }
-
   heights = sea[@skipped()..][..@months.size].map(height => amounts.float_mm(height))
-  fit.accelerations(List.filled_by(heights.size, at => {
-    if @is_measured[at] { some(heights[at]) } else { none }
-  }))
+  @accelerations(record.measure_exactly(@fleet, @months, heights))
+}
+
+// The analysis's own fit, at each of its lengths.
+fn Survey.accelerations(self, by_month: [Readings]) -> List<Acceleration> {
+  // Whoever calls this, it gets every reading that the analysis keeps, and no others.
+  proved require record.are_scheduled(by_month, @fleet, @months)
+
+  claim before fit.accelerations(fitted) { @has_same_gaps(fitted) }
+  claim before refit.each_length(_, fitted) { identical(fitted, by_month) }
+
+  if @analysis.fit_offsets {
+    refit.each_length(@fleet.size, by_month).map(own => own.parabola.acceleration())
+  } else {
+    fit.accelerations(record.join(@fleet, @months, by_month))
+  }
 }

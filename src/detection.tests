@@ -386,3 +386,38 @@ test "a steady rise whose eruptions are all removed is never detected" {
   expect run(study).outcomes[0].detections.sum() > 0
   expect run(study, cleaner).outcomes[0].detections.sum() == 0
 }
+
+test "with fitted offsets, no mission's offset changes any result, apart from rounding" (
+  seed: Int,
+) {
+  var rng = random.new(seed)
+  study = random_study(edit rng)
+  chosen = Analysis { ..random_analysis(study, edit rng), fit_offsets: true }
+  shifted = study.missions.map(flown => Mission {
+    ..flown,
+    offset_mm: F64(rng.between(-10_000, 10_000)),
+    offset_spread_mm: 10_000.0 * rng.float(),
+  })
+
+  before = run(study, chosen) catch RecordTooShort(_) { return }
+  after = run(Study { ..study, missions: shifted }, chosen)
+  expect Findings { ..after, thresholds: before.thresholds } == before
+  for at, limit in after.thresholds { expect (limit - before.thresholds[at]).abs() <= 0.0000001 }
+}
+
+test "with fitted offsets, alarms come at the asked rate despite swings and gaps" {
+  chosen = Analysis { name: "x", fit_offsets: true, remove_land_water_percent: 50.0 }
+  findings = run(short_study(2000, 2000).without_heating(), chosen)
+
+  // 5% is 100, and chance moves that by about 14.
+  expect findings.false_alarms.all(count => 55 <= count <= 145)
+  expect findings.outcomes[0].detections.all(count => 55 <= count <= 145)
+}
+
+test "rounding isn't detected in a steady rise that's measured by brief chains" {
+  var study = steady_study(each(1.0, 1.5, 3.0))
+  flights = [span("2000-01", "2000-03"), span("2005-01", "2005-01"), span("2011-12", "2011-12")]
+  study.missions = flights.map(flight => Mission { name: "{flight.from}", flight })
+  findings = run(study, Analysis { name: "x", fit_offsets: true })
+  expect findings.outcomes[0].detections == List.filled(12, Size(0))
+}

@@ -75,6 +75,7 @@ pub fn random_analysis(drawn: Study, edit rng: Rng) -> Analysis {
     from: if rng.below(2) == 0 { from } else { none },
     remove_land_water_percent: [0.0, 100.0, 100.0 * rng.float()][rng.below(3)],
     remove_eruptions_percent: [0.0, 100.0, 100.0 * rng.float()][rng.below(3)],
+    fit_offsets: rng.below(2) == 0,
   }
 }
 

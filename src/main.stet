@@ -47,10 +47,10 @@ fn monthly<E>(
   format(loaded, loaded.scenario(choice.scenario), loaded.trial(:scenario, choice.trial))
 }
 
-data NoLength { analysis: Text }
+data NoLength { analysis: Analysis }
 
 fn check_length(loaded: Study, chosen: Analysis) {
-  if not detection.has_length(loaded, chosen) { fail NoLength { analysis: chosen.name } }
+  if not detection.has_length(loaded, chosen) { fail NoLength { analysis: chosen } }
 }
 
 fn detect(loaded: Study, request: Request) -> Text {
@@ -118,7 +118,10 @@ fn main() -> u8 {
       TooLarge(_) => report_error(1, "invalid study: its results are too large to count")
       NoMissions(_) => report_error(1, "the study has no missions")
       RecordTooShort(_) => report_error(1, too_short)
-      NoLength(e) => report_error(1, "the analysis {e.analysis} has no length: {too_short}")
+      NoLength(e) => {
+        place = if e.analysis.fit_offsets { " in one chain" } else { "" }
+        report_error(1, "the analysis {e.analysis.name} has no length: {too_short}{place}")
+      }
       io.Error(e) => report_error(2, "{e}")
       NoSuchScenario(e) => report_error(2, "no scenario is named {e.name}. There's {e.choices}")
       NoSuchAnalysis(e) => report_error(2, "no analysis is named {e.name}. There's {e.choices}")

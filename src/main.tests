@@ -381,6 +381,46 @@ test "what's removed leaves the trials, and stays in the true accelerations" wit
   })
 }
 
+test "fitted offsets leave no step, and a length waits for a chain of three months" with scenarios {
+  input = one_layer_study(
+    "2003-12",
+    """
+      "scenarios": [{calm}, {ramp}],
+      "missions": [
+        \{"name": "a", "flight": \{"from": "2000-01", "to": "2002-04"},
+          "outages": [\{"from": "2000-03", "to": "2000-12"}, \{"from": "2001-07", "to": "2002-02"}],
+          "offset_mm": 10, "offset_spread_mm": 10},
+        \{"name": "b", "flight": \{"from": "2000-06", "to": "2002-12"},
+          "outages": [\{"from": "2000-08", "to": "2001-06"}, \{"from": "2002-01", "to": "2002-07"}],
+          "offset_mm": 75, "offset_spread_mm": 10},
+        \{"name": "c", "flight": \{"from": "2002-04", "to": "2002-08"}, "offset_mm": -20},
+        \{"name": "d", "flight": \{"from": "2003-03", "to": "2003-12"},
+          "offset_mm": 40, "offset_spread_mm": 10}
+      ],
+      "analyses": [
+        \{"name": "refit", "fit_offsets": true},
+        \{"name": "brief", "fit_offsets": true, "leave_out": ["b", "d"], "from": "2002-01"}
+      ]
+      """,
+  )
+
+  with_tool(() => {
+    expect run_command("detect - --analysis refit --csv", input: input).stdout.lines()[1..] == [
+      "calm,2,16,0.000000000,0.000000000,0.000000000,20,0,0,0.000000",
+      "calm,3,26,0.000000000,0.000000000,0.000000000,20,0,0,0.000000",
+      "calm,4,36,0.000000000,0.000000000,0.000000000,20,0,0,0.000000",
+      "ramp,2,16,3.339609333,3.339609333,0.000000000,20,0,20,1.000000",
+      "ramp,3,26,2.941579616,2.941579616,0.000000000,20,0,20,1.000000",
+      "ramp,4,36,2.692024785,2.692024785,0.000000000,20,0,20,1.000000",
+    ]
+
+    expect run_command("detect - --analysis brief", input: input) == CommandResult {
+      exit_code: 1,
+      stderr: "searise: the analysis brief has no length: {too_short} in one chain\n",
+    }
+  })
+}
+
 // One mission measures a calm sea for one year.
 fn year_with(analyses: Str) -> Text {
   one_layer_study(
@@ -394,7 +434,7 @@ fn year_with(analyses: Str) -> Text {
 }
 
 test "standard can be named, and an unknown analysis gets the choices" with scenarios {
-  input = year_with(`{"name": "refit"}`)
+  input = year_with(`{"name": "refit", "fit_offsets": true}`)
   with_tool(() => {
     expect run_command("detect - --analysis standard", input: input).stdout
       == "Analysis: standard\n" + run_command("detect -", input: input).stdout
@@ -419,7 +459,7 @@ test "leaving out an unknown mission makes a bad study for every command" with s
 
 test "an analysis with no length is refused by name, and spoils no other" with scenarios {
   cause = each(`"from": "2000-02"`, `"from": "2001-01"`, `"leave_out": ["a"]`)
-  input = year_with(`{"name": "refit"}, {"name": "latecomer", ` + cause + "}")
+  input = year_with(`{"name": "refit", "fit_offsets": true}, {"name": "latecomer", ` + cause + "}")
   with_tool(() => {
     expect run_command("detect - --analysis latecomer", input: input) == CommandResult {
       exit_code: 1,

@@ -1,6 +1,6 @@
 // `detection.run` done the slow way, from README.md. It runs the planet anew for each trial, fits
 // each length by itself, and finds a threshold by trying every candidate. It shares the planet, the
-// instruments and the fit, which have their own tests, but none of the code that puts them
+// instruments and the two fits, which have their own tests, but none of the code that puts them
 // together.
 import time { YearMonth }
 import ./amounts { Mm }
@@ -12,20 +12,21 @@ import ./history { Causes }
 import ./land
 import ./missions { Mission }
 import ./record { Readings }
+import ./refit
 import ./study { Study }
 import ./trial { Purpose, Trial }
 
 // Returns none if the record is too short.
 pub fn findings(study: Study, analysis: Analysis = standard) -> Findings? {
-  plain = Plain { study, analysis }
-  lengths = plain.lengths()
+  lengths = Plain { study, analysis }.find_lengths()
   if lengths.is_empty() { return none }
 
+  plain = Plain { study, analysis, lengths }
   thresholds = plain.thresholds()
   outcomes = study.scenarios.map(scenario => Outcome {
     scenario: scenario.name,
     true_accelerations: plain.truth(scenario),
-    without_eruptions: Plain { study: Study { ..study, eruptions: [] }, analysis }.truth(scenario),
+    without_eruptions: Plain { ..plain, study: Study { ..study, eruptions: [] } }.truth(scenario),
     detections: plain.counts(scenario, :scenario, thresholds),
   })
 
@@ -38,7 +39,7 @@ pub fn findings(study: Study, analysis: Analysis = standard) -> Findings? {
   }
 }
 
-type Plain { study: Study, analysis: Analysis }
+type Plain { study: Study, analysis: Analysis, lengths: List<Length> = [] }
 
 fn Plain.is_left_out(self, mission: Mission) -> Bool { @analysis.leave_out.has(mission.name) }
 
@@ -65,14 +66,30 @@ fn Plain.is_measured(self) -> List<Bool> {
   @kept_readings((_, _) => some(0.0)).map(readings => readings.any(slot => slot is not none))
 }
 
-fn Plain.lengths(self) -> List<Length> {
+fn Plain.find_lengths(self) -> List<Length> {
   is_measured = @is_measured()
   whole_years = List.filled_by(is_measured.size / 12, at => Length {
     years: at + 1,
     measured_months: is_measured[..12 * (at + 1)].count(measured => measured),
   })
 
-  whole_years.filter(length => length.measured_months >= 3)
+  schedule = @kept_readings((_, _) => some(0.0))
+  whole_years.filter(length => {
+    length.measured_months >= 3
+      and (not @analysis.fit_offsets or has_long_chain(schedule[..12 * length.years]))
+  })
+}
+
+fn Plain.refit_of(self, by_month: [Readings], length: Length) -> fit.Parabola {
+  fits = refit.each_length(@study.missions.size, by_month[..12 * length.years])
+  (fits.last() else panic("a chain has three months")).parabola
+}
+
+fn Plain.margins(self) -> List<fit.Margin> {
+  error_mm = 1e-6 * F64(1 + @study.planet.glaciers.size)
+  if not @analysis.fit_offsets { return fit.margins(@is_measured(), error_mm) }
+  schedule = @kept_readings((_, _) => some(0.0))
+  @lengths.map(length => @refit_of(schedule, length).margin(length, error_mm))
 }
 
 // The sea in each month of the period. With no scenario, only the land moves the sea.
@@ -93,8 +110,12 @@ fn Plain.sea(
 }
 
 fn Plain.fit_each_length(self, by_month: [Readings]) -> List<Acceleration> {
+  if @analysis.fit_offsets {
+    return @lengths.map(length => @refit_of(by_month, length).acceleration())
+  }
+
   heights = joined(by_month)
-  @lengths().map(length => {
+  @lengths.map(length => {
     fit.accelerations(heights[..12 * length.years]).last() else panic("it has three months")
   })
 }
@@ -129,7 +150,7 @@ fn Plain.trials(
 fn Plain.thresholds(self) -> List<Acceleration> {
   plan = @study.detection
   by_trial = @trials(none, :threshold, plan.threshold_trials)
-  List.filled_by(@lengths().size, length => {
+  List.filled_by(@lengths.size, length => {
     candidates = by_trial.map(found => found[length])
     allowed = candidates.filter(limit => {
       alarms = candidates.count(found => found > limit) + 1
@@ -142,7 +163,7 @@ fn Plain.thresholds(self) -> List<Acceleration> {
 
 fn Plain.counts(self, scenario: Scenario?, purpose: Purpose, limits: [Acceleration]) -> List<Size> {
   by_trial = @trials(scenario, purpose, @study.detection.trials)
-  margins = fit.margins(@is_measured(), 1e-6 * F64(1 + @study.planet.glaciers.size))
+  margins = @margins()
   List.filled_by(limits.size, length => {
     by_trial.count(found => found[length] > limits[length] + margins[length])
   })
@@ -200,4 +221,15 @@ pub fn chains(by_month: [Readings]) -> List<Size> {
   }
 
   firsts
+}
+
+// Whether some chain has three measured months.
+pub fn has_long_chain(by_month: [Readings]) -> Bool {
+  chain_of = chains_by_month(by_month).filter_map(slot => slot)
+  chain_of.any(chain => chain_of.count(own => own == chain) >= 3)
+}
+
+pub fn chains_by_month(by_month: [Readings]) -> List<Size?> {
+  firsts = chains(by_month)
+  by_month.map(month => month.find_where(slot => slot is not none).map(at => firsts[at]))
 }

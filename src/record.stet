@@ -44,6 +44,17 @@ pub fn measure(fleet: [Mission], months: [YearMonth], sea: [F64], trial: Trial) 
   by_month
 }
 
+// What the missions would read with no offsets or noise.
+pub fn measure_exactly(fleet: [Mission], months: [YearMonth], sea: [F64]) -> List<Readings> {
+  require sea.size == months.size
+
+  claim are_scheduled(result, fleet, months)
+
+  List.filled_by(months.size, at => {
+    fleet.map(mission => if mission.is_measuring(months[at]) { some(sea[at]) } else { none })
+  })
+}
+
 // The record's height in each of `months`.
 pub fn join(fleet: [Mission], months: [YearMonth], by_month: [Readings]) -> List<F64?> {
   proved require are_scheduled(by_month, fleet, months)

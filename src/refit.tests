@@ -64,11 +64,9 @@ fn only(chosen: Size, count: Size) -> List<F64> {
 
 // README.md's rule, as two whole systems of equations. It's none if no chain has three months.
 fn plain_acceleration(by_month: [Readings]) -> F64? {
-  missions = by_month[0].size
-  chains = plain.chains(by_month)
-  chain_of = by_month.map(month => month.find_where(slot => slot is not none).map(at => chains[at]))
-  if not chains.any(chain => chain_of.count(own => own == chain) >= 3) { return none }
+  if not plain.has_long_chain(by_month) { return none }
 
+  missions = by_month[0].size
   var readings = List<List<F64>>()
   for at, month in by_month {
     for mission, slot in month {
@@ -80,7 +78,7 @@ fn plain_acceleration(by_month: [Readings]) -> F64? {
 
   heights = least_squares(readings)
   var curve = List<List<F64>>()
-  for at, slot in chain_of {
+  for at, slot in plain.chains_by_month(by_month) {
     years = F64(at) / 12.0
     if slot is some(chain) {
       curve.push(only(chain, missions) + [years, years * years, heights[at]])
