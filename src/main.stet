@@ -21,6 +21,7 @@ type Command =
   | budget(study: cli.FileOrDash, Choice)   // print each month's heat and water budgets, as CSV
   | observe(study: cli.FileOrDash, Choice)  // print what the missions measure each month, as CSV
   | detect(study: cli.FileOrDash, Request)  // report how often acceleration is detected
+  | compare(study: cli.FileOrDash)          // print how long a record each analysis needs, as CSV
 
 data Choice {
   scenario: Text?,          // which scenario (default: the study's first)
@@ -69,6 +70,14 @@ fn detect(loaded: Study, request: Request) -> Text {
   }
 }
 
+fn compare(loaded: Study) -> Text {
+  analyses = loaded.all_analyses()
+
+  // Trials can take minutes, so a mistake in the last analysis is found before any are run.
+  for chosen in analyses { check_length(loaded, chosen) }
+  report.comparison(loaded, analyses.map(chosen => (chosen.name, detection.run(loaded, chosen))))
+}
+
 // It's the chosen one of the trials that `detect` counts for a scenario.
 spec fn is_chosen(command: Command, drawn: Trial) -> Bool {
   command is :history(_, choice) | :budget(_, choice) | :observe(_, choice)
@@ -88,6 +97,7 @@ fn output_of(command: Command) -> Text uses files.read, Stdin {
     :budget(file, choice) => monthly(file, choice, tables.budget)
     :observe(file, choice) => monthly(file, choice, tables.observations)
     :detect(file, request) => detect(load(file), request)
+    :compare(file) => compare(load(file))
   }
 }
 

@@ -273,7 +273,7 @@ test "every command that reads a study refuses more than a million trials" with 
   field = each("trials", "threshold_trials")
   input = calm_study(brief_mission, plan: "\{\"{field}\": 1000001}")
   with_tool(() => {
-    for command in ["history", "budget", "observe", "detect"] {
+    for command in ["history", "budget", "observe", "detect", "compare"] {
       expect run_command("{command} -", input: input) == CommandResult {
         exit_code: 1,
         stderr: "searise: invalid study: \"detection.{field}\": must be from 1 to 1000000\n",
@@ -448,7 +448,7 @@ test "standard can be named, and an unknown analysis gets the choices" with scen
 test "leaving out an unknown mission makes a bad study for every command" with scenarios {
   input = year_with(`{"name": "fewer", "leave_out": ["zeta"]}`)
   with_tool(() => {
-    for command in ["history", "budget", "observe", "detect"] {
+    for command in ["history", "budget", "observe", "detect", "compare"] {
       expect run_command("{command} -", input: input) == CommandResult {
         exit_code: 1,
         stderr: "searise: invalid study: \"analyses[0].leave_out\": no mission is named zeta\n",
@@ -461,13 +461,65 @@ test "an analysis with no length is refused by name, and spoils no other" with s
   cause = each(`"from": "2000-02"`, `"from": "2001-01"`, `"leave_out": ["a"]`)
   input = year_with(`{"name": "refit", "fit_offsets": true}, {"name": "latecomer", ` + cause + "}")
   with_tool(() => {
-    expect run_command("detect - --analysis latecomer", input: input) == CommandResult {
-      exit_code: 1,
-      stderr: "searise: the analysis latecomer has no length: {too_short}\n",
+    for command in ["detect - --analysis latecomer", "compare -"] {
+      expect run_command(command, input: input) == CommandResult {
+        exit_code: 1,
+        stderr: "searise: the analysis latecomer has no length: {too_short}\n",
+      }
     }
 
     for command in ["observe -", "detect -", "detect - --analysis refit"] {
       expect run_command(command, input: input).exit_code == 0
     }
+  })
+}
+
+test "with no missions or too brief a record, it's standard that has no length" with scenarios {
+  input = each(copy small, brief_record())
+  with_tool(() => {
+    for command in ["detect - --analysis standard", "compare -"] {
+      expect run_command(command, input: input) == CommandResult {
+        exit_code: 1,
+        stderr: "searise: the analysis standard has no length: {too_short}\n",
+      }
+    }
+  })
+}
+
+test "compare has a row for each analysis and scenario, in order" with scenarios {
+  input = one_layer_study(
+    "2005-12",
+    """
+      "scenarios": [{calm}, \{"name": "ramp", "heating":
+        [\{"month": "2000-01", "w_per_m2": 0}, \{"month": "2006-01", "w_per_m2": 3}]}],
+      "eruptions": [\{"month": "2001-07", "cooling_w_per_m2": 3}],
+      "missions": [
+        \{"name": "a", "flight": \{"from": "2000-01", "to": "2003-06"}, "offset_mm": 5},
+        \{"name": "b", "flight": \{"from": "2002-07", "to": "2005-12"}, "offset_mm": 30}
+      ],
+      "analyses": [
+        \{"name": "no eruptions", "remove_eruptions_percent": 100},
+        \{"name": "half", "remove_eruptions_percent": 50},
+        \{"name": "only b", "leave_out": ["a"], "fit_offsets": true},
+        \{"name": "early", "leave_out": ["b"], "from": "1990-01"}
+      ]
+      """,
+  )
+
+  with_tool(() => {
+    expect run_command("compare -", input: input).stdout == """
+      analysis,scenario,record_from,longest_years,reached_years,holds_from_years
+      standard,calm,2000-01,6,4,4
+      standard,ramp,2000-01,6,1,4
+      no eruptions,calm,2000-01,6,,
+      no eruptions,ramp,2000-01,6,1,1
+      half,calm,2000-01,6,4,4
+      half,ramp,2000-01,6,1,3
+      only b,calm,2002-07,3,1,1
+      only b,ramp,2002-07,3,1,1
+      early,calm,2000-01,3,,
+      early,ramp,2000-01,3,1,
+
+      """
   })
 }

@@ -53,8 +53,7 @@ fn percentage(count: Size, plan: Plan) -> Text {
 // A rate can fall back after an eruption or a gap, so the first length that reaches the target may
 // promise too much.
 fn verdict(plan: Plan, lengths: [fit.Length], detections: [Size]) -> Text {
-  first = detections.find_where(count => reaches_target(count, plan))
-    else return "not within {years(lengths[lengths.size - 1])}"
+  first = reached_at(detections, plan) else return "not within {years(lengths[lengths.size - 1])}"
 
   settled = settles_at(detections, plan)
     else return "{years(lengths[first])}, but the rate falls back, and ends below the target"
@@ -67,6 +66,19 @@ fn years(length: fit.Length) -> Text { length.years.with_noun("year", "years") }
 
 fn reaches_target(count: Size, plan: Plan) -> Bool {
   i128(count) * 1_000_000 >= i128(plan.target_percent.units) * plan.trials
+}
+
+// The first length whose rate meets the target.
+fn reached_at(detections: [Size], plan: Plan) -> Size? {
+  claim if result is some(first) {
+    first < detections.size
+      and meets_target(detections[first], plan)
+      and every at in 0..first { not meets_target(detections[at], plan) }
+  } else {
+    every count in detections { not meets_target(count, plan) }
+  }
+
+  detections.find_where(count => reaches_target(count, plan))
 }
 
 // The first length from which every rate meets the target.
@@ -123,4 +135,37 @@ pub fn as_csv(study: Study, findings: Findings) -> Text {
   }
 
   out.take_text()
+}
+
+// The record that each scenario needs, as CSV. It takes each analysis's name and findings.
+pub fn comparison(study: Study, by_analysis: [(Text, Findings)]) -> Text {
+  var out = csv.Writer.for_programs(',', line_ending: :lf)
+  out.write_row([
+    "analysis",
+    "scenario",
+    "record_from",
+    "longest_years",
+    "reached_years",
+    "holds_from_years",
+  ])
+
+  for (name, findings) in by_analysis {
+    lengths = findings.lengths
+    for outcome in findings.outcomes {
+      out.write_row([
+        name,
+        outcome.scenario,
+        "{findings.record_from}",
+        "{lengths[lengths.size - 1].years}",
+        years_or_empty(lengths, reached_at(outcome.detections, study.detection)),
+        years_or_empty(lengths, settles_at(outcome.detections, study.detection)),
+      ])
+    }
+  }
+
+  out.take_text()
+}
+
+fn years_or_empty(lengths: [fit.Length], place: Size?) -> Text {
+  place.map(at => "{lengths[at].years}") else ""
 }

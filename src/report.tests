@@ -47,6 +47,16 @@ test "the CSV has a row for each scenario and length" {
   ]
 }
 
+test "a comparison gives years and not places, and quotes a name that needs it" {
+  later = Findings {
+    ..findings(),
+    lengths: [Length { years: 4, measured_months: 3 }, Length { years: 5, measured_months: 9 }],
+  }
+
+  expect comparison(study_of(3000), [("late, bare", later)]).lines()[1..]
+    == [`"late, bare",hot,1993-01,5,5,5`, `"late, bare",mild,1993-01,5,4,`]
+}
+
 test "the verdict says when the target is reached, and whether it holds" {
   plan = Plan { trials: 100 }
   lengths = List.filled_by(4, at => Length { years: at + 2, measured_months: 3 })
