@@ -11,12 +11,14 @@ finds how long their record must run to show acceleration beneath the natural wo
     out/searise observe study.json --trial 7           # each mission's readings, and the joined record
     out/searise detect study.json                      # detection rates at each record length
     out/searise detect study.json --csv                # the same, with counts and true accelerations
+    out/searise detect study.json --analysis refit     # the same, for one of the study's analyses
+    out/searise compare study.json                     # the record that each analysis needs
 
 `history`, `budget` and `observe` print CSV with a row for each month. They show trial 1 of the first
 scenario unless you choose another, and those are the very trials that `detect` counts. A study
-named `-` is read from standard input. The exit code is 1 for a bad study, 2 for a bad command line
-or an unreadable file, and 3 if the output couldn't be written, even if it's only the help. It's 141
-if the output's reader goes away, as after `| head`.
+named `-` is read from standard input. The exit code is 1 for a bad study or an analysis with no
+length to report, 2 for a bad command line or an unreadable file, and 3 if the output couldn't be
+written, even if it's only the help. It's 141 if the output's reader goes away, as after `| head`.
 
 Here's part of `detect` on the example. Its last mission follows a gap, in year 38, so nothing ties
 down that mission's offset, and the longer record is for a while the worse one.
@@ -32,6 +34,24 @@ down that mission's offset, and the longer record is for a while the worse one.
       high: 22 years, but the rate falls back, and only holds from 48 years
       middle: 31 years, but the rate falls back, and ends below the target
       held: not within 50 years
+
+That's the `standard` analysis, and a study can list others to try on the same trials. The example's
+`refit` fits the missions' offsets, so the gap no longer undoes a detection. Its `cleaned` also
+removes all of the eruptions and half of the land water. Here's `compare` on it:
+
+    analysis,scenario,record_from,longest_years,reached_years,holds_from_years
+    standard,high,1993-01,50,22,48
+    standard,middle,1993-01,50,31,
+    standard,held,1993-01,50,,
+    refit,high,1993-01,50,22,22
+    refit,middle,1993-01,50,31,31
+    refit,held,1993-01,50,,
+    cleaned,high,1993-01,50,17,17
+    cleaned,middle,1993-01,50,23,23
+    cleaned,held,1993-01,50,,
+
+`reached_years` is the first length that meets the target, and `holds_from_years` is the first from
+which all do. Each is empty if there's none.
 
 ## The study
 A study is a JSON file like [example.json](example.json), whose numbers are plausible but made up.
@@ -50,7 +70,16 @@ optional. An unknown field, or a number far outside what's physical, is refused 
 | *land_water* | Random swings, which add up. Each has a standard deviation spread_mm, fades over memory_months, and may tend to recur every *period_months*. |
 | *missions* | In order of launch, each with a name, a flight span and *outages*. Its calibration offset is *offset_mm*, plus a draw for each trial with deviation *offset_spread_mm*. Each month adds noise with deviation *noise_mm*. All three are 0 by default. |
 | *detection* | *trials* (2000), *threshold_trials* (2000), *false_alarm_percent* (5) and *target_percent* (90). Each number of trials may be at most 1,000,000. |
+| *analyses* | Each has a name, which can't be `standard`, and any of the fields below. |
 | *seed* | Decides all that's random (1). |
+
+| An analysis's field | Meaning |
+|-|-|
+| *leave_out* | A list of missions' names. Their readings are ignored, in ages and ties too. |
+| *from* | A month. All readings before it are ignored in the same way. |
+| *remove_land_water_percent* | This share of the month's `land_water_mm` is subtracted from each reading. From 0 (the default) to 100. |
+| *remove_eruptions_percent* | The same, for `total_mm` less `total_without_eruptions_mm`. |
+| *fit_offsets* | If true, the offsets are fitted, in place of the usual joining (false). |
 
 ## The method
 - **Heat** enters the top layer, which radiates some, spends some on melting ice and mixes some
@@ -68,6 +97,18 @@ optional. An unknown field, or a number far outside what's physical, is refused 
   Thresholds come from separate trials that have the same swings, missions and gaps, but no
   acceleration. A third set, again with none, gives the false alarm rate, which is for one look at
   one length. Only a rise that speeds up is looked for.
+- **An analysis** changes how the readings are treated, and never what's read. Its record runs from
+  the first launch that it keeps, or from `from` if that's later, to the end of the last flight that
+  it keeps. It has its own thresholds and false alarms, from trials that are analysed in its way.
+  Its true accelerations are what its fit finds in its months, with nothing removed.
+- **With `fit_offsets`,** each length finds from its own months a height for each measured month and
+  an offset for each mission, by least squares with every reading counting equally. Missions that
+  have shared one of those months, directly or through others, form a chain. Nothing ties one chain
+  to another, so the parabola has a level for each, and every measured month counts once. A length
+  is left out until some chain has three measured months.
+
+**Removal assumes perfect knowledge of that share.** It subtracts part of the true land water or of
+the eruptions' true effect. A real team would subtract an estimate, with errors of its own.
 
 **An eruption can hide acceleration, or be detected as it.** It bends the sea's curve, and it's left
 out of the trials that set the thresholds. `detect --csv` gives the true acceleration both with and
@@ -76,7 +117,7 @@ without eruptions.
 **`offset_mm` is an offset that the analyst knows,** since the threshold trials fly the same
 missions, fixed offsets included. One that no overlap removes can make a threshold negative, so that
 a record which appears to slow counts as a detection. Use `offset_spread_mm` for an offset that the
-analyst doesn't know.
+analyst doesn't know. With `fit_offsets`, neither kind has any effect.
 
 ## How sure it is
 A proof here is about the runs that finish. None says that a run can't stop with an error.

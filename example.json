@@ -51,5 +51,9 @@
     {"name": "epsilon", "flight": {"from": "2031-07", "to": "2042-12"}, "offset_spread_mm": 10, "noise_mm": 1}
   ],
   "detection": {"trials": 2000, "threshold_trials": 2000, "false_alarm_percent": 5, "target_percent": 90},
+  "analyses": [
+    {"name": "refit", "fit_offsets": true},
+    {"name": "cleaned", "fit_offsets": true, "remove_eruptions_percent": 100, "remove_land_water_percent": 50}
+  ],
   "seed": 1
 }

@@ -53,6 +53,20 @@ done <<'FIGURES'
   held: not within 50 years
 FIGURES
 
+expect_exit 0 "$PROGRAM" compare study.json
+diff - out <<'FIGURES'
+analysis,scenario,record_from,longest_years,reached_years,holds_from_years
+standard,high,1993-01,50,22,48
+standard,middle,1993-01,50,31,
+standard,held,1993-01,50,,
+refit,high,1993-01,50,22,22
+refit,middle,1993-01,50,31,31
+refit,held,1993-01,50,,
+cleaned,high,1993-01,50,17,17
+cleaned,middle,1993-01,50,23,23
+cleaned,held,1993-01,50,,
+FIGURES
+
 # Beta spends its first eight months in commissioning, and a later launch bridges them.
 bridge='{"name": "bridge", "flight": {"from": "2002-03", "to": "2006-12"}, "offset_spread_mm": 10, "noise_mm": 2},'
 sed 's/"2003-11", "to": "2003-12"}]},/"2002-01", "to": "2002-08"}]},'"$bridge/" study.json > late.json
@@ -69,6 +83,8 @@ for command in history budget observe; do
 done
 expect_exit 0 "$PROGRAM" detect long.json --csv
 [ "$(wc -l < out)" -eq 30001 ]
+expect_exit 0 "$PROGRAM" compare long.json
+[ "$(grep -c ',0000-01,10000,' out)" -eq 9 ]
 
 # The most trials that are allowed, on a record of one year.
 cat > many.json <<'STUDY'
@@ -80,12 +96,15 @@ cat > many.json <<'STUDY'
   },
   "scenarios": [{"name": "calm", "heating": [{"month": "2000-01", "w_per_m2": 0}]}],
   "missions": [{"name": "a", "flight": {"from": "2000-01", "to": "2000-12"}, "noise_mm": 1}],
+  "analyses": [{"name": "refit", "fit_offsets": true}],
   "detection": {"trials": 1000000, "threshold_trials": 1000000}
 }
 STUDY
 expect_exit 0 "$PROGRAM" detect many.json
 expect_text out 'Each rate is from 1,000,000 trials'
 expect_text out 'come from 1,000,000 other trials'
+expect_exit 0 "$PROGRAM" detect many.json --analysis refit
+expect_text out 'Each rate is from 1,000,000 trials'
 
 sed 's/"ice_mm": 400/"ice_mm": -1/' study.json > bad.json
 expect_exit 1 "$PROGRAM" detect bad.json
@@ -128,7 +147,7 @@ if [ -w /dev/full ]; then
 
   # The commands are taken from the help, so that a new one is tried too.
   commands=$("$PROGRAM" --help | sed -n 's/^  \([a-z][a-z]*\) .*/\1/p')
-  [ "$(echo "$commands" | wc -l)" -ge 5 ]
+  [ "$(echo "$commands" | wc -l)" -ge 6 ]
   for command in $commands; do
     expect_lost "$command" --help
     expect_lost "$command" -h
