@@ -2,7 +2,7 @@
 import json { Json }
 import time { YearMonth }
 import ./amounts { Mm, float_mm }
-import ./basics { Name, Span, are_distinct }
+import ./basics { Name, Span, are_distinct, is_within }
 import ./missions { Mission }
 import ./record { Readings }
 
@@ -28,7 +28,27 @@ fn Analysis.keeps(self, mission: Mission) -> Bool { not @leave_out.has(mission.n
 
 // The months of its record. This is none if it keeps no flight, or begins after the last.
 pub fn Analysis.record_span(self, fleet: [Mission]) -> Span? {
-  kept = try missions.record_span(fleet.filter(mission => @keeps(mission)))
+  require missions.is_in_launch_order(fleet)
+
+  // It begins with a kept launch or at `from`, never before `from`, and ends with a kept flight.
+  claim if result is some(span) {
+    (@from == span.from
+        or any mission in fleet { @keeps(mission) and mission.flight.from == span.from })
+      and not (@from is some(first) and span.from < first)
+      and (any mission in fleet { @keeps(mission) and mission.flight.from <= span.from })
+      and any mission in fleet { @keeps(mission) and mission.flight.to == span.to }
+  }
+
+  // No reading that's kept is cut off.
+  claim every mission in fleet {
+    every month: YearMonth {
+      if @has_reading(mission, month) { result is some(span) and is_within(month, span) }
+    }
+  }
+
+  kept_fleet = fleet.filter(mission => @keeps(mission))
+  prove missions.is_in_launch_order(kept_fleet)
+  kept = try missions.record_span(kept_fleet)
   from = max(kept.from, @from else kept.from)
   if from <= kept.to { Span { from, to: kept.to } } else { none }
 }
@@ -64,11 +84,57 @@ pub fn Analysis.removed_mm(self, land_water: Mm, eruptions: Mm) -> F64 {
 
 // Drops the readings of the missions that are left out, and lowers the rest by what's removed.
 pub fn Analysis.prepare(self, fleet: [Mission], edit by_month: [Readings], removed_mm: [F64]) {
+  require removed_mm.size == by_month.size
+  proved require every readings in by_month { readings.size == fleet.size }
+
+  claim by_month.size == (old by_month).size
+  claim every at, readings in by_month {
+    @is_prepared(readings, (old by_month)[at], fleet, removed_mm[at])
+  }
+
   is_kept = fleet.map(mission => @keeps(mission))
   for at, edit readings in by_month {
-    for place, edit slot in readings {
-      reading = slot else continue
-      slot = if is_kept[place] { reading - removed_mm[at] } else { none }
+    invariant every done in 0..at {
+      @is_prepared(by_month[done], (old by_month)[done], fleet, removed_mm[done])
+    }
+
+    lower_or_drop(edit readings, is_kept, removed_mm[at])
+  }
+}
+
+fn lower_or_drop(edit readings: [F64?], is_kept: [Bool], removed_mm: F64) {
+  require is_kept.size == readings.size
+
+  claim every place, slot in readings {
+    identical(
+      slot,
+      if (old readings)[place] is some(reading) and is_kept[place] {
+        some(reading - removed_mm)
+      } else {
+        none
+      },
+    )
+  }
+
+  for place, edit slot in readings {
+    reading = slot else continue
+    slot = if is_kept[place] { reading - removed_mm } else { none }
+  }
+}
+
+// These are one month's readings as they were taken, less just what's removed or left out.
+pub spec fn Analysis.is_prepared(
+  self,
+  readings: [F64?],
+  taken: [F64?],
+  fleet: [Mission],
+  removed_mm: F64,
+) -> Bool {
+  readings.size == fleet.size and taken.size == fleet.size and every place, slot in readings {
+    if taken[place] is some(reading) and not @leave_out.has(fleet[place].name) {
+      identical(slot, some(reading - removed_mm))
+    } else {
+      slot is none
     }
   }
 }

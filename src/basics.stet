@@ -15,7 +15,12 @@ pub fn are_distinct(names: [Text]) -> Bool { Set.of(names).size == names.size }
 pub data Span is Json { from: YearMonth, to: YearMonth }
   where from.months_until(to) >= 0, "ends before it begins"
 
-pub fn Span.months(self) -> List<YearMonth> { @from.through(@to) }
+pub fn Span.months(self) -> List<YearMonth> {
+  claim result.size == @size()
+  claim every at, month in result { @from.months_until(month) == at }
+
+  @from.through(@to)
+}
 
 pub fn Span.size(self) -> Size { @from.months_until(@to) + 1 }
 

@@ -3,7 +3,6 @@ import parallel
 import time { YearMonth }
 import ./amounts { Mm }
 import ./analysis { Analysis, standard }
-import ./basics { Span }
 import ./fit { Acceleration, Length, Margin }
 import ./forcing { Scenario }
 import ./history { Causes }
@@ -66,7 +65,7 @@ pub fn run(study: Study, analysis: Analysis = standard) -> Findings uses nothing
   })
 
   Findings {
-    record_from: survey.span.from,
+    record_from: survey.months[0],
     lengths: survey.lengths,
     thresholds,
     false_alarms,
@@ -95,7 +94,7 @@ type Survey {
   study: read Study,
   analysis: read Analysis,
   flown_months: List<YearMonth>,  // the study's whole record, over which every trial is flown
-  span: Span,                     // the part of it that's the analysis's record
+  skipped: Size,                  // how many of those come before the analysis's record
   months: List<YearMonth>,
   fleet: List<Mission>,  // the missions as the analysis sees them
   is_measured: List<Bool>,
@@ -104,8 +103,14 @@ type Survey {
 }
   // Its months are the record's, and its lengths are all that those months allow.
   claim @study.record_span() returns flown and @flown_months == flown.months()
-  claim @analysis.record_span(@study.missions) == @span and @months == @span.months()
+  claim @analysis.record_span(@study.missions) is some(span) and @months == span.months()
   claim @analysis.fit_offsets or @lengths == fit.lengths(@is_measured)
+
+  // They're a run of the flown months, and none is before the analysis's `from`.
+  claim @skipped + @months.size <= @flown_months.size
+  claim every at, month in @months {
+    month == @flown_months[@skipped + at] and not (@analysis.from is some(first) and month < first)
+  }
 
   // Its missions measure exactly when the study's have a reading that the analysis keeps.
   claim @fleet.size == @study.missions.size
@@ -128,8 +133,11 @@ spec fn Survey.has_same_gaps(self, heights: [F64?]) -> Bool {
 }
 
 fn Survey.new(study: Study, analysis: Analysis = standard) -> Survey {
-  flown_months = study.record_span().months()
+  flown = study.record_span()
+  flown_months = flown.months()
   span = analysis.record_span(study.missions) else fail RecordTooShort {}
+  prove flown.from <= span.from and span.to <= flown.to
+  skipped = flown.from.months_until(span.from)
   months = span.months()
   fleet = study.missions.map(mission => analysis.view_of(mission))
   is_measured = months.map(month => fleet.any(mission => mission.is_measuring(month)))
@@ -143,11 +151,8 @@ fn Survey.new(study: Study, analysis: Analysis = standard) -> Survey {
   }
 
   if lengths.is_empty() { fail RecordTooShort {} }
-  Survey { study, analysis, flown_months, span, months, fleet, is_measured, lengths, margins }
+  Survey { study, analysis, flown_months, skipped, months, fleet, is_measured, lengths, margins }
 }
-
-// How many of the flown months come before the analysis's record.
-fn Survey.skipped(self) -> Size { @flown_months[0].months_until(@span.from) }
 
 // The expansion and each group's melt are rounded to the nanometre, which bends even a steady rise.
 // A still sea has none of that, so the thresholds don't allow for it. Each part is given a whole
@@ -253,6 +258,18 @@ fn Survey.measured_accelerations(self, sea: Sea, trial: Trial) -> List<Accelerat
       }
   }
 
+  // Every analysis is given those same readings, each in its own month, less what it removes.
+  claim before Survey.accelerations(_, analysed) {
+    last record.measure returned taken
+      and last land.stored returned on_land
+      and @study.in_record(on_land) returns in_record
+      and every own, readings in analysed {
+        at = @skipped + own
+        removed = @analysis.removed_mm(-in_record[at], sea.heights[at] - sea.without_eruptions[at])
+        @analysis.is_prepared(readings, taken[at], @study.missions, removed)
+      }
+  }
+
   whole_period = land.stored(@study.land_water, @study.period.size(), trial)
   stored = @study.in_record(whole_period)
   heights = List.filled_by(stored.size, at => amounts.float_mm(sea.heights[at] - stored[at]))
@@ -262,7 +279,7 @@ fn Survey.measured_accelerations(self, sea: Sea, trial: Trial) -> List<Accelerat
 
   var flown = record.measure(@study.missions, @flown_months, heights, trial)
   @analysis.prepare(@study.missions, edit flown, removed_mm)
-  @accelerations(flown[@skipped()..][..@months.size])
+  @accelerations(flown[@skipped..][..@months.size])
 }
 
 // What the same fit finds in the same months, with no swings, offsets or noise, and nothing
@@ -270,7 +287,7 @@ fn Survey.measured_accelerations(self, sea: Sea, trial: Trial) -> List<Accelerat
 fn Survey.true_accelerations(self, sea: [Mm]) -> List<Acceleration> {
   require sea.size == @flown_months.size
 
-  heights = sea[@skipped()..][..@months.size].map(height => amounts.float_mm(height))
+  heights = sea[@skipped..][..@months.size].map(height => amounts.float_mm(height))
   @accelerations(record.measure_exactly(@fleet, @months, heights))
 }
 

@@ -27,6 +27,17 @@ pub fn is_in_launch_order(missions: [Mission]) -> Bool {
 
 // A record runs from the first launch to the end of the last flight.
 pub fn record_span(missions: [Mission]) -> Span? {
+  claim (result is none) == missions.is_empty()
+  claim if result is some(span) {
+    (any mission in missions { mission.flight.from == span.from })
+      and (any mission in missions { mission.flight.to == span.to })
+      and if is_in_launch_order(missions) {
+        every mission in missions {
+          span.from <= mission.flight.from and mission.flight.to <= span.to
+        }
+      }
+  }
+
   first = try missions.first()
   last = try missions.max_by(mission => mission.flight.to)
   Span { from: first.flight.from, to: last.flight.to }

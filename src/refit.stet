@@ -12,13 +12,38 @@ pub data Fit { length: Length, parabola: Parabola }
 
 // The fit at each whole year by which some chain has three measured months.
 pub fn each_length(missions: Size, by_month: [Readings]) -> List<Fit> {
+  // Each is worked out from its own years' readings, and no later ones.
+  claim every own in result { is_own_fit(own, missions, by_month) }
+
   var tally = Tally(missions), found = List<Fit>()
   for at, month in by_month {
+    invariant identical(tally, tally_of(missions, by_month[..at]))
+    invariant every own in found { is_own_fit(own, missions, by_month) }
+
     tally.add(month)
     if at % 12 == 11 and tally.fit(at / 12 + 1) is some(own) { found.push(own) }
   }
 
   found
+}
+
+spec fn is_own_fit(own: Fit, missions: Size, by_month: [Readings]) -> Bool {
+  years = own.length.years
+  years * 12 <= by_month.size
+    and identical(tally_of(missions, by_month[..years * 12]).fit(years), some(own))
+}
+
+// The tally that has seen these months and no others.
+spec fn tally_of(missions: Size, by_month: [Readings]) -> Tally {
+  if by_month.is_empty() { return Tally(missions) }
+  tally_of(missions, by_month[..by_month.size - 1]).plus(by_month[by_month.size - 1])
+}
+
+// `add` in a form that a claim can call.
+fn Tally.plus(self, month: Readings) -> Tally {
+  var next = copy self
+  next.add(month)
+  next
 }
 
 // What's been read so far. Each list has a place for each mission.
