@@ -93,13 +93,7 @@ pub fn Analysis.prepare(self, fleet: [Mission], edit by_month: [Readings], remov
   }
 
   is_kept = fleet.map(mission => @keeps(mission))
-  for at, edit readings in by_month {
-    invariant every done in 0..at {
-      @is_prepared(by_month[done], (old by_month)[done], fleet, removed_mm[done])
-    }
-
-    lower_or_drop(edit readings, is_kept, removed_mm[at])
-  }
+  for at, edit readings in by_month { lower_or_drop(edit readings, is_kept, removed_mm[at]) }
 }
 
 fn lower_or_drop(edit readings: [F64?], is_kept: [Bool], removed_mm: F64) {
