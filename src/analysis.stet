@@ -93,7 +93,10 @@ pub fn Analysis.prepare(self, fleet: [Mission], edit by_month: [Readings], remov
   }
 
   is_kept = fleet.map(mission => @keeps(mission))
-  for at, edit readings in by_month { lower_or_drop(edit readings, is_kept, removed_mm[at]) }
+  for at, edit readings in by_month {
+    if @leave_out.is_empty() and removed_mm[at] == 0.0 { continue }
+    lower_or_drop(edit readings, is_kept, removed_mm[at])
+  }
 }
 
 fn lower_or_drop(edit readings: [F64?], is_kept: [Bool], removed_mm: F64) {
@@ -127,6 +130,7 @@ pub spec fn Analysis.is_prepared(
   readings.size == fleet.size and taken.size == fleet.size and every place, slot in readings {
     if taken[place] is some(reading) and not @leave_out.has(fleet[place].name) {
       identical(slot, some(reading - removed_mm))
+        or (removed_mm == 0.0 and identical(slot, some(reading)))
     } else {
       slot is none
     }

@@ -287,8 +287,17 @@ fn Survey.measured_accelerations(self, sea: Sea, trial: Trial) -> List<Accelerat
 fn Survey.true_accelerations(self, sea: [Mm]) -> List<Acceleration> {
   require sea.size == @flown_months.size
 
+  claim before fit.accelerations(fitted) { @has_same_gaps(fitted) }
+
   heights = sea[@skipped..][..@months.size].map(height => amounts.float_mm(height))
-  @accelerations(record.measure_exactly(@fleet, @months, heights))
+  if @analysis.fit_offsets {
+    return @accelerations(record.measure_exactly(@fleet, @months, heights))
+  }
+
+  // Joining exact readings would only give these heights back, and is slow for a large fleet.
+  fit.accelerations(List.filled_by(heights.size, at => {
+    if @is_measured[at] { some(heights[at]) } else { none }
+  }))
 }
 
 // The analysis's own fit, at each of its lengths.
