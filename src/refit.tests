@@ -117,6 +117,17 @@ test "a margin covers the worst errors in the sea, by the bound that its weights
 
   margin = fit.float(own.parabola.margin(own.length, 1.0))
   squares = weights.sum(weight => weight * weight)
-  expect weights.sum(weight => weight.abs()) <= margin
+
+  // The worst errors can meet the margin exactly, and the plain fit's weights are themselves
+  // rounded.
+  expect weights.sum(weight => weight.abs()) <= margin * (1.0 + 1e-9)
   expect margin.is_near((F64(own.length.measured_months) * squares).sqrt(), 1e-7 * margin)
+}
+
+test "the worst errors meet the margin exactly if every month has the same weight" {
+  var by_month = schedule(12, [[]])
+  for (at, error_mm) in [(0, 1.0), (1, -1.0), (3, -1.0), (4, 1.0)] { by_month[at] = [error_mm] }
+  [own] = each_length(1, by_month) else panic("it has one year")
+  expect own.parabola.acceleration() == 192
+  expect 192 <= own.parabola.margin(own.length, 1.0) <= 192.000000001
 }
