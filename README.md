@@ -134,6 +134,10 @@ A proof here is about the runs that finish. None says that a run can't stop with
 - A month has a reading from each mission that's in flight and not in an outage, and from no other.
   The record is empty exactly when there's none, and the fits are given just those gaps, for the
   true acceleration too. The readings' values, and the fit's arithmetic, are only tested.
+- An analysis's record begins with a kept launch or at `from`, ends with a kept flight, and cuts off
+  no reading that's kept. In each trial it's given the whole fleet's readings, each in its own
+  month, less the month's removal and without just those that it ignores. Its ages and gaps go by
+  the kept readings alone. How much is removed is only tested.
 - Missions are ranked by their first measured months, and then by their places in the list. In
   joining a month's readings, the oldest mission's less its correction is taken, however many there
   are, and each newer one is compared with that. That the correction is the mean over the shared
@@ -150,8 +154,13 @@ A proof here is about the runs that finish. None says that a run can't stop with
 - `history`, `budget` and `observe` ask for the chosen trial, among those that are drawn for
   scenarios. That they print it, for the chosen scenario, and agree with `detect`'s counts, is only
   tested.
-- Every whole year with three measured months so far is a length, and its fit uses no later month of
-  the record. That the record's months owe nothing to later ones is only tested.
+- With the usual joining, every whole year with three measured months so far is a length, and its
+  fit uses no later month of the record. That the record's months owe nothing to later ones is only
+  tested.
+- With `fit_offsets`, a length's fit uses no later reading. Which years are lengths, the chains, and
+  that the offsets and the parabola are the best fits, are only tested.
+- Given the counts, the lengths that are found are the first that meets the target and the first
+  from which all do. Printing them in `detect` and `compare` is only tested.
 
 **Checked by the compiler:** the code that works out the output can read its input, but no clock,
 setting or fresh random number. A new version of Stet may change a normal draw's last digits.
@@ -165,11 +174,16 @@ did.
 - The statistics and independence of the swings and errors, and the fit, against exact arithmetic.
 - The ties between missions, and all of `detect`'s findings, against slow, plain versions on
   generated studies with overlaps, outages and gaps.
+- Any analysis's findings, against the same plain version, from the readings that `observe` prints.
+  The fit for `fit_offsets` is checked against whole systems of equations.
+- With `fit_offsets`, no offset changes a result, apart from rounding. Listing other analyses, in
+  any order, changes none at all.
 - A late start gives the same heights as a later launch or as outages. With no noise, missions that
   each start beside an older one give the true sea plus the oldest one's offset.
 - False alarms come at the asked rate, and detection rates match theory for white noise.
-- A steady or slowing rise is detected no more often than a still sea, even with no noise at all.
-- Stopping a generated study early changes none of the lengths that it has reached.
+- A steady or slowing rise is detected no more often than a still sea, in generated analyses and
+  even with no noise at all.
+- Stopping a generated study early changes none of the lengths that it has reached, in any analysis.
 - A seed repeats its results, and the example gives the figures above.
 - No table or report prints a zero with a minus sign.
 - Refusals and exit codes.
@@ -178,3 +192,7 @@ The time that `detect` takes grows with months × trials × the number of missio
 and its memory with years × `threshold_trials`. The example takes 0.2 s on four cores, and stretched
 to 10,000 years it takes 30 s and 300 MB. One mission of 800 years takes 1 s, or 13 s with an outage
 in every year. With a million trials of each kind, the example takes 100 s and 500 MB.
+
+`compare` runs the analyses one after another, so on the example it takes 0.7 s, or 5 minutes with a
+million trials of each kind. `fit_offsets` takes half as long again on the example, and slows down
+if many missions fly at once: 5 times as long for 10 of them, 20 times for 50, and 200 for 200.
