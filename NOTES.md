@@ -1,9 +1,11 @@
 # Notes
 
 ## Open questions
-- Where should a record begin if `from` falls in a gap between flights? A mission counts as kept
-  unless it's in `leave_out`, even if its flight ends before `from`. So the record begins at `from`,
-  and the rest of the gap counts toward its length. It could begin at the next launch instead.
+- With `fit_offsets` and `yearly_means`, what should a year give if several chains measure in it?
+  One mean of all its heights would mix the chains' levels, and let offsets change the result,
+  against rule 10. So it gives a mean for each chain, and each counts as much as any other. Those
+  part-year means don't cancel a seasonal swing. The year could instead be dropped, or keep one mean
+  that's fitted with a share of each chain's level.
 
 ## Rules that must always hold
 1. No heat appears or vanishes. What came in, less what was radiated, is in the ocean or melted ice.
@@ -25,14 +27,26 @@
 11. Every analysis works on the same trials, with the readings that `observe` prints. Adding,
     removing or reordering analyses changes no other analysis's results.
 12. Under no analysis is a steady rise detected more often than a still sea.
+13. An analysis without `yearly_means` gives exactly the results that it gave before that field.
+14. `compare` agrees with `detect` for every analysis, including one that fits yearly means.
 
 ## Other rules
 - A record runs from the first launch to the end of the last flight, and gaps count toward its
   length. `observe` prints just those months. An analysis's record runs from the first launch that
   it keeps, or from `from` if that's later, to the end of the last flight that it keeps.
-- Only whole years are reported, and a length with fewer than three measured months is left out.
-  With `fit_offsets`, the three have to be in one chain. `detect` refuses a record that has no
-  length left, and it and `observe` refuse a study with no missions.
+- If `from` falls in a gap between flights, the record begins at `from`, and the rest of the gap
+  counts toward its length. A mission is kept unless it's in `leave_out`, even if its flight ends
+  before `from`.
+- Only whole years are reported, and a length with fewer than three measured months is left out, or
+  with `yearly_means`, fewer than three means. With `fit_offsets`, the three have to be in one
+  chain. `detect` refuses a record that has no length left, and it and `observe` refuse a study with
+  no missions.
+- With `yearly_means`, a year is twelve months counted from the start of the analysis's record, and
+  one with no height has no mean. Every mean counts equally, however few months it has.
+- A mean stands at the mean time of its measured months. At the middle of its year, missing months
+  would bend a steady rise, against rule 12.
+- A year's means go by each length's own chains. Once a later month links two chains, the longer
+  lengths have one mean for a year that both measured in.
 - An analysis with no length isn't a bad study, even if it leaves out every mission or begins after
   the last flight. Only `compare` and `detect` for that analysis refuse it, by name and before they
   run any trials. Plain `detect` names no analysis.
