@@ -6,31 +6,36 @@ pub type Acceleration = Decimal(9)
 
 pub fn float(acceleration: Acceleration) -> F64 { F64(acceleration.units) / 1e9 }
 
-// A record's first so many years, and how many of those months have a height.
-pub data Length { years: Size, measured_months: Size }
+// A record's first so many years, how many of those months have a height, and how many points the
+// parabola is fitted to. The points are those heights, or else their yearly means.
+pub data Length { years: Size, measured_months: Size, points: Size }
 
-// The whole numbers of years at which a record has the three heights that a parabola needs.
-pub fn lengths(is_measured: [Bool]) -> List<Length> {
-  // Each length says how many of its own months are measured, and that's enough for a fit.
+// The whole numbers of years at which a record has the three points that a parabola needs.
+pub fn lengths(is_measured: [Bool], yearly_means: Bool = false) -> List<Length> {
+  // Each length says how many of its own months are measured, and it has enough points for a fit.
   claim every length in result {
     length.years * 12 <= is_measured.size
       and length.measured_months == measured_in(is_measured, length.years)
-      and length.measured_months >= 3
+      and length.points == points_in(is_measured, length.years, yearly_means)
+      and length.points >= 3
   }
 
   // They're in order, and none is missing.
   claim every at in 1..result.size { result[at].years == result[at - 1].years + 1 }
   claim every years in 1..=is_measured.size / 12 {
-    if measured_in(is_measured, years) >= 3 {
+    if points_in(is_measured, years, yearly_means) >= 3 {
       any length in result { length.years == years }
     }
   }
 
-  var found = List<Length>(), measured_months = 0
-  for at, has_height in is_measured {
-    if has_height { measured_months += 1 }
-    if at % 12 == 11 and measured_months >= 3 {
-      found.push(Length { years: at / 12 + 1, measured_months })
+  var found = List<Length>(), measured_months = 0, means = 0
+  for year in 0..is_measured.size / 12 {
+    months = is_measured[year * 12..][..12].count(has_height => has_height)
+    measured_months += months
+    if months > 0 { means += 1 }
+    points = if yearly_means { means } else { measured_months }
+    if points >= 3 {
+      found.push(Length { years: year + 1, measured_months, points })
     }
   }
 
@@ -41,39 +46,53 @@ spec fn measured_in(is_measured: [Bool], years: Int) -> Int {
   is_measured[..(years * 12).clamp(0, is_measured.size)].count(has_height => has_height)
 }
 
+// A year has a mean if it adds a measured month to the record.
+spec fn points_in(is_measured: [Bool], years: Int, yearly_means: Bool) -> Int {
+  if not yearly_means { return measured_in(is_measured, years) }
+  range_list(0, years).count(year => {
+    measured_in(is_measured, year + 1) > measured_in(is_measured, year)
+  })
+}
+
 // The record's acceleration at each of its `lengths`. Empty months are skipped.
-pub fn accelerations(heights: [F64?]) -> List<Acceleration> {
+pub fn accelerations(heights: [F64?], yearly_means: Bool = false) -> List<Acceleration> {
   // Each is worked out from its own years' heights, and no later ones.
-  spec all = lengths(heights.map(height => height is not none))
+  spec all = lengths(heights.map(height => height is not none), yearly_means)
   claim if succeeds {
-    result.size == all.size and are_own_fits(result, all, heights)
+    result.size == all.size and are_own_fits(result, all, heights, yearly_means)
   }
 
-  var parabola = Parabola {}, found = List<Acceleration>()
-  for done, length in lengths(heights.map(height => height is not none)) {
+  var parabola = Parabola {}, years_seen = 0, found = List<Acceleration>()
+  for done, length in lengths(heights.map(height => height is not none), yearly_means) {
     // The lengths so far are fitted, and the parabola has seen just the last one's months.
-    invariant found.size == done and are_own_fits(found, all, heights)
-    invariant parabola.months_seen == if done == 0 { 0 } else { all[done - 1].years * 12 }
-    invariant parabola.months_seen <= heights.size
-      and identical(parabola, parabola_of(heights[..parabola.months_seen]))
+    invariant found.size == done and are_own_fits(found, all, heights, yearly_means)
+    invariant years_seen == if done == 0 { 0 } else { all[done - 1].years }
+    invariant years_seen * 12 <= heights.size
+      and identical(parabola, parabola_of(heights[..years_seen * 12], yearly_means))
 
-    for at in parabola.months_seen..length.years * 12 {
-      invariant parabola.months_seen == at and identical(parabola, parabola_of(heights[..at]))
+    for year in years_seen..length.years {
+      invariant identical(parabola, parabola_of(heights[..year * 12], yearly_means))
 
-      parabola.add(heights[at])
+      parabola.add_year(heights[year * 12..][..12], yearly_means)
     }
 
+    years_seen = length.years
     found.push(parabola.acceleration())
   }
 
   found
 }
 
-spec fn are_own_fits(found: [Acceleration], all: [Length], heights: [F64?]) -> Bool {
+spec fn are_own_fits(
+  found: [Acceleration],
+  all: [Length],
+  heights: [F64?],
+  yearly_means: Bool,
+) -> Bool {
   every at in 0..found.size {
     at < all.size
       and all[at].years * 12 <= heights.size
-      and parabola_of(heights[..all[at].years * 12]).acceleration() returns own
+      and parabola_of(heights[..all[at].years * 12], yearly_means).acceleration() returns own
       and found[at] == own
   }
 }
@@ -83,11 +102,12 @@ pub type Margin = Acceleration where it >= 0
 
 // At each of a record's `lengths`, the most that its acceleration can move if no height moves by
 // more than `error_mm`.
-pub fn margins(is_measured: [Bool], error_mm: F64) -> List<Margin> {
+pub fn margins(is_measured: [Bool], error_mm: F64, yearly_means: Bool = false) -> List<Margin> {
+  heights = is_measured.map(has_height => if has_height { some(0.0) } else { none })
   var parabola = Parabola {}, found = List<Margin>()
-  for length in lengths(is_measured) {
-    for at in parabola.months_seen..length.years * 12 {
-      parabola.add(if is_measured[at] { some(0.0) } else { none })
+  for length in lengths(is_measured, yearly_means) {
+    for year in parabola.months_seen / 12..length.years {
+      parabola.add_year(heights[year * 12..][..12], yearly_means)
     }
 
     found.push(parabola.margin(length, error_mm))
@@ -102,26 +122,47 @@ pub type Parabola { triangle: [[F64; 4]; 3] = [[0.0; 4]; 3], months_seen: Size =
 
 pub fn Parabola.new() -> Parabola { Parabola {} }
 
-// The parabola that has seen these months and no others.
-spec fn parabola_of(heights: [F64?]) -> Parabola {
-  if heights.is_empty() { return Parabola {} }
-  parabola_of(heights[..heights.size - 1]).plus(heights[heights.size - 1])
+// The parabola that has seen these whole years and no others.
+spec fn parabola_of(heights: [F64?], yearly_means: Bool) -> Parabola {
+  if heights.size < 12 { return Parabola {} }
+  last = heights.size - 12
+  parabola_of(heights[..last], yearly_means).plus(heights[last..][..12], yearly_means)
 }
 
-// `add` in a form that a claim can call.
-fn Parabola.plus(self, height: F64?) -> Parabola {
+// `add_year` in a form that a claim can call.
+fn Parabola.plus(self, heights: [F64?], yearly_means: Bool) -> Parabola {
   var next = copy self
-  next.add(height)
+  next.add_year(heights, yearly_means)
   next
+}
+
+// Adds the next year's heights, or else their mean.
+fn Parabola.add_year(edit self, heights: [F64?], yearly_means: Bool) {
+  if not yearly_means {
+    for height in heights { @add(height) }
+    return
+  }
+
+  var mean = Mean {}
+  for at, slot in heights {
+    if slot is some(mm) { mean.add(@months_seen + at, mm) }
+  }
+
+  @months_seen += heights.size
+  if mean.months > 0.0 { @add_point(mean.years(), mean.mm()) }
 }
 
 // Adds the next month. If its weight is shared `among` several heights, this one gets its share.
 pub fn Parabola.add(edit self, height: F64?, among: Size = 1) {
   years = F64(@months_seen) / 12.0
   @months_seen += 1
-  known = height else return
-  scale = 1.0 / F64(among).sqrt()
-  @rotate_in([scale, scale * years, scale * years * years, scale * known])
+  if height is some(mm) { @add_point(years, mm, F64(among)) }
+}
+
+// Adds a height at any time since the record began, with a weight of 1 / `among`.
+fn Parabola.add_point(edit self, years: F64, mm: F64, among: F64 = 1.0) {
+  scale = 1.0 / among.sqrt()
+  @rotate_in([scale, scale * years, scale * years * years, scale * mm])
 }
 
 // Adds all of the other's heights, less an offset.
@@ -160,7 +201,23 @@ pub fn Parabola.acceleration(self) -> Acceleration {
 
 // The most that the acceleration can move if no month's height moves by more than `error_mm`.
 pub fn Parabola.margin(self, length: Length, error_mm: F64) -> Margin {
-  // Rotating the errors keeps their root sum of squares, so no more than that reaches the t² row.
-  most = 2.0 * error_mm * F64(length.measured_months).sqrt() / @triangle[2][2]
+  // No point moves by more, even if it's a mean. Rotating the errors keeps their root sum of
+  // squares, so no more than that reaches the t² row.
+  most = 2.0 * error_mm * F64(length.points).sqrt() / @triangle[2][2]
   Acceleration.units((most * 1e9).ceil().to_int() else panic("the error is tiny"))
 }
+
+// The mean of some months' heights. It stands at their mean time, and not at the middle of their
+// year, so that the means of a steady rise lie on its line whichever months are missing.
+type Mean { months: F64 = 0.0, total_years: F64 = 0.0, total_mm: F64 = 0.0 }
+
+// `month` counts from the record's start.
+fn Mean.add(edit self, month: Size, mm: F64) {
+  @months += 1.0
+  @total_years += F64(month) / 12.0
+  @total_mm += mm
+}
+
+fn Mean.years(self) -> F64 { @total_years / @months }
+
+fn Mean.mm(self) -> F64 { @total_mm / @months }

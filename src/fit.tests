@@ -1,3 +1,5 @@
+import random
+
 fn curve(months: Size, start: F64, rate: F64, acceleration: F64) -> List<F64?> {
   List.filled_by(months, at => {
     years = F64(at) / 12.0
@@ -19,8 +21,10 @@ test "a steady rise has no acceleration" (start: i8, rate: i8) {
 test "a length needs three heights" {
   var heights = curve(48, 5.0, 1.0, 0.5)
   for at in 2..30 { heights[at] = none }
-  expect lengths(heights.map(height => height is not none))
-    == [Length { years: 3, measured_months: 8 }, Length { years: 4, measured_months: 20 }]
+  expect lengths(heights.map(height => height is not none)) == [
+    Length { years: 3, measured_months: 8, points: 8 },
+    Length { years: 4, measured_months: 20, points: 20 },
+  ]
   expect accelerations(heights) == [0.5, 0.5]
   expect accelerations(List.filled(24, none)).is_empty()
 }
@@ -56,7 +60,8 @@ test "each length matches an exact fit of just its own months" (heights: [i8?; 4
 }
 
 test "three measured months are enough, and two aren't" {
-  expect lengths(List.filled_by(12, at => at < 3)) == [Length { years: 1, measured_months: 3 }]
+  expect lengths(List.filled_by(12, at => at < 3))
+    == [Length { years: 1, measured_months: 3, points: 3 }]
   expect lengths(List.filled_by(12, at => at < 2)).is_empty()
 }
 
@@ -90,5 +95,69 @@ test "a margin covers the worst errors, by the bound that its exact weights give
 
     expect worst <= float(found[at]) + 1e-9
     expect float(found[at]).is_near((F64(length.measured_months) * squares).sqrt(), 1e-7)
+  }
+}
+
+test "yearly means find a parabola's acceleration under any seasonal swing" (swing: [i8; 12]) {
+  heights = curve(71, 120.0, 3.3, 0.084)
+  swung = List.filled_by(71, at => heights[at].map(mm => mm + F64(swing[at % 12])))
+  expect accelerations(swung, yearly_means: true) == [0.084, 0.084, 0.084]
+}
+
+test "a length needs three means, and a year with no height has none" {
+  is_measured = List.filled_by(71, at => at < 12 or at == 35 or at >= 47)
+  expect lengths(is_measured, yearly_means: true) == [
+    Length { years: 4, measured_months: 14, points: 3 },
+    Length { years: 5, measured_months: 26, points: 4 },
+  ]
+  expect lengths(List.filled(35, true), yearly_means: true).is_empty()
+}
+
+test "a steady rise's means have no acceleration, whichever months are missing" (
+  is_measured: [Bool; 60],
+  rate: i8,
+) {
+  steady = curve(60, 40.0, F64(rate), 0.0)
+  heights = List.filled_by(60, at => if is_measured[at] { steady[at] } else { none })
+  expect accelerations(heights, yearly_means: true).all(found => found == 0)
+}
+
+// The time and height of each year's mean, for the years that have one.
+fn plain_means(heights: [F64?]) -> List<(F64, F64)> {
+  points = List.filled_by(heights.size, at => heights[at].map(mm => (F64(at) / 12.0, mm)))
+  points.chunks(12).filter_map(year => {
+    own = year.filter_map(slot => slot)
+    if own.is_empty() { return none }
+    (own.sum(point => point.0) / F64(own.size), own.sum(point => point.1) / F64(own.size))
+  })
+}
+
+// By Cramer's rule, with every point counting equally.
+fn plain_acceleration(points: [(F64, F64)]) -> F64 {
+  t = List.filled_by(5, power => points.sum(point => point.0.powi(power)))
+  y = List.filled_by(3, power => points.sum(point => point.0.powi(power) * point.1))
+  minors = [t[1] * t[3] - t[2] * t[2], t[1] * t[2] - t[0] * t[3], t[0] * t[2] - t[1] * t[1]]
+  above = minors[0] * y[0] + minors[1] * y[1] + minors[2] * y[2]
+  2.0 * above / (minors[0] * t[2] + minors[1] * t[3] + minors[2] * t[4])
+}
+
+test "each length's means give a plain fit's acceleration, and its weights' margin" (seed: Int) {
+  var rng = random.new(seed)
+  one_in = rng.between(1, 16)
+  heights = List.filled_by(77, _ => if rng.below(one_in) == 0 { some(rng.normal()) } else { none })
+  found = accelerations(heights, yearly_means: true)
+  allowed = margins(heights.map(height => height is not none), 1.0, yearly_means: true)
+  by_length =
+    List.filled_by(6, at => plain_means(heights[..12 * (at + 1)])).filter(means => means.size >= 3)
+  expect found.size == by_length.size and allowed.size == by_length.size
+  for at, means in by_length {
+    expect float(found[at]).is_near(plain_acceleration(means), 1e-7)
+
+    weights = means.map(moved => {
+      plain_acceleration(means.map(mean => (mean.0, if mean == moved { 1.0 } else { 0.0 })))
+    })
+
+    squares = weights.sum(weight => weight * weight)
+    expect float(allowed[at]).is_near((F64(means.size) * squares).sqrt(), 1e-7)
   }
 }

@@ -68,9 +68,9 @@ fn Plain.is_measured(self) -> List<Bool> {
 
 fn Plain.find_lengths(self) -> List<Length> {
   is_measured = @is_measured()
-  whole_years = List.filled_by(is_measured.size / 12, at => Length {
-    years: at + 1,
-    measured_months: is_measured[..12 * (at + 1)].count(measured => measured),
+  whole_years = List.filled_by(is_measured.size / 12, at => {
+    measured_months = is_measured[..12 * (at + 1)].count(measured => measured)
+    Length { years: at + 1, measured_months, points: measured_months }
   })
 
   schedule = @kept_readings((_, _) => some(0.0))

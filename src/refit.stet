@@ -79,5 +79,5 @@ fn Tally.fit(self, years: Size) -> Fit? {
 
   var parabola = Parabola.new()
   for chain in chains { parabola.include_at_own_level(chain) }
-  Fit { length: Length { years, measured_months: months.sum() }, parabola }
+  Fit { length: Length { years, measured_months: months.sum(), points: months.sum() }, parabola }
 }

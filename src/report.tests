@@ -14,7 +14,10 @@ fn findings() -> Findings {
 
   Findings {
     record_from: month("1993-01"),
-    lengths: [Length { years: 1, measured_months: 12 }, Length { years: 2, measured_months: 20 }],
+    lengths: [
+      Length { years: 1, measured_months: 12, points: 12 },
+      Length { years: 2, measured_months: 20, points: 20 },
+    ],
     thresholds: [1.5, 0.0625],
     false_alarms: [150, 141],
     outcomes: [hot, Outcome { ..hot, scenario: "mild", detections: [3000, 30] }],
@@ -50,7 +53,10 @@ test "the CSV has a row for each scenario and length" {
 test "a comparison gives years and not places, and quotes a name that needs it" {
   later = Findings {
     ..findings(),
-    lengths: [Length { years: 4, measured_months: 3 }, Length { years: 5, measured_months: 9 }],
+    lengths: [
+      Length { years: 4, measured_months: 3, points: 3 },
+      Length { years: 5, measured_months: 9, points: 9 },
+    ],
   }
 
   expect comparison(study_of(3000), [("late, bare", later)]).lines()[1..]
@@ -59,7 +65,7 @@ test "a comparison gives years and not places, and quotes a name that needs it" 
 
 test "the verdict says when the target is reached, and whether it holds" {
   plan = Plan { trials: 100 }
-  lengths = List.filled_by(4, at => Length { years: at + 2, measured_months: 3 })
+  lengths = List.filled_by(4, at => Length { years: at + 2, measured_months: 3, points: 3 })
   expect verdict(plan, lengths, [90, 90, 90, 90]) == "2 years"
   expect verdict(plan, lengths, [0, 50, 89, 89]) == "not within 5 years"
   expect verdict(plan, lengths, [10, 95, 89, 90])
