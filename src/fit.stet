@@ -160,7 +160,7 @@ pub fn Parabola.add(edit self, height: F64?, among: Size = 1) {
 }
 
 // Adds a height at any time since the record began, with a weight of 1 / `among`.
-fn Parabola.add_point(edit self, years: F64, mm: F64, among: F64 = 1.0) {
+pub fn Parabola.add_point(edit self, years: F64, mm: F64, among: F64 = 1.0) {
   scale = 1.0 / among.sqrt()
   @rotate_in([scale, scale * years, scale * years * years, scale * mm])
 }
@@ -209,15 +209,24 @@ pub fn Parabola.margin(self, length: Length, error_mm: F64) -> Margin {
 
 // The mean of some months' heights. It stands at their mean time, and not at the middle of their
 // year, so that the means of a steady rise lie on its line whichever months are missing.
-type Mean { months: F64 = 0.0, total_years: F64 = 0.0, total_mm: F64 = 0.0 }
+pub data Mean { months: F64 = 0.0, total_years: F64 = 0.0, total_mm: F64 = 0.0 }
 
-// `month` counts from the record's start.
-fn Mean.add(edit self, month: Size, mm: F64) {
-  @months += 1.0
-  @total_years += F64(month) / 12.0
-  @total_mm += mm
+// `month` counts from the record's start. If it's shared `among` several heights, this one counts
+// for its share.
+pub fn Mean.add(edit self, month: Size, mm: F64, among: Size = 1) {
+  share = 1.0 / F64(among)
+  @months += share
+  @total_years += share * F64(month) / 12.0
+  @total_mm += share * mm
 }
 
-fn Mean.years(self) -> F64 { @total_years / @months }
+// Adds all of the other's heights, less an offset.
+pub fn Mean.include(edit self, other: Mean, offset_mm: F64) {
+  @months += other.months
+  @total_years += other.total_years
+  @total_mm += other.total_mm - offset_mm * other.months
+}
 
-fn Mean.mm(self) -> F64 { @total_mm / @months }
+pub fn Mean.years(self) -> F64 { @total_years / @months }
+
+pub fn Mean.mm(self) -> F64 { @total_mm / @months }

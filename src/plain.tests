@@ -76,7 +76,8 @@ fn Plain.find_lengths(self) -> List<Length> {
   schedule = @kept_readings((_, _) => some(0.0))
   whole_years.filter(length => {
     length.measured_months >= 3
-      and (not @analysis.fit_offsets or has_long_chain(schedule[..12 * length.years]))
+      and (not @analysis.fit_offsets
+        or has_long_chain(chains_by_month(schedule[..12 * length.years])))
   })
 }
 
@@ -223,10 +224,17 @@ pub fn chains(by_month: [Readings]) -> List<Size> {
   firsts
 }
 
-// Whether some chain has three measured months.
-pub fn has_long_chain(by_month: [Readings]) -> Bool {
-  chain_of = chains_by_month(by_month).filter_map(slot => slot)
-  chain_of.any(chain => chain_of.count(own => own == chain) >= 3)
+// The months that make up each point of a fit, given each measured month's chain. A point is a
+// month, or else all of one chain's months in one year.
+pub fn points(chain_of: [Size?], yearly_means: Bool) -> List<List<Size>> {
+  measured = List.filled_by(chain_of.size, at => Size(at)).filter(at => chain_of[at] is not none)
+  measured.group_by(at => (if yearly_means { at / 12 } else { at }, chain_of[at])).values()
+}
+
+// Whether some chain has three points.
+pub fn has_long_chain(chain_of: [Size?], yearly_means: Bool = false) -> Bool {
+  by_point = points(chain_of, yearly_means).map(months => chain_of[months[0]])
+  by_point.any(chain => by_point.count(own => own == chain) >= 3)
 }
 
 pub fn chains_by_month(by_month: [Readings]) -> List<Size?> {

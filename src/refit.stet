@@ -4,80 +4,153 @@
 // A month's best height is the mean of its readings, less their offsets. So fitting the heights is
 // the same as fitting those readings, each weighted by its share of its month. Each mission keeps a
 // parabola for its own readings, and a length only has to shift and combine those.
-import ./fit { Length, Parabola }
-import ./offsets { Overlaps }
+//
+// A yearly mean is a weighted mean of readings too, so it's shared out in the same way.
+import ./fit { Length, Mean, Parabola }
+import ./offsets { Fitted, Overlaps }
 import ./record { Readings }
 
 pub data Fit { length: Length, parabola: Parabola }
 
-// The fit at each whole year by which some chain has three measured months.
-pub fn each_length(missions: Size, by_month: [Readings]) -> List<Fit> {
+// The fit at each whole year by which some chain has three points.
+pub fn each_length(missions: Size, by_month: [Readings], yearly_means: Bool = false) -> List<Fit> {
   // Each is worked out from its own years' readings, and no later ones.
-  claim every own in result { is_own_fit(own, missions, by_month) }
+  claim every own in result { is_own_fit(own, missions, by_month, yearly_means) }
 
   var tally = Tally(missions), found = List<Fit>()
-  for at, month in by_month {
-    invariant identical(tally, tally_of(missions, by_month[..at]))
-    invariant every own in found { is_own_fit(own, missions, by_month) }
+  for year in 0..by_month.size / 12 {
+    invariant identical(tally, tally_of(missions, by_month[..year * 12], yearly_means))
+    invariant every own in found { is_own_fit(own, missions, by_month, yearly_means) }
 
-    tally.add(month)
-    if at % 12 == 11 and tally.fit(at / 12 + 1) is some(own) { found.push(own) }
+    tally.add_year(by_month[year * 12..][..12], yearly_means)
+    if tally.fit(year + 1) is some(own) { found.push(own) }
   }
 
   found
 }
 
-spec fn is_own_fit(own: Fit, missions: Size, by_month: [Readings]) -> Bool {
+spec fn is_own_fit(own: Fit, missions: Size, by_month: [Readings], yearly_means: Bool) -> Bool {
   years = own.length.years
   years * 12 <= by_month.size
-    and identical(tally_of(missions, by_month[..years * 12]).fit(years), some(own))
+    and identical(tally_of(missions, by_month[..years * 12], yearly_means).fit(years), some(own))
 }
 
-// The tally that has seen these months and no others.
-spec fn tally_of(missions: Size, by_month: [Readings]) -> Tally {
-  if by_month.is_empty() { return Tally(missions) }
-  tally_of(missions, by_month[..by_month.size - 1]).plus(by_month[by_month.size - 1])
+// The tally that has seen these whole years and no others.
+spec fn tally_of(missions: Size, by_month: [Readings], yearly_means: Bool) -> Tally {
+  if by_month.size < 12 { return Tally(missions) }
+  last = by_month.size - 12
+  tally_of(missions, by_month[..last], yearly_means).plus(by_month[last..][..12], yearly_means)
 }
 
-// `add` in a form that a claim can call.
-fn Tally.plus(self, month: Readings) -> Tally {
+// `add_year` in a form that a claim can call.
+fn Tally.plus(self, year: [Readings], yearly_means: Bool) -> Tally {
   var next = copy self
-  next.add(month)
+  next.add_year(year, yearly_means)
   next
 }
 
-// What's been read so far. Each list has a place for each mission.
+// What's been read so far.
 type Tally {
   overlaps: Overlaps,
-  parabolas: List<Parabola>,
-  months: List<Size>,  // a month is counted once, for the first of its missions
+  points: Points,
+  fitted: List<Fitted> = [],
+  months_seen: Size = 0,
+  measured_months: Size = 0,
+
+  // A year that several chains measure in has a mean for each. A later month may yet link them, so
+  // these years are kept out of `points`, and each length averages them afresh.
+  split_years: List<List<Part>> = [],
 }
 
 fn Tally.new(missions: Size) -> Tally {
-  Tally {
-    overlaps: Overlaps(missions),
+  points = Points {
     parabolas: List.filled(missions, Parabola.new()),
-    months: List.filled(missions, Size(0)),
+    counts: List.filled(missions, Size(0)),
   }
+
+  Tally { overlaps: Overlaps(missions), points }
 }
 
-fn Tally.add(edit self, month: Readings) {
-  @overlaps.add(month)
-  sharing = month.count(slot => slot is not none)
-  for mission, slot in month { @parabolas[mission].add(slot, among: sharing) }
-  if month.find_where(slot => slot is not none) is some(first) { @months[first] += 1 }
+fn Tally.add_year(edit self, year: [Readings], yearly_means: Bool) {
+  for month in year { @overlaps.add(month) }
+  @fitted = @overlaps.fit()
+  if yearly_means {
+    parts = parts_of(year, @months_seen)
+    if parts.all(part => @fitted[part.mission].chain == @fitted[parts[0].mission].chain) {
+      @points.add_means(parts, @fitted)
+    } else {
+      @split_years.push(parts)
+    }
+  } else {
+    for month in year { @points.add_month(month) }
+  }
+
+  @months_seen += year.size
+  @measured_months += year.count(month => month.any(slot => slot is not none))
 }
 
 fn Tally.fit(self, years: Size) -> Fit? {
-  var chains = List.filled(@months.size, Parabola.new()), months = List.filled(@months.size, 0)
-  for mission, fitted in @overlaps.fit() {
-    chains[fitted.chain].include(@parabolas[mission], fitted.offset_mm)
-    months[fitted.chain] += @months[mission]
+  var points = copy @points
+  for parts in @split_years { points.add_means(parts, @fitted) }
+
+  var chains = List.filled(@fitted.size, Parabola.new()), counts = List.filled(@fitted.size, 0)
+  for mission, fitted in @fitted {
+    chains[fitted.chain].include(points.parabolas[mission], fitted.offset_mm)
+    counts[fitted.chain] += points.counts[mission]
   }
 
-  if not months.any(count => count >= 3) { return none }
+  if not counts.any(count => count >= 3) { return none }
 
   var parabola = Parabola.new()
   for chain in chains { parabola.include_at_own_level(chain) }
-  Fit { length: Length { years, measured_months: months.sum(), points: months.sum() }, parabola }
+  length = Length { years, measured_months: @measured_months, points: counts.sum() }
+  Fit { length, parabola }
+}
+
+// One mission's readings in a year, each weighted by its share of its month.
+data Part { mission: Size, mean: Mean }
+
+// There's one for each mission that measures in the year.
+fn parts_of(year: [Readings], first_month: Size) -> List<Part> {
+  var parts = List.filled_by(year[0].size, mission => Part { mission, mean: Mean {} })
+  for at, month in year {
+    sharing = month.count(slot => slot is not none)
+    for mission, slot in month {
+      if slot is some(mm) {
+        parts[mission].mean.add(first_month + at, mm, among: sharing)
+      }
+    }
+  }
+
+  parts.filter(part => part.mean.months > 0.0)
+}
+
+// Each mission's shares of the points that are fitted, with its offset still in them.
+type Points {
+  parabolas: List<Parabola>,
+  counts: List<Size>,  // a point is counted once, for the first of its missions
+}
+
+fn Points.add_month(edit self, month: Readings) {
+  sharing = month.count(slot => slot is not none)
+  for mission, slot in month { @parabolas[mission].add(slot, among: sharing) }
+  if month.find_where(slot => slot is not none) is some(first) { @counts[first] += 1 }
+}
+
+// Adds one year's mean for each chain that measures in it.
+fn Points.add_means(edit self, parts: [Part], fitted: [Fitted]) {
+  for _, own in parts.group_by(part => fitted[part.mission].chain) {
+    var whole = Mean {}
+    for part in own { whole.include(part.mean, fitted[part.mission].offset_mm) }
+
+    // Each mission takes the whole mean as it would read it, which a later length shifts if it
+    // finds other offsets. Their own means would fit the same, but lose digits in a steep, late
+    // rise.
+    for part in own {
+      mm = whole.mm() + fitted[part.mission].offset_mm
+      @parabolas[part.mission].add_point(whole.years(), mm, among: whole.months / part.mean.months)
+    }
+
+    @counts[own[0].mission] += 1
+  }
 }

@@ -62,9 +62,10 @@ fn only(chosen: Size, count: Size) -> List<F64> {
   List.filled_by(count, at => if at == chosen { 1.0 } else { 0.0 })
 }
 
-// README.md's rule, as two whole systems of equations. It's none if no chain has three months.
-fn plain_acceleration(by_month: [Readings]) -> F64? {
-  if not plain.has_long_chain(by_month) { return none }
+// README.md's rule, as two whole systems of equations. It's none if no chain has three points.
+fn plain_acceleration(by_month: [Readings], yearly_means: Bool = false) -> F64? {
+  chain_of = plain.chains_by_month(by_month)
+  if not plain.has_long_chain(chain_of, yearly_means) { return none }
 
   missions = by_month[0].size
   var readings = List<List<F64>>()
@@ -77,13 +78,11 @@ fn plain_acceleration(by_month: [Readings]) -> F64? {
   }
 
   heights = least_squares(readings)
-  var curve = List<List<F64>>()
-  for at, slot in plain.chains_by_month(by_month) {
-    years = F64(at) / 12.0
-    if slot is some(chain) {
-      curve.push(only(chain, missions) + [years, years * years, heights[at]])
-    }
-  }
+  curve = plain.points(chain_of, yearly_means).map(months => {
+    chain = chain_of[months[0]] else panic("it's measured")
+    years = F64(months.sum()) / F64(months.size) / 12.0
+    only(chain, missions) + [years, years * years, months.sum(at => heights[at]) / F64(months.size)]
+  })
 
   2.0 * least_squares(curve)[missions + 1]
 }
@@ -130,4 +129,69 @@ test "the worst errors meet the margin exactly if every month has the same weigh
   [own] = each_length(1, by_month) else panic("it has one year")
   expect own.parabola.acceleration() == 192
   expect 192 <= own.parabola.margin(own.length, 1.0) <= 192.000000001
+}
+
+// Each length's years and number of means.
+fn means(by_month: [Readings]) -> List<(Size, Size)> {
+  each_length(by_month[0].size, by_month, yearly_means: true)
+    .map(own => (own.length.years, own.length.points))
+}
+
+test "a length needs three means in one chain, and a year has a mean for each of its chains" {
+  expect means(schedule(48, [[0, 1, 2, 12], [24, 25, 26, 36]])).is_empty()
+  expect means(schedule(48, [[0, 12], [12, 13, 47]])) == [(4, 3)]
+  expect means(schedule(48, [[0, 12, 24], [25, 36]])) == [(3, 4), (4, 5)]
+}
+
+test "a year's two means become one once a later month links their chains" {
+  expect means(schedule(48, [[0, 12, 24, 40], [5, 40]])) == [(3, 4), (4, 4)]
+}
+
+test "each length's means match a plain fit of just its own months" (seed: Int) {
+  var rng = random.new(seed)
+  by_month = random_readings(60, edit rng)
+  found = each_length(by_month[0].size, by_month, yearly_means: true)
+  for years in 1..=5 {
+    own = by_month[..12 * years]
+    got = found.first_where(one => one.length.years == years) else {
+      expect plain_acceleration(own, yearly_means: true) is none
+      continue
+    }
+
+    expected = plain_acceleration(own, yearly_means: true) else panic("no chain has three means")
+    expect fit.float(got.parabola.acceleration()).is_near(expected, 1e-7 * (1.0 + expected.abs()))
+    expect got.length.measured_months == own.count(month => month.any(slot => slot is not none))
+    expect got.length.points == plain.points(plain.chains_by_month(own), true).size
+  }
+}
+
+test "a margin for means covers the worst errors in the sea" (seed: Int) {
+  var rng = random.new(seed)
+  by_month = random_readings(36, edit rng)
+  [own] = each_length(by_month[0].size, by_month, yearly_means: true) else return
+
+  // A mean moves furthest when all of its months do.
+  weights = plain.points(plain.chains_by_month(by_month), true).map(moved => {
+    nudged = List.filled_by(36, at => {
+      by_month[at].map(slot => slot.map(_ => if moved.has(at) { 1.0 } else { 0.0 }))
+    })
+
+    plain_acceleration(nudged, yearly_means: true) else panic("it has the same months")
+  })
+
+  margin = fit.float(own.parabola.margin(own.length, 1.0))
+  squares = weights.sum(weight => weight * weight)
+  expect margin.is_near((F64(weights.size) * squares).sqrt(), 1e-7 * margin)
+}
+
+test "a steady rise's means stay within the margin, even bunched thousands of years late" {
+  rate = each(3.0, 1000.0)
+  measured: [List<Size>; 2] = [[119_975, 119_976, 119_980], [119_980, 119_987, 119_988]]
+  by_month: List<Readings> = List.filled_by(120_000, at => List.filled_by(2, mission => {
+    height = rate * F64(at) / 12.0 + 10_000.0 * F64(mission)
+    if measured[mission].has(at) { some(height) } else { none }
+  }))
+
+  [own] = each_length(2, by_month, yearly_means: true) else panic("only the last has three means")
+  expect own.parabola.acceleration().abs() <= own.parabola.margin(own.length, 1e-6)
 }
