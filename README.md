@@ -80,6 +80,7 @@ optional. An unknown field, or a number far outside what's physical, is refused 
 | *remove_land_water_percent* | This share of the month's `land_water_mm` is subtracted from each reading. From 0 (the default) to 100. |
 | *remove_eruptions_percent* | The same, for `total_mm` less `total_without_eruptions_mm`. |
 | *fit_offsets* | If true, the offsets are fitted, in place of the usual joining (false). |
+| *yearly_means* | If true, the parabola is fitted to each year's mean height, in place of the monthly heights (false). |
 
 ## The method
 - **Heat** enters the top layer, which radiates some, spends some on melting ice and mixes some
@@ -106,6 +107,13 @@ optional. An unknown field, or a number far outside what's physical, is refused 
   have shared one of those months, directly or through others, form a chain. Nothing ties one chain
   to another, so the parabola has a level for each, and every measured month counts once. A length
   is left out until some chain has three measured months.
+- **With `yearly_means`,** the monthly heights are found as usual, and then averaged over the
+  record's first twelve months, its next twelve, and so on. A year with no height has no mean. Each
+  mean stands at the mean time of its measured months, and all count equally, so one with months
+  missing is noisier and may not cancel a seasonal swing. With `fit_offsets`, a year has a mean for
+  each chain that measures in it. A length is left out until it has three means, in one chain if the
+  offsets are fitted. The thresholds, false alarms and true accelerations all come from this fit,
+  and `months_measured` still counts months.
 
 **Removal assumes perfect knowledge of that share.** It subtracts part of the true land water or of
 the eruptions' true effect. A real team would subtract an estimate, with errors of its own.

@@ -14,7 +14,8 @@ pub data Analysis is Json {
   from: YearMonth? = none,     // all readings before this month are ignored
   remove_land_water_percent: Share = 0.0,
   remove_eruptions_percent: Share = 0.0,
-  fit_offsets: Bool = false,  // in place of the usual joining
+  fit_offsets: Bool = false,   // in place of the usual joining
+  yearly_means: Bool = false,  // the parabola is fitted to these, in place of the monthly heights
 }
 
 // Every study has this one, without listing it.

@@ -104,7 +104,7 @@ type Survey {
   // Its months are the record's, and its lengths are all that those months allow.
   claim @study.record_span() returns flown and @flown_months == flown.months()
   claim @analysis.record_span(@study.missions) is some(span) and @months == span.months()
-  claim @analysis.fit_offsets or @lengths == fit.lengths(@is_measured)
+  claim @analysis.fit_offsets or @lengths == fit.lengths(@is_measured, @analysis.yearly_means)
 
   // They're a run of the flown months, and none is before the analysis's `from`.
   claim @skipped + @months.size <= @flown_months.size
@@ -142,12 +142,13 @@ fn Survey.new(study: Study, analysis: Analysis = standard) -> Survey {
   fleet = study.missions.map(mission => analysis.view_of(mission))
   is_measured = months.map(month => fleet.any(mission => mission.is_measuring(month)))
   error_mm = rounding_mm(study)
+  yearly_means = analysis.yearly_means
   (lengths, margins) = if analysis.fit_offsets {
     schedule = record.measure_exactly(fleet, months, List.filled(months.size, 0.0))
-    fits = refit.each_length(fleet.size, schedule)
+    fits = refit.each_length(fleet.size, schedule, yearly_means)
     (fits.map(own => own.length), fits.map(own => own.parabola.margin(own.length, error_mm)))
   } else {
-    (fit.lengths(is_measured), fit.margins(is_measured, error_mm))
+    (fit.lengths(is_measured, yearly_means), fit.margins(is_measured, error_mm, yearly_means))
   }
 
   if lengths.is_empty() { fail RecordTooShort {} }
@@ -287,7 +288,9 @@ fn Survey.measured_accelerations(self, sea: Sea, trial: Trial) -> List<Accelerat
 fn Survey.true_accelerations(self, sea: [Mm]) -> List<Acceleration> {
   require sea.size == @flown_months.size
 
-  claim before fit.accelerations(fitted) { @has_same_gaps(fitted) }
+  claim before fit.accelerations(fitted, yearly_means) {
+    @has_same_gaps(fitted) and yearly_means == @analysis.yearly_means
+  }
 
   heights = sea[@skipped..][..@months.size].map(height => amounts.float_mm(height))
   if @analysis.fit_offsets {
@@ -295,9 +298,11 @@ fn Survey.true_accelerations(self, sea: [Mm]) -> List<Acceleration> {
   }
 
   // Joining exact readings would only give these heights back, and is slow for a large fleet.
-  fit.accelerations(List.filled_by(heights.size, at => {
+  measured = List.filled_by(heights.size, at => {
     if @is_measured[at] { some(heights[at]) } else { none }
-  }))
+  })
+
+  fit.accelerations(measured, @analysis.yearly_means)
 }
 
 // The analysis's own fit, at each of its lengths.
@@ -305,12 +310,18 @@ fn Survey.accelerations(self, by_month: [Readings]) -> List<Acceleration> {
   // Whoever calls this, it gets every reading that the analysis keeps, and no others.
   proved require record.are_scheduled(by_month, @fleet, @months)
 
-  claim before fit.accelerations(fitted) { @has_same_gaps(fitted) }
-  claim before refit.each_length(_, fitted) { identical(fitted, by_month) }
+  claim before fit.accelerations(fitted, yearly_means) {
+    @has_same_gaps(fitted) and yearly_means == @analysis.yearly_means
+  }
+
+  claim before refit.each_length(_, fitted, yearly_means) {
+    identical(fitted, by_month) and yearly_means == @analysis.yearly_means
+  }
 
   if @analysis.fit_offsets {
-    refit.each_length(@fleet.size, by_month).map(own => own.parabola.acceleration())
+    refit.each_length(@fleet.size, by_month, @analysis.yearly_means)
+      .map(own => own.parabola.acceleration())
   } else {
-    fit.accelerations(record.join(@fleet, @months, by_month))
+    fit.accelerations(record.join(@fleet, @months, by_month), @analysis.yearly_means)
   }
 }

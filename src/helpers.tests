@@ -76,6 +76,7 @@ pub fn random_analysis(drawn: Study, edit rng: Rng) -> Analysis {
     remove_land_water_percent: [0.0, 100.0, 100.0 * rng.float()][rng.below(3)],
     remove_eruptions_percent: [0.0, 100.0, 100.0 * rng.float()][rng.below(3)],
     fit_offsets: rng.below(2) == 0,
+    yearly_means: rng.below(2) == 0,
   }
 }
 

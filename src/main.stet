@@ -102,6 +102,7 @@ fn output_of(command: Command) -> Text uses files.read, Stdin {
 }
 
 const too_short = "the record needs a whole year, and three measured months"
+const too_few_means = "the record needs three whole years, and three yearly means"
 
 fn report_error(exit_code: u8, message: Str) -> u8 {
   io.report(exit_code, "searise: {system.unquoted_line(message)}")
@@ -129,8 +130,9 @@ fn main() -> u8 {
       NoMissions(_) => report_error(1, "the study has no missions")
       RecordTooShort(_) => report_error(1, too_short)
       NoLength(e) => {
+        lack = if e.analysis.yearly_means { too_few_means } else { too_short }
         place = if e.analysis.fit_offsets { " in one chain" } else { "" }
-        report_error(1, "the analysis {e.analysis.name} has no length: {too_short}{place}")
+        report_error(1, "the analysis {e.analysis.name} has no length: {lack}{place}")
       }
       io.Error(e) => report_error(2, "{e}")
       NoSuchScenario(e) => report_error(2, "no scenario is named {e.name}. There's {e.choices}")

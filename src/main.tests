@@ -523,3 +523,169 @@ test "compare has a row for each analysis and scenario, in order" with scenarios
       """
   })
 }
+
+const long_ramp = `{"name": "ramp", "heating":`
+  + ` [{"month": "2000-01", "w_per_m2": 0}, {"month": "2008-01", "w_per_m2": 8}]}`
+
+test "yearly means are fitted from the third year on" with scenarios {
+  input = one_layer_study(
+    "2004-12",
+    """
+      "scenarios": [{calm}, {long_ramp}],
+      "eruptions": [\{"month": "2001-07", "cooling_w_per_m2": 3}],
+      "missions": [\{"name": "a", "flight": \{"from": "2000-01", "to": "2004-12"}}],
+      "analyses": [\{"name": "yearly", "yearly_means": true}]
+      """,
+  )
+
+  with_tool(() => {
+    expect run_command("detect - --analysis yearly --csv", input: input).stdout.lines()[1..] == [
+      "calm,3,36,-1.954976833,0.000000000,0.000000000,20,0,0,0.000000",
+      "calm,4,48,0.123464583,0.000000000,0.000000000,20,0,20,1.000000",
+      "calm,5,60,0.651068833,0.000000000,0.000000000,20,0,20,1.000000",
+      "ramp,3,36,-0.484956833,1.470020083,0.000000000,20,0,0,0.000000",
+      "ramp,4,48,1.426681292,1.303216667,0.000000000,20,0,20,1.000000",
+      "ramp,5,60,1.809113202,1.158044440,0.000000000,20,0,20,1.000000",
+    ]
+  })
+}
+
+test "the means' years count from the analysis's own start, after what's removed" with scenarios {
+  input = one_layer_study(
+    "2004-12",
+    """
+      "scenarios": [{calm}, {long_ramp}],
+      "eruptions": [\{"month": "2001-07", "cooling_w_per_m2": 3}],
+      "land_water": [\{"spread_mm": 3, "memory_months": 12}],
+      "missions": [
+        \{"name": "a", "flight": \{"from": "2000-01", "to": "2002-09"}, "offset_mm": 4},
+        \{"name": "b", "flight": \{"from": "2002-03", "to": "2004-12"}, "offset_mm": 75}
+      ],
+      "analyses": [
+        \{"name": "yearly", "yearly_means": true, "from": "2000-08",
+          "remove_eruptions_percent": 100, "remove_land_water_percent": 100}
+      ]
+      """,
+  )
+
+  with_tool(() => {
+    expect run_command("detect - --analysis yearly --csv", input: input).stdout.lines()[1..] == [
+      "calm,3,36,1.147315500,0.000000000,0.000000000,20,0,0,0.000000",
+      "calm,4,48,1.348759542,0.000000000,0.000000000,20,0,0,0.000000",
+      "ramp,3,36,2.412384500,1.265069250,0.000000000,20,0,20,1.000000",
+      "ramp,4,48,2.470280917,1.121521458,0.000000000,20,0,20,1.000000",
+    ]
+  })
+}
+
+test "a year with no height has no mean, and still counts toward a length" with scenarios {
+  input = one_layer_study(
+    "2004-12",
+    """
+      "scenarios": [{long_ramp}],
+      "missions": [
+        \{"name": "a", "flight": \{"from": "2000-01", "to": "2001-12"}},
+        \{"name": "b", "flight": \{"from": "2003-01", "to": "2004-12"}, "offset_mm": 10}
+      ],
+      "analyses": [\{"name": "yearly", "yearly_means": true}]
+      """,
+  )
+
+  with_tool(() => {
+    expect run_command("detect - --analysis yearly --csv", input: input).stdout.lines()[1..] == [
+      "ramp,4,36,1.358817806,1.358817806,3.333333333,20,0,20,1.000000",
+      "ramp,5,48,1.161649639,1.161649639,0.000000000,20,0,20,1.000000",
+    ]
+  })
+}
+
+test "with fitted offsets, a length waits for three means in one chain" with scenarios {
+  input = one_layer_study(
+    "2005-12",
+    """
+      "scenarios": [{long_ramp}],
+      "eruptions": [\{"month": "2001-07", "cooling_w_per_m2": 3}],
+      "missions": [
+        \{"name": "a", "flight": \{"from": "2000-01", "to": "2001-12"},
+          "offset_mm": 10, "offset_spread_mm": 10},
+        \{"name": "b", "flight": \{"from": "2002-01", "to": "2003-08"},
+          "offset_mm": 75, "offset_spread_mm": 10},
+        \{"name": "c", "flight": \{"from": "2003-04", "to": "2005-12"},
+          "offset_mm": -20, "offset_spread_mm": 10}
+      ],
+      "analyses": [\{"name": "yearly", "yearly_means": true, "fit_offsets": true}]
+      """,
+  )
+
+  with_tool(() => {
+    expect run_command("detect - --analysis yearly --csv", input: input).stdout.lines()[1..] == [
+      "ramp,5,60,1.522354448,1.197041396,0.000000000,20,0,20,1.000000",
+      "ramp,6,72,1.438916454,1.070432057,0.000000000,20,0,20,1.000000",
+    ]
+  })
+}
+
+test "compare sets yearly means beside monthly fits" with scenarios {
+  input = one_layer_study(
+    "2005-12",
+    """
+      "scenarios": [{calm}, {long_ramp}],
+      "eruptions": [\{"month": "2001-07", "cooling_w_per_m2": 3}],
+      "missions": [
+        \{"name": "a", "flight": \{"from": "2000-01", "to": "2003-06"}, "offset_mm": 5},
+        \{"name": "b", "flight": \{"from": "2002-07", "to": "2005-12"}, "offset_mm": 30}
+      ],
+      "analyses": [
+        \{"name": "yearly", "yearly_means": true},
+        \{"name": "monthly", "yearly_means": false},
+        \{"name": "only b", "leave_out": ["a"], "yearly_means": true}
+      ]
+      """,
+  )
+
+  with_tool(() => {
+    expect run_command("compare -", input: input).stdout == """
+      analysis,scenario,record_from,longest_years,reached_years,holds_from_years
+      standard,calm,2000-01,6,4,4
+      standard,ramp,2000-01,6,1,3
+      yearly,calm,2000-01,6,4,4
+      yearly,ramp,2000-01,6,4,4
+      monthly,calm,2000-01,6,4,4
+      monthly,ramp,2000-01,6,1,3
+      only b,calm,2002-07,3,3,3
+      only b,ramp,2002-07,3,3,3
+
+      """
+  })
+}
+
+test "an analysis with too few means is refused, and told what it lacks" with scenarios {
+  (fit_offsets, place) = each((false, ""), (true, " in one chain"))
+  input = one_layer_study(
+    "2002-11",
+    """
+      "scenarios": [{calm}],
+      "missions": [\{"name": "a", "flight": \{"from": "2000-01", "to": "2002-11"}}],
+      "analyses": [\{"name": "annual", "yearly_means": true, "fit_offsets": {fit_offsets}}]
+      """,
+  )
+
+  with_tool(() => {
+    for command in ["detect - --analysis annual", "compare -"] {
+      expect run_command(command, input: input) == CommandResult {
+        exit_code: 1,
+        stderr: "searise: the analysis annual has no length: "
+          + "the record needs three whole years, and three yearly means{place}\n",
+      }
+    }
+  })
+}
+
+test "a yearly_means that isn't true or false makes a bad study" with scenarios {
+  input = year_with(`{"name": "annual", "yearly_means": "yes"}`)
+  with_tool(() => {
+    refusal = run_command("history -", input: input)
+    expect refusal.exit_code == 1 and refusal.stdout == ""
+    expect refusal.stderr.starts_with(`searise: invalid study: "analyses[0].yearly_means": `)
+  })
+}

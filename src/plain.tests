@@ -68,27 +68,38 @@ fn Plain.is_measured(self) -> List<Bool> {
 
 fn Plain.find_lengths(self) -> List<Length> {
   is_measured = @is_measured()
-  whole_years = List.filled_by(is_measured.size / 12, at => {
-    measured_months = is_measured[..12 * (at + 1)].count(measured => measured)
-    Length { years: at + 1, measured_months, points: measured_months }
-  })
-
   schedule = @kept_readings((_, _) => some(0.0))
-  whole_years.filter(length => {
-    length.measured_months >= 3
-      and (not @analysis.fit_offsets
-        or has_long_chain(chains_by_month(schedule[..12 * length.years])))
+  List.filled_by(is_measured.size / 12, at => at + 1).filter_map(years => {
+    own = is_measured[..12 * years]
+
+    // The usual joining leaves the record in one piece.
+    chain_of = if @analysis.fit_offsets {
+      chains_by_month(schedule[..12 * years])
+    } else {
+      own.map(measured => if measured { some(Size(0)) } else { none })
+    }
+
+    if not has_long_chain(chain_of, @analysis.yearly_means) { return none }
+    Length {
+      years,
+      measured_months: own.count(measured => measured),
+      points: points(chain_of, @analysis.yearly_means).size,
+    }
   })
 }
 
 fn Plain.refit_of(self, by_month: [Readings], length: Length) -> fit.Parabola {
-  fits = refit.each_length(@study.missions.size, by_month[..12 * length.years])
-  (fits.last() else panic("a chain has three months")).parabola
+  fits =
+    refit.each_length(@study.missions.size, by_month[..12 * length.years], @analysis.yearly_means)
+  (fits.last() else panic("a chain has three points")).parabola
 }
 
 fn Plain.margins(self) -> List<fit.Margin> {
   error_mm = 1e-6 * F64(1 + @study.planet.glaciers.size)
-  if not @analysis.fit_offsets { return fit.margins(@is_measured(), error_mm) }
+  if not @analysis.fit_offsets {
+    return fit.margins(@is_measured(), error_mm, @analysis.yearly_means)
+  }
+
   schedule = @kept_readings((_, _) => some(0.0))
   @lengths.map(length => @refit_of(schedule, length).margin(length, error_mm))
 }
@@ -117,7 +128,8 @@ fn Plain.fit_each_length(self, by_month: [Readings]) -> List<Acceleration> {
 
   heights = joined(by_month)
   @lengths.map(length => {
-    fit.accelerations(heights[..12 * length.years]).last() else panic("it has three months")
+    fit.accelerations(heights[..12 * length.years], @analysis.yearly_means).last()
+      else panic("it has three points")
   })
 }
 

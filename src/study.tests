@@ -141,3 +141,14 @@ test "an analysis may begin outside the period, or leave a mission out twice" {
   expect complaint_about(`{"name": "x", "from": "1000-01", "leave_out": ["a", "a"]}`) == "nothing"
   expect complaint_about(`{"name": "x", "from": "9999-12"}`) == "nothing"
 }
+
+test "yearly_means is true or false, and nothing else" {
+  for value in ["true", "false"] {
+    expect complaint_about("\{\"name\": \"x\", \"yearly_means\": {value}}") == "nothing"
+  }
+
+  for value in [`"yes"`, `"true"`, "1", "0", "null", "[]"] {
+    expect complaint_about("\{\"name\": \"x\", \"yearly_means\": {value}}")
+      .starts_with(`"analyses[0].yearly_means": `)
+  }
+}
