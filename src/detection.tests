@@ -421,3 +421,53 @@ test "rounding isn't detected in a steady rise that's measured by brief chains" 
   findings = run(study, Analysis { name: "x", fit_offsets: true })
   expect findings.outcomes[0].detections == List.filled(12, Size(0))
 }
+
+test "yearly means find nothing in a steady rise, though its years have months missing" {
+  var study = steady_study(each(1.0, 1.5, 3.0))
+  outages = [span("2000-01", "2000-11"), span("2002-02", "2004-08"), span("2007-04", "2007-12")]
+  study.missions = [
+    Mission { name: "a", flight: span("2000-01", "2009-03"), outages },
+    Mission { name: "b", flight: span("2009-06", "2011-12") },
+  ]
+
+  chosen = Analysis { name: "x", yearly_means: true, fit_offsets: each(false, true) }
+  outcome = run(study, chosen).outcomes[0]
+  expect outcome.true_accelerations.all(found => found.abs() < 0.00001)
+  expect outcome.detections == List.filled(10, Size(0))
+}
+
+test "no fitted offset gets into the means of a year that two chains measure in" {
+  study = short_study(20, 19)
+  chosen = Analysis { name: "x", yearly_means: true, fit_offsets: true, from: month("1993-04") }
+
+  // The ninth year has b's last two months, an empty one, and then c's first nine.
+  var split = copy study
+  split.missions = study.missions.map(flown => {
+    if flown.name == "b" { Mission { ..flown, flight: span("1997-01", "2001-05") } } else { flown }
+  })
+
+  var shifted = copy split
+  shifted.missions = split.missions.map(flown => {
+    Mission { ..flown, offset_mm: if flown.name == "c" { 5000.0 } else { -300.0 } }
+  })
+
+  (one, other) = (run(split, chosen), run(shifted, chosen))
+  expect one.lengths[6] == Length { years: 9, measured_months: 107, points: 10 }
+  expect Findings { ..other, thresholds: one.thresholds } == one
+  for at, limit in other.thresholds { expect (limit - one.thresholds[at]).abs() <= 0.00000001 }
+}
+
+test "with only white noise, the thresholds for yearly means match the textbook's" {
+  var study = short_study(2000, 4000).without_heating()
+  study.land_water = []
+  study.missions = [Mission { name: "a", flight: span("1993-01", "2004-12"), noise_mm: 2.0 }]
+  findings = run(study, Analysis { name: "x", yearly_means: true })
+  for at, length in findings.lengths {
+    n = F64(length.years)
+    error = 2.0 * (2.0 / 12.0.sqrt()) * (180.0 / (n * (n * n - 1.0) * (n * n - 4.0))).sqrt()
+    expect (fit.float(findings.thresholds[at]) / error).is_near(1.645, 0.11)
+  }
+
+  // 5% is 100, and chance moves that by about 12.
+  expect findings.false_alarms.all(count => 60 <= count <= 140)
+}

@@ -689,3 +689,31 @@ test "a yearly_means that isn't true or false makes a bad study" with scenarios 
     expect refusal.stderr.starts_with(`searise: invalid study: "analyses[0].yearly_means": `)
   })
 }
+
+test "compare agrees with detect on yearly means, in noisy trials" with scenarios {
+  input = study.example
+    .replace(`trials": 2000`, `trials": 40`)
+    .replace(`"refit", "fit_offsets": true`, `"joined", "yearly_means": true, "from": "1994-10"`)
+    .replace(`"cleaned", `, `"cleaned", "yearly_means": true, `)
+
+  with_tool(() => {
+    compared = Sheet(run_command("compare -", input: input).stdout)
+    expect compared.rows.size == 9
+    for row in 3..9 {
+      name = compared.cell(row, "analysis")
+      found = Sheet(run_command("detect - --csv --analysis {name}", input: input).stdout)
+      own = List
+        .filled_by(found.rows.size, at => Size(at))
+        .filter(at => found.cell(at, "scenario") == compared.cell(row, "scenario"))
+      met = own.filter(at => found.number(at, "detections") >= 36.0)
+      held = met.filter(at => own.all(later => later < at or met.has(later)))
+      for (column, place) in [
+        ("longest_years", own.last()),
+        ("reached_years", met.first()),
+        ("holds_from_years", held.first()),
+      ] {
+        expect compared.cell(row, column) == (place.map(at => found.cell(at, "years")) else "")
+      }
+    }
+  })
+}

@@ -85,6 +85,11 @@ expect_exit 0 "$PROGRAM" detect long.json --csv
 [ "$(wc -l < out)" -eq 30001 ]
 expect_exit 0 "$PROGRAM" compare long.json
 [ "$(grep -c ',0000-01,10000,' out)" -eq 9 ]
+sed -e 's/"refit", "fit_offsets"/"yearly", "yearly_means"/' \
+  -e 's/"cleaned", /&"yearly_means": true, /' long.json > yearly.json
+[ "$(grep -c yearly_means yearly.json)" -eq 2 ]
+expect_exit 0 "$PROGRAM" compare yearly.json
+[ "$(grep -c ',0000-01,10000,' out)" -eq 9 ]
 
 # The most trials that are allowed, on a record of one year.
 cat > many.json <<'STUDY'
