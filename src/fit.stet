@@ -30,6 +30,22 @@ pub fn lengths(is_measured: [Bool], yearly_means: Bool = false) -> List<Length> 
 
   var found = List<Length>(), measured_months = 0, means = 0
   for year in 0..is_measured.size / 12 {
+    invariant measured_months == measured_in(is_measured, year)
+    invariant means == points_in(is_measured, year, true)
+
+    // The lengths so far are the years up to this one, from the first that had enough points.
+    invariant every at, length in found {
+      length.years == year - found.size + at + 1
+        and length.measured_months == measured_in(is_measured, length.years)
+        and length.points == points_in(is_measured, length.years, yearly_means)
+        and length.points >= 3
+    }
+
+    invariant found.size <= year
+    invariant every years in 0..=year - found.size {
+      points_in(is_measured, years, yearly_means) < 3
+    }
+
     months = is_measured[year * 12..][..12].count(has_height => has_height)
     measured_months += months
     if months > 0 { means += 1 }
