@@ -27,8 +27,7 @@
 11. Every analysis works on the same trials, with the readings that `observe` prints. Adding,
     removing or reordering analyses changes no other analysis's results.
 12. Under no analysis is a steady rise detected more often than a still sea.
-13. An analysis without `yearly_means` gives exactly the results that it gave before that field.
-14. `compare` agrees with `detect` for every analysis, including one that fits yearly means.
+13. `compare` agrees with `detect` for every analysis, including one that fits yearly means.
 
 ## Other rules
 - A record runs from the first launch to the end of the last flight, and gaps count toward its
@@ -75,7 +74,8 @@
   also ties if it passes by no more than the sea's rounding could cause, at a nanometre for the
   expansion and one for each glacier group. Over n months with no gap, that's about 0.004 / n²
   mm/yr² for each nanometre, and never under 1e-9. A true acceleration that small may be rounding.
-  With `fit_offsets` it's more if there are several chains, since each has its own level.
+  With `fit_offsets` it's more if there are several chains, since each has its own level. With
+  `yearly_means` it's a little more for the shortest lengths.
 - The report rounds percentages down.
 - In every table and report, a number that's printed as zero has no minus sign.
 - Names can't be blank, repeat within their list, or hold a + or a control character.

@@ -162,11 +162,13 @@ A proof here is about the runs that finish. None says that a run can't stop with
 - `history`, `budget` and `observe` ask for the chosen trial, among those that are drawn for
   scenarios. That they print it, for the chosen scenario, and agree with `detect`'s counts, is only
   tested.
-- With the usual joining, every whole year with three measured months so far is a length, and its
-  fit uses no later month of the record. That the record's months owe nothing to later ones is only
-  tested.
-- With `fit_offsets`, a length's fit uses no later reading. Which years are lengths, the chains, and
-  that the offsets and the parabola are the best fits, are only tested.
+- With the usual joining, every whole year with three measured months so far is a length, or with
+  `yearly_means`, every one with three means. Its fit uses no later month of the record. That the
+  record's months owe nothing to later ones is only tested, and so are the means' times and heights.
+- With `fit_offsets`, a length's fit uses no later reading. Which years are lengths, the chains, any
+  yearly means, and that the offsets and the parabola are the best fits, are only tested.
+- In every trial, and for the true accelerations, the fit is asked for yearly means exactly when the
+  analysis has `yearly_means`.
 - Given the counts, the lengths that are found are the first that meets the target and the first
   from which all do. Printing them in `detect` and `compare` is only tested.
 
@@ -184,6 +186,8 @@ did.
   generated studies with overlaps, outages and gaps.
 - Any analysis's findings, against the same plain version, from the readings that `observe` prints.
   The fit for `fit_offsets` is checked against whole systems of equations.
+- Both fits to yearly means, against plain versions. Whole years' means cancel any seasonal swing,
+  missing months don't bend a steady rise, and `compare` agrees with `detect`.
 - With `fit_offsets`, no offset changes a result, apart from rounding. Listing other analyses, in
   any order, changes none at all.
 - A late start gives the same heights as a later launch or as outages. With no noise, missions that
@@ -204,3 +208,4 @@ in every year. With a million trials of each kind, the example takes 100 s and 5
 `compare` runs the analyses one after another, so on the example it takes 0.7 s, or 5 minutes with a
 million trials of each kind. `fit_offsets` takes half as long again on the example, and slows down
 if many missions fly at once: 5 times as long for 10 of them, 20 times for 50, and 200 for 200.
+`yearly_means` is a little quicker than the monthly fit, unless several chains measure in most years.
