@@ -128,49 +128,51 @@ a record which appears to slow counts as a detection. Use `offset_spread_mm` for
 analyst doesn't know. With `fit_offsets`, neither kind has any effect.
 
 ## How sure it is
-A proof here is about the runs that finish. None says that a run can't stop with an error.
+The proofs are about the parts of the tool, in runs that finish. None says that a run can't stop
+with an error. Three jobs are only tested, and every rule below leans on them:
+- reading the study, and running the scenario and the analysis that you chose, with the fit that
+  `fit_offsets` calls for
+- passing results from part to part, so that each height stays with its month and each fit with its
+  length
+- printing the tables and reports
 
-**Proved**
-- The heat and water budgets close exactly. They're kept in whole joules per square metre and whole
-  nanometres. A step takes in just the forcing that it's given, and the heat that's booked to
-  melting matches the ice that's lost. The constants, the rounding to whole units, and that the
-  other amounts moved are the ones that the physics asks for, are only tested.
-- A month's contributions add up exactly to its total. Printing each under its own heading is only
-  tested.
-- The record's span begins with a launch, ends with a flight, and leaves out no month that a mission
-  measures. Matching those months to the sea's is only tested.
+**Proved of the sea**
+- The heat and water budgets close exactly, in whole joules per square metre and whole nanometres.
+  Each month takes in just its forcing, and the heat spent on melting matches the ice that's lost.
+  That the amounts are the ones that physics asks for is only tested.
+- A month's contributions add up exactly to its total.
+
+**Proved of the record**
+- It begins with a launch, ends with a flight, and leaves out no month that a mission measures.
 - A month has a reading from each mission that's in flight and not in an outage, and from no other.
-  The record is empty exactly when there's none, and the fits are given just those gaps, for the
-  true acceleration too. The readings' values, and the fit's arithmetic, are only tested.
-- An analysis's record begins with a kept launch or at `from`, ends with a kept flight, and cuts off
-  no reading that's kept. In each trial it's given the whole fleet's readings, each in its own
-  month, less the month's removal and without just those that it ignores. Its ages and gaps go by
-  the kept readings alone. How much is removed is only tested.
-- Missions are ranked by their first measured months, and then by their places in the list. In
-  joining a month's readings, the oldest mission's less its correction is taken, however many there
-  are, and each newer one is compared with that. That the correction is the mean over the shared
-  months, and that the result goes unchanged into the record and the fit, is only tested.
-- Thresholds come from as many trials as were asked for, each drawn for that purpose, on a sea
-  that's still apart from the swings. A threshold is the lowest one that's passed by no more than
-  the study's `false_alarm_percent` of them, counting one more trial as an alarm. That a still sea
-  stands for any steady rise is only tested, and so is the margin that's allowed for rounding.
-- Only the trials that are drawn for scenarios are measured on any other sea. That the counts are of
-  the right trials, against those thresholds, is only tested, and so is the report.
-- Each trial has one random stream for its swings and another for its missions, and shares neither
-  with a trial of another number or purpose. It draws from no other trial's streams. Each swing and
-  each mission asks for its own generator. That their draws are independent is only tested.
-- `history`, `budget` and `observe` ask for the chosen trial, among those that are drawn for
-  scenarios. That they print it, for the chosen scenario, and agree with `detect`'s counts, is only
-  tested.
-- With the usual joining, every whole year with three measured months so far is a length, or with
-  `yearly_means`, every one with three means. Its fit uses no later month of the record. That the
-  record's months owe nothing to later ones is only tested, and so are the means' times and heights.
-- With `fit_offsets`, a length's fit uses no later reading. Which years are lengths, the chains, any
-  yearly means, and that the offsets and the parabola are the best fits, are only tested.
-- In every trial, and for the true accelerations, the fit is asked for yearly means exactly when the
-  analysis has `yearly_means`.
-- Given the counts, the lengths that are found are the first that meets the target and the first
-  from which all do. Printing them in `detect` and `compare` is only tested.
+  With no reading it stays empty, in every fit too. The readings' values are only tested.
+- The usual joining takes each month from the oldest mission that's measuring, less its correction.
+  That the correction is the mean over the shared months is only tested.
+
+**Proved of an analysis**
+- Its record begins with a kept launch or at `from`, ends with a kept flight, and cuts off no
+  reading that it keeps.
+- It gets the same readings as any other analysis, apart from what it ignores or removes. Ignored
+  readings play no part in its gaps or the missions' ages. How much is removed is only tested.
+- It asks for yearly means exactly when it has `yearly_means`, for the trials and the true
+  accelerations alike. The means' times and heights are only tested.
+- With the usual joining, the lengths are the whole years that have three measured months so far, or
+  three means with `yearly_means`. With `fit_offsets`, the lengths and the chains are only tested.
+- A length's fit uses no later month. That the usual joining doesn't look ahead is only tested, and
+  so is that the parabola and any fitted offsets are the best fits.
+
+**Proved of the trials**
+- Thresholds come from `threshold_trials` trials of their own, on a sea that's still apart from the
+  swings. Only a scenario's trials have any other sea. That a still sea stands for any steady rise
+  is only tested, and so is the margin that's allowed for rounding.
+- A threshold is the lowest that at most `false_alarm_percent` of those trials pass, if one extra
+  trial is counted as an alarm. Counting the detections and false alarms against it is only tested.
+- No two trials ask for the same random numbers, and within a trial, nor do two swings or missions.
+  That they really get different, independent numbers is only tested.
+- `history`, `budget` and `observe` ask for the scenario trial that `--trial` names. That they agree
+  with `detect`'s counts is only tested.
+- Given the counts, the tool finds the first length that meets the target, and the first from which
+  all do.
 
 **Checked by the compiler:** the code that works out the output can read its input, but no clock,
 setting or fresh random number. A new version of Stet may change a normal draw's last digits.
