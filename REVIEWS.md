@@ -48,3 +48,58 @@ These follow the rules as they're written, but could hurt a user. Each starts fr
    - An `offset_mm` of -100 or 100 on `epsilon`, which no overlap removes, gives the same rates at
      45 years. At -100 the threshold is -0.2 mm/yr².
    - 100 W/m² with no feedback warms the surface by 263 K.
+
+## 2027-01-09, at 6c5d1a9
+This review looked where the last one didn't. **It found one bug,** which is small, and shows only in
+a study with almost no noise.
+
+### Bug: a rise that slows in every month is detected in every trial
+Run `searise detect` on this study:
+
+    {"period": {"from": "1993-01", "to": "2042-12"},
+     "planet": {"feedback_w_per_m2_k": 0,
+       "ocean": {"mixing_cm2_per_s": 1, "layers": [{"thickness_m": 1000, "expansion_per_k": 2e-4}]},
+       "glaciers": [{"name": "small", "ice_mm": 0.3, "loss_per_k": 0.03, "committed_loss": 0.01,
+         "response_years": 30}]},
+     "scenarios": [{"name": "held", "heating": [{"month": "1993-01", "w_per_m2": 1}]}],
+     "missions": [{"name": "perfect", "flight": {"from": "1993-01", "to": "2042-12"}}]}
+
+- **The right answer** is 0% at every length, and `held: not within 50 years`, as on a still sea.
+  README.md says that "a steady or slowing rise is detected no more often than a still sea … even
+  with no noise at all", and that a detection is "more than rounding the heights could explain".
+  This rise slows. The ocean warms steadily, by 0.0108 K a year. The glacier starts by losing
+  0.3 × 0.01 / 30 = 1.0e-4 mm a year, and eases toward 0.3 × 0.03 × 0.0108 = 0.98e-4. The same monthly
+  steps, worked to 60 digits, slow in every month, and their fit at 50 years is -3.8e-8 mm/yr².
+- **The program** prints 100.0% at each length from 45 to 50 years, and `held: 45 years`. `--csv`
+  gives a true acceleration of +3.9e-8 at 50 years. All four fits give 45 years. In `history`, the
+  glacier's loss speeds up in 2028-11, and it strays up to 119 nanometres from the 60-digit answer,
+  where NOTES.md allows each group one.
+- **How far it reaches.** It came up in 3 of 4,000 generated noiseless studies. All three had
+  glaciers and no feedback. Here, a `noise_mm` of 0.001 hides it.
+
+### What else was tried
+- 400 noiseless oceans with no glaciers, settling under constant heating. None was detected.
+- 600 generated planets, with up to 12 layers, five glacier groups and five eruptions, against a
+  separate model that doesn't round to whole units. The heights agree within 0.006 mm over 250 years.
+- 900 pairs of seed and trial, including negative and extreme seeds. None repeats another's draws,
+  neighbours aren't correlated, and `observe`'s sea is `history`'s. A test build and a release give
+  the same bytes, on one, three or four cores.
+- Odd command lines, names that look like options, links, a slow pipe, a byte order mark, UTF-16, a
+  million open brackets, closed input and output, and a limit on a file's size. Also nulls, odd ways
+  to write months and numbers, and names with commas, quotes or invisible characters. Each was read
+  rightly or refused with the right exit code.
+- 4,000 layers, 3,000 eruptions, a heating point for each month since the year 0, 200 scenarios and
+  100 analyses. None took over 31 s.
+
+### For the owner to decide
+These follow the rules as they're written, but could hurt a user. Each starts from the example.
+
+1. **A fraction in place of a percentage is accepted, and `compare` doesn't show what it used.** A
+   `target_percent` of 0.9 is below the 5% of false alarms, so every scenario reaches it in 1 year,
+   even `held`. Should a target have to be above the false alarm rate?
+2. **A small edit can redraw a trial,** beyond the edits that NOTES.md lists. An outage in 1993-02
+   changes `alpha`'s later readings, such as 1993-03's from 75.73 to 80.74 mm. Starting the period a
+   year earlier changes 2042-12's land water from -1.41 to -7.65 mm. So two runs of `observe` with one
+   seed and trial don't show just the edit's effect.
+3. **Time also grows with the glacier groups,** which README.md doesn't say. With 10,000 of them,
+   `detect` takes 55 s and `history` 21 s.
