@@ -661,21 +661,19 @@ test "compare sets yearly means beside monthly fits" with scenarios {
 
 test "an analysis with too few means is refused, and told what it lacks" with scenarios {
   (fit_offsets, place) = each((false, ""), (true, " in one chain"))
-  input = one_layer_study(
-    "2002-11",
-    """
-      "scenarios": [{calm}],
-      "missions": [\{"name": "a", "flight": \{"from": "2000-01", "to": "2002-11"}}],
-      "analyses": [\{"name": "annual", "yearly_means": true, "fit_offsets": {fit_offsets}}]
-      """,
+  fleet = each(
+    `{"name": "a", "flight": {"from": "2000-01", "to": "2002-11"}}`,
+    `{"name": "a", "flight": {"from": "2000-01", "to": "2002-12"},`
+      + ` "outages": [{"from": "2001-06", "to": "2001-07"}]}`,
   )
 
+  input = ramp_study("2002-12", fleet, fit_offsets)
   with_tool(() => {
-    for command in ["detect - --analysis annual", "compare -"] {
+    for command in ["detect - --analysis yearly", "compare -"] {
       expect run_command(command, input: input) == CommandResult {
         exit_code: 1,
-        stderr: "searise: the analysis annual has no length: "
-          + "the record needs three whole years, and three yearly means{place}\n",
+        stderr: "searise: the analysis yearly has no length: "
+          + "the record needs three whole years, each with at least 11 months measured{place}\n",
       }
     }
   })
@@ -715,5 +713,67 @@ test "compare agrees with detect on yearly means, in noisy trials" with scenario
         expect compared.cell(row, column) == (place.map(at => found.cell(at, "years")) else "")
       }
     }
+  })
+}
+
+// Ten years' ramp of heating, with an eruption in the second.
+fn ramp_study(last: Str, fleet: Str, fit_offsets: Bool) -> Text {
+  one_layer_study(last, """
+    "scenarios": [\{"name": "ramp", "heating":
+      [\{"month": "2000-01", "w_per_m2": 0}, \{"month": "2010-01", "w_per_m2": 10}]}],
+    "eruptions": [\{"month": "2001-01", "cooling_w_per_m2": 2}],
+    "missions": [{fleet}],
+    "analyses": [\{"name": "yearly", "yearly_means": true, "fit_offsets": {fit_offsets}}]
+    """)
+}
+
+test "a year of 11 months has a mean, and a shorter one only counts toward a length"
+    with scenarios {
+  fleet = `{"name": "a", "flight": {"from": "2000-01", "to": "2002-06"},`
+    + ` "outages": [{"from": "2001-02", "to": "2001-12"}]},`
+    + `{"name": "b", "flight": {"from": "2002-07", "to": "2005-12"},`
+    + ` "outages": [{"from": "2003-05", "to": "2003-05"}, {"from": "2004-03", "to": "2004-04"}]}`
+  input = ramp_study("2005-12", fleet, fit_offsets: false)
+  with_tool(() => {
+    expect run_command("detect - --analysis yearly --csv", input: input).stdout.lines()[1..] == [
+      "ramp,4,36,2.162879093,1.248278601,0.000000000,20,0,20,1.000000",
+      "ramp,5,46,2.162879093,1.248278601,0.000000000,20,0,20,1.000000",
+      "ramp,6,58,1.596653143,1.029065961,0.000000000,20,0,20,1.000000",
+    ]
+  })
+}
+
+test "with fitted offsets, a year's mean is of the one chain that has 11 months" with scenarios {
+  fleet = `{"name": "a", "flight": {"from": "2000-01", "to": "2002-01"},`
+    + ` "offset_mm": 10, "offset_spread_mm": 10},`
+    + `{"name": "b", "flight": {"from": "2002-02", "to": "2005-06"},`
+    + ` "offset_mm": 75, "offset_spread_mm": 10},`
+    + `{"name": "c", "flight": {"from": "2005-07", "to": "2007-12"},`
+    + ` "offset_mm": -20, "offset_spread_mm": 10}`
+  input = ramp_study("2007-12", fleet, fit_offsets: true)
+  with_tool(() => {
+    expect run_command("detect - --analysis yearly --csv", input: input).stdout.lines()[1..] == [
+      "ramp,5,60,1.878751148,1.197148768,0.000000000,20,0,20,1.000000",
+      "ramp,6,72,1.878751148,1.197148768,0.000000000,20,0,20,1.000000",
+      "ramp,7,84,1.878751148,1.197148768,0.000000000,20,0,20,1.000000",
+      "ramp,8,96,1.090707295,0.818239877,0.000000000,20,0,20,1.000000",
+    ]
+  })
+}
+
+test "a year that two chains split has a mean only at the lengths that link them" with scenarios {
+  fleet = `{"name": "a", "flight": {"from": "2000-01", "to": "2006-12"},`
+    + ` "outages": [{"from": "2003-07", "to": "2005-11"}], "offset_mm": 10, "offset_spread_mm": 10},`
+    + `{"name": "b", "flight": {"from": "2003-07", "to": "2005-12"},`
+    + ` "offset_mm": 75, "offset_spread_mm": 10}`
+  input = ramp_study("2006-12", fleet, fit_offsets: true)
+  with_tool(() => {
+    expect run_command("detect - --analysis yearly --csv", input: input).stdout.lines()[1..] == [
+      "ramp,3,36,1.937368000,1.470020083,0.000000000,20,0,20,1.000000",
+      "ramp,4,48,1.937368000,1.470020083,0.000000000,20,0,20,1.000000",
+      "ramp,5,60,1.937368000,1.470020083,0.000000000,20,0,20,1.000000",
+      "ramp,6,72,1.588371774,1.031435101,0.000000000,20,0,20,1.000000",
+      "ramp,7,84,1.339754629,0.920784829,0.000000000,20,0,20,1.000000",
+    ]
   })
 }

@@ -74,6 +74,26 @@ expect_text late.json bridge
 expect_exit 0 "$PROGRAM" detect late.json
 expect_text out 'high: 22 years'
 
+# Under a seasonal swing, one stray month or a handover in 2003 mustn't set yearly means back years.
+seasonal_study() {
+  sed -e '/"cooling_w_per_m2"/d' -e '/"spread_mm": 1.5/d' -e '/"outages"/d' -e '/"flight"/d' \
+    -e 's/"spread_mm": 2.5.*/"spread_mm": 10, "memory_months": 120000, "period_months": 12}/' \
+    -e 's/"refit", "fit_offsets"/"yearly", "yearly_means"/' \
+    -e 's/"cleaned".*/"both", "yearly_means": true, "fit_offsets": true}/' \
+    -e "s/\"missions\": \[/&$1/" study.json > seasonal.json
+}
+
+first_mission='{"name": "a", "noise_mm": 1, "flight": {"from": "1993-01", "to":'
+for start in 2003-01 2003-02; do
+  seasonal_study "$first_mission"' "2042-12"}, "outages": [{"from": "'$start'", "to": "2003-12"}]}'
+  expect_exit 0 "$PROGRAM" compare seasonal.json
+  expect_text out 'yearly,middle,1993-01,50,12,12'
+done
+second_mission='{"name": "b", "noise_mm": 1, "flight": {"from": "2003-02", "to": "2042-12"}}'
+seasonal_study "$first_mission \"2003-01\"}}, $second_mission"
+expect_exit 0 "$PROGRAM" compare seasonal.json
+grep -qE '^both,middle,1993-01,50,[0-9]+,1[456]$' out || { echo "not about 15: $(cat out)"; exit 1; }
+
 # The longest period that can be written, with a record that spans it.
 sed -e 's/"from": "1900-01"/"from": "0000-01"/' -e 's/"from": "1993-01"/"from": "0000-01"/' \
   -e 's/2042-12/9999-12/' -e 's/trials": 2000/trials": 20/g' study.json > long.json
