@@ -62,11 +62,11 @@ spec fn measured_in(is_measured: [Bool], years: Int) -> Int {
   is_measured[..(years * 12).clamp(0, is_measured.size)].count(has_height => has_height)
 }
 
-// A year has a mean if it adds a measured month to the record.
+// A year has a mean if it adds at least 11 measured months to the record.
 spec fn points_in(is_measured: [Bool], years: Int, yearly_means: Bool) -> Int {
   if not yearly_means { return measured_in(is_measured, years) }
   range_list(0, years).count(year => {
-    measured_in(is_measured, year + 1) > measured_in(is_measured, year)
+    measured_in(is_measured, year + 1) - measured_in(is_measured, year) >= 11
   })
 }
 

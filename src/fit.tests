@@ -1,4 +1,5 @@
 import random
+import ./helpers { random_relay, random_season }
 
 fn curve(months: Size, start: F64, rate: F64, acceleration: F64) -> List<F64?> {
   List.filled_by(months, at => {
@@ -102,6 +103,15 @@ test "yearly means find a parabola's acceleration under any seasonal swing" (swi
   heights = curve(71, 120.0, 3.3, 0.084)
   swung = List.filled_by(71, at => heights[at].map(mm => mm + F64(swing[at % 12])))
   expect accelerations(swung, yearly_means: true) == [0.084, 0.084, 0.084]
+}
+
+test "at most an eleventh of a seasonal swing gets into the means, whatever's missing" (seed: Int) {
+  var rng = random.new(seed)
+  season = random_season(edit rng)
+  is_measured = random_relay(96, edit rng).map(month => month.any(slot => slot is not none))
+  heights = List.filled_by(96, at => if is_measured[at] { some(season[at % 12]) } else { none })
+  allowed = margins(is_measured, 1.0 / 11.0, yearly_means: true)
+  for at, found in accelerations(heights, yearly_means: true) { expect found.abs() <= allowed[at] }
 }
 
 test "a length needs three means, and a year with no height has none" {

@@ -88,6 +88,27 @@ pub fn random_readings(months: Size, edit rng: Rng) -> List<Readings> {
   }))
 }
 
+// Up to five missions that take turns, and now and then overlap or miss a month. So a year has
+// about the 11 months that a mean needs, in one chain or in several that a later month may link.
+pub fn random_relay(months: Size, edit rng: Rng) -> List<Readings> {
+  (count, one_in) = (rng.between(1, 5), rng.between(6, 30))
+  var on_duty = 0
+  List.filled_by(months, _ => {
+    if rng.below(one_in) == 0 { on_duty = rng.below(count) }
+    is_gap = rng.below(one_in) == 0
+    List.filled_by(count, mission => {
+      is_measuring = not is_gap and (mission == on_duty or rng.below(4 * one_in) == 0)
+      if is_measuring { some(20.0 * rng.normal()) } else { none }
+    })
+  })
+}
+
+// Twelve months' heights that add up to nothing, of which none is further from 0 than 1 mm.
+pub fn random_season(edit rng: Rng) -> List<F64> {
+  half = List.filled_by(6, _ => 2.0 * rng.float() - 1.0)
+  half + half.map(mm => -mm)
+}
+
 // A printed table, read back.
 pub data Sheet { headings: List<Text>, rows: List<List<Text>> }
 

@@ -1,5 +1,5 @@
 import random
-import ./helpers { random_readings }
+import ./helpers { random_readings, random_relay, random_season }
 import ./plain
 
 fn accelerations(by_month: [Readings]) -> List<fit.Acceleration> {
@@ -162,6 +162,18 @@ test "each length's means match a plain fit of just its own months" (seed: Int) 
     expect fit.float(got.parabola.acceleration()).is_near(expected, 1e-7 * (1.0 + expected.abs()))
     expect got.length.measured_months == own.count(month => month.any(slot => slot is not none))
     expect got.length.points == plain.points(plain.chains_by_month(own), true).size
+  }
+}
+
+test "at most an eleventh of a seasonal swing gets into the means, whatever the chains" (
+  seed: Int,
+) {
+  var rng = random.new(seed)
+  season = random_season(edit rng)
+  flown = random_relay(96, edit rng)
+  by_month = List.filled_by(96, at => flown[at].map(slot => slot.map(_ => season[at % 12])))
+  for own in each_length(by_month[0].size, by_month, yearly_means: true) {
+    expect own.parabola.acceleration().abs() <= own.parabola.margin(own.length, 1.0 / 11.0)
   }
 }
 
