@@ -1,11 +1,7 @@
 # Notes
 
 ## Open questions
-- With `fit_offsets` and `yearly_means`, what should a year give if several chains measure in it?
-  One mean of all its heights would mix the chains' levels, and let offsets change the result,
-  against rule 10. So it gives a mean for each chain, and each counts as much as any other. Those
-  part-year means don't cancel a seasonal swing. The year could instead be dropped, or keep one mean
-  that's fitted with a share of each chain's level.
+None.
 
 ## Rules that must always hold
 1. No heat appears or vanishes. What came in, less what was radiated, is in the ocean or melted ice.
@@ -28,6 +24,8 @@
     removing or reordering analyses changes no other analysis's results.
 12. Under no analysis is a steady rise detected more often than a still sea.
 13. `compare` agrees with `detect` for every analysis, including one that fits yearly means.
+14. A year has a mean only if at least 11 of its months have a height, in one chain if the offsets
+    are fitted. So it never has two.
 
 ## Other rules
 - A record runs from the first launch to the end of the last flight, and gaps count toward its
@@ -40,12 +38,11 @@
   with `yearly_means`, fewer than three means. With `fit_offsets`, the three have to be in one
   chain. `detect` refuses a record that has no length left, and it and `observe` refuse a study with
   no missions.
-- With `yearly_means`, a year is twelve months counted from the start of the analysis's record, and
-  one with no height has no mean. Every mean counts equally, however few months it has.
+- With `yearly_means`, a year is twelve months counted from the start of the analysis's record.
 - A mean stands at the mean time of its measured months. At the middle of its year, missing months
   would bend a steady rise, against rule 12.
 - A year's means go by each length's own chains. Once a later month links two chains, the longer
-  lengths have one mean for a year that both measured in.
+  lengths count the months of both toward a year's 11, and average them all.
 - An analysis with no length isn't a bad study, even if it leaves out every mission or begins after
   the last flight. Only `compare` and `detect` for that analysis refuse it, by name and before they
   run any trials. Plain `detect` names no analysis.

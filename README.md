@@ -80,7 +80,7 @@ optional. An unknown field, or a number far outside what's physical, is refused 
 | *remove_land_water_percent* | This share of the month's `land_water_mm` is subtracted from each reading. From 0 (the default) to 100. |
 | *remove_eruptions_percent* | The same, for `total_mm` less `total_without_eruptions_mm`. |
 | *fit_offsets* | If true, the offsets are fitted, in place of the usual joining (false). |
-| *yearly_means* | If true, the parabola is fitted to each year's mean height, in place of the monthly heights (false). |
+| *yearly_means* | If true, the parabola is fitted to each year's mean height, in place of the monthly heights (false). A year needs at least 11 measured months to have a mean. |
 
 ## The method
 - **Heat** enters the top layer, which radiates some, spends some on melting ice and mixes some
@@ -108,12 +108,13 @@ optional. An unknown field, or a number far outside what's physical, is refused 
   to another, so the parabola has a level for each, and every measured month counts once. A length
   is left out until some chain has three measured months.
 - **With `yearly_means`,** the monthly heights are found as usual, and then averaged over the
-  record's first twelve months, its next twelve, and so on. A year with no height has no mean. Each
-  mean stands at the mean time of its measured months, and all count equally, so one with months
-  missing is noisier and may not cancel a seasonal swing. With `fit_offsets`, a year has a mean for
-  each chain that measures in it. A length is left out until it has three means, in one chain if the
-  offsets are fitted. The thresholds, false alarms and true accelerations all come from this fit,
-  and `months_measured` still counts months.
+  record's first twelve months, its next twelve, and so on. A year has a mean only if at least 11 of
+  its months have a height, since fewer would leave a seasonal swing in it. With `fit_offsets`, the
+  11 must be in one of that length's chains, and the mean is of that chain's months alone. Each mean
+  stands at the mean time of its months, and all count equally. A year with no mean still counts
+  toward the length and `months_measured`, and its readings still tie missions and fit offsets. A
+  length is left out until it has three means, in one chain if the offsets are fitted. The
+  thresholds, false alarms and true accelerations all come from this fit.
 
 **Removal assumes perfect knowledge of that share.** It subtracts part of the true land water or of
 the eruptions' true effect. A real team would subtract an estimate, with errors of its own.
@@ -157,7 +158,8 @@ with an error. Three jobs are only tested, and every rule below leans on them:
 - It asks for yearly means exactly when it has `yearly_means`, for the trials and the true
   accelerations alike. The means' times and heights are only tested.
 - With the usual joining, the lengths are the whole years that have three measured months so far, or
-  three means with `yearly_means`. With `fit_offsets`, the lengths and the chains are only tested.
+  with `yearly_means`, three years of at least 11. That the fit takes its means from just those years
+  is only tested. So are the lengths and the chains with `fit_offsets`.
 - A length's fit uses no later month. That the usual joining doesn't look ahead is only tested, and
   so is that the parabola and any fitted offsets are the best fits.
 
@@ -189,7 +191,8 @@ did.
 - Any analysis's findings, against the same plain version, from the readings that `observe` prints.
   The fit for `fit_offsets` is checked against whole systems of equations.
 - Both fits to yearly means, against plain versions. Whole years' means cancel any seasonal swing,
-  missing months don't bend a steady rise, and `compare` agrees with `detect`.
+  and at most an eleventh of one gets in if months are missing. Missing months don't bend a steady
+  rise, and `compare` agrees with `detect`.
 - With `fit_offsets`, no offset changes a result, apart from rounding. Listing other analyses, in
   any order, changes none at all.
 - A late start gives the same heights as a later launch or as outages. With no noise, missions that

@@ -424,7 +424,12 @@ test "rounding isn't detected in a steady rise that's measured by brief chains" 
 
 test "yearly means find nothing in a steady rise, though its years have months missing" {
   var study = steady_study(each(1.0, 1.5, 3.0))
-  outages = [span("2000-01", "2000-11"), span("2002-02", "2004-08"), span("2007-04", "2007-12")]
+  outages = [
+    span("2000-01", "2000-01"),
+    span("2002-12", "2004-08"),
+    span("2006-06", "2006-06"),
+    span("2007-04", "2007-12"),
+  ]
   study.missions = [
     Mission { name: "a", flight: span("2000-01", "2009-03"), outages },
     Mission { name: "b", flight: span("2009-06", "2011-12") },
@@ -436,15 +441,17 @@ test "yearly means find nothing in a steady rise, though its years have months m
   expect outcome.detections == List.filled(10, Size(0))
 }
 
-test "no fitted offset gets into the means of a year that two chains measure in" {
+test "no fitted offset gets into the mean of a year that two chains measure in" {
   study = short_study(20, 19)
   chosen = Analysis { name: "x", yearly_means: true, fit_offsets: true, from: month("1993-04") }
 
-  // The ninth year has b's last two months, an empty one, and then c's first nine.
+  // The ninth year has b's last month, and then c's first eleven.
   var split = copy study
-  split.missions = study.missions.map(flown => {
-    if flown.name == "b" { Mission { ..flown, flight: span("1997-01", "2001-05") } } else { flown }
-  })
+  split.missions = [
+    study.missions[0],
+    Mission { ..study.missions[1], flight: span("1997-01", "2001-04") },
+    Mission { ..study.missions[2], flight: span("2001-05", "2004-12") },
+  ]
 
   var shifted = copy split
   shifted.missions = split.missions.map(flown => {
@@ -452,7 +459,7 @@ test "no fitted offset gets into the means of a year that two chains measure in"
   })
 
   (one, other) = (run(split, chosen), run(shifted, chosen))
-  expect one.lengths[6] == Length { years: 9, measured_months: 107, points: 10 }
+  expect one.lengths[6] == Length { years: 9, measured_months: 108, points: 9 }
   expect Findings { ..other, thresholds: one.thresholds } == one
   for at, limit in other.thresholds { expect (limit - one.thresholds[at]).abs() <= 0.00000001 }
 }

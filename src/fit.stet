@@ -10,6 +10,9 @@ pub fn float(acceleration: Acceleration) -> F64 { F64(acceleration.units) / 1e9 
 // parabola is fitted to. The points are those heights, or else their yearly means.
 pub data Length { years: Size, measured_months: Size, points: Size }
 
+// A year needs this many measured months to have a mean. Fewer would leave a seasonal swing in it.
+pub const months_for_mean = 11
+
 // The whole numbers of years at which a record has the three points that a parabola needs.
 pub fn lengths(is_measured: [Bool], yearly_means: Bool = false) -> List<Length> {
   // Each length says how many of its own months are measured, and it has enough points for a fit.
@@ -48,7 +51,7 @@ pub fn lengths(is_measured: [Bool], yearly_means: Bool = false) -> List<Length> 
 
     months = is_measured[year * 12..][..12].count(has_height => has_height)
     measured_months += months
-    if months > 0 { means += 1 }
+    if months >= months_for_mean { means += 1 }
     points = if yearly_means { means } else { measured_months }
     if points >= 3 {
       found.push(Length { years: year + 1, measured_months, points })
@@ -152,7 +155,7 @@ fn Parabola.plus(self, heights: [F64?], yearly_means: Bool) -> Parabola {
   next
 }
 
-// Adds the next year's heights, or else their mean.
+// Adds the next year's heights, or else their mean if it has one.
 fn Parabola.add_year(edit self, heights: [F64?], yearly_means: Bool) {
   if not yearly_means {
     for height in heights { @add(height) }
@@ -165,7 +168,7 @@ fn Parabola.add_year(edit self, heights: [F64?], yearly_means: Bool) {
   }
 
   @months_seen += heights.size
-  if mean.months > 0.0 { @add_point(mean.years(), mean.mm()) }
+  if mean.months >= F64(months_for_mean) { @add_point(mean.years(), mean.mm()) }
 }
 
 // Adds the next month. If its weight is shared `among` several heights, this one gets its share.

@@ -114,19 +114,21 @@ test "at most an eleventh of a seasonal swing gets into the means, whatever's mi
   for at, found in accelerations(heights, yearly_means: true) { expect found.abs() <= allowed[at] }
 }
 
-test "a length needs three means, and a year with no height has none" {
-  is_measured = List.filled_by(71, at => at < 12 or at == 35 or at >= 47)
+test "a length needs three means, and a year with under 11 heights has none" {
+  is_measured = List.filled_by(83, at => at < 22 or at == 35 or (at >= 37 and at != 66))
   expect lengths(is_measured, yearly_means: true) == [
-    Length { years: 4, measured_months: 14, points: 3 },
-    Length { years: 5, measured_months: 26, points: 4 },
+    Length { years: 5, measured_months: 46, points: 3 },
+    Length { years: 6, measured_months: 57, points: 4 },
   ]
   expect lengths(List.filled(35, true), yearly_means: true).is_empty()
 }
 
 test "a steady rise's means have no acceleration, whichever months are missing" (
-  is_measured: [Bool; 60],
+  seed: Int,
   rate: i8,
 ) {
+  var rng = random.new(seed)
+  is_measured = random_relay(60, edit rng).map(month => month.any(slot => slot is not none))
   steady = curve(60, 40.0, F64(rate), 0.0)
   heights = List.filled_by(60, at => if is_measured[at] { steady[at] } else { none })
   expect accelerations(heights, yearly_means: true).all(found => found == 0)
@@ -137,7 +139,7 @@ fn plain_means(heights: [F64?]) -> List<(F64, F64)> {
   points = List.filled_by(heights.size, at => heights[at].map(mm => (F64(at) / 12.0, mm)))
   points.chunks(12).filter_map(year => {
     own = year.filter_map(slot => slot)
-    if own.is_empty() { return none }
+    if own.size < 11 { return none }
     (own.sum(point => point.0) / F64(own.size), own.sum(point => point.1) / F64(own.size))
   })
 }
@@ -153,8 +155,8 @@ fn plain_acceleration(points: [(F64, F64)]) -> F64 {
 
 test "each length's means give a plain fit's acceleration, and its weights' margin" (seed: Int) {
   var rng = random.new(seed)
-  one_in = rng.between(1, 16)
-  heights = List.filled_by(77, _ => if rng.below(one_in) == 0 { some(rng.normal()) } else { none })
+  one_in = rng.between(2, 30)
+  heights = List.filled_by(77, _ => if rng.below(one_in) == 0 { none } else { some(rng.normal()) })
   found = accelerations(heights, yearly_means: true)
   allowed = margins(heights.map(height => height is not none), 1.0, yearly_means: true)
   by_length =

@@ -6,6 +6,7 @@ import system
 import ./amounts { TooLarge }
 import ./analysis { Analysis }
 import ./detection { RecordTooShort }
+import ./fit
 import ./forcing { Scenario }
 import ./history { Causes }
 import ./report
@@ -102,7 +103,9 @@ fn output_of(command: Command) -> Text uses files.read, Stdin {
 }
 
 const too_short = "the record needs a whole year, and three measured months"
-const too_few_means = "the record needs three whole years, and three yearly means"
+
+const too_few_means =
+  "the record needs three whole years, each with at least {fit.months_for_mean} months measured"
 
 fn report_error(exit_code: u8, message: Str) -> u8 {
   io.report(exit_code, "searise: {system.unquoted_line(message)}")

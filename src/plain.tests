@@ -237,10 +237,13 @@ pub fn chains(by_month: [Readings]) -> List<Size> {
 }
 
 // The months that make up each point of a fit, given each measured month's chain. A point is a
-// month, or else all of one chain's months in one year.
+// month, or else all of one chain's months in one year, if there are at least 11.
 pub fn points(chain_of: [Size?], yearly_means: Bool) -> List<List<Size>> {
   measured = List.filled_by(chain_of.size, at => Size(at)).filter(at => chain_of[at] is not none)
-  measured.group_by(at => (if yearly_means { at / 12 } else { at }, chain_of[at])).values()
+  measured
+    .group_by(at => (if yearly_means { at / 12 } else { at }, chain_of[at]))
+    .values()
+    .filter(months => not yearly_means or months.size >= 11)
 }
 
 // Whether some chain has three points.

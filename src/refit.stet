@@ -6,7 +6,7 @@
 // parabola for its own readings, and a length only has to shift and combine those.
 //
 // A yearly mean is a weighted mean of readings too, so it's shared out in the same way.
-import ./fit { Length, Mean, Parabola }
+import ./fit { Length, Mean, Parabola, months_for_mean }
 import ./offsets { Fitted, Overlaps }
 import ./record { Readings }
 
@@ -57,8 +57,8 @@ type Tally {
   months_seen: Size = 0,
   measured_months: Size = 0,
 
-  // A year that several chains measure in has a mean for each. A later month may yet link them, so
-  // these years are kept out of `points`, and each length averages them afresh.
+  // The years that several chains measure in. A later month may yet link them, and so give the year
+  // a mean or add to it. They're kept out of `points`, and each length averages them afresh.
   split_years: List<List<Part>> = [],
 }
 
@@ -77,7 +77,7 @@ fn Tally.add_year(edit self, year: [Readings], yearly_means: Bool) {
   if yearly_means {
     parts = parts_of(year, @months_seen)
     if parts.all(part => @fitted[part.mission].chain == @fitted[parts[0].mission].chain) {
-      @points.add_means(parts, @fitted)
+      @points.add_mean(parts, @fitted)
     } else {
       @split_years.push(parts)
     }
@@ -91,7 +91,7 @@ fn Tally.add_year(edit self, year: [Readings], yearly_means: Bool) {
 
 fn Tally.fit(self, years: Size) -> Fit? {
   var points = copy @points
-  for parts in @split_years { points.add_means(parts, @fitted) }
+  for parts in @split_years { points.add_mean(parts, @fitted) }
 
   var chains = List.filled(@fitted.size, Parabola.new()), counts = List.filled(@fitted.size, 0)
   for mission, fitted in @fitted {
@@ -108,7 +108,11 @@ fn Tally.fit(self, years: Size) -> Fit? {
 }
 
 // One mission's readings in a year, each weighted by its share of its month.
-data Part { mission: Size, mean: Mean }
+data Part {
+  mission: Size,
+  mean: Mean,
+  months: Size = 0,  // a month is counted once, for the first of its missions
+}
 
 // There's one for each mission that measures in the year.
 fn parts_of(year: [Readings], first_month: Size) -> List<Part> {
@@ -120,6 +124,8 @@ fn parts_of(year: [Readings], first_month: Size) -> List<Part> {
         parts[mission].mean.add(first_month + at, mm, among: sharing)
       }
     }
+
+    if month.find_where(slot => slot is not none) is some(first) { parts[first].months += 1 }
   }
 
   parts.filter(part => part.mean.months > 0.0)
@@ -137,9 +143,11 @@ fn Points.add_month(edit self, month: Readings) {
   if month.find_where(slot => slot is not none) is some(first) { @counts[first] += 1 }
 }
 
-// Adds one year's mean for each chain that measures in it.
-fn Points.add_means(edit self, parts: [Part], fitted: [Fitted]) {
+// Adds one year's mean, if a chain has enough of its months. No two can, as chains share no month.
+fn Points.add_mean(edit self, parts: [Part], fitted: [Fitted]) {
   for _, own in parts.group_by(part => fitted[part.mission].chain) {
+    if own.sum(part => part.months) < months_for_mean { continue }
+
     var whole = Mean {}
     for part in own { whole.include(part.mean, fitted[part.mission].offset_mm) }
 

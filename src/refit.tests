@@ -137,19 +137,29 @@ fn means(by_month: [Readings]) -> List<(Size, Size)> {
     .map(own => (own.length.years, own.length.points))
 }
 
-test "a length needs three means in one chain, and a year has a mean for each of its chains" {
-  expect means(schedule(48, [[0, 1, 2, 12], [24, 25, 26, 36]])).is_empty()
-  expect means(schedule(48, [[0, 12], [12, 13, 47]])) == [(4, 3)]
-  expect means(schedule(48, [[0, 12, 24], [25, 36]])) == [(3, 4), (4, 5)]
+fn months(from: Size, to: Size) -> List<Size> { List.filled_by(to - from + 1, at => from + at) }
+
+test "a length needs three means in one chain, and a mean needs 11 months in one chain" {
+  expect means(schedule(48, [months(0, 23), months(24, 47)])).is_empty()
+  expect means(schedule(48, [months(0, 33), months(34, 47)])).is_empty()
+  expect means(schedule(48, [months(0, 34), months(35, 47)])) == [(3, 3), (4, 4)]
+  expect means(schedule(48, [months(0, 29), months(29, 45)])) == [(3, 3), (4, 3)]
 }
 
-test "a year's two means become one once a later month links their chains" {
-  expect means(schedule(48, [[0, 12, 24, 40], [5, 40]])) == [(3, 4), (4, 4)]
+test "a month counts once toward a mean, however many missions share it" {
+  sharing = each(1..=12)
+  expect means(schedule(36, List.filled(sharing, months(0, 34)))) == [(3, 3)]
+  expect means(schedule(36, List.filled(sharing, months(0, 33)))).is_empty()
+}
+
+test "a year gets a mean once a later month links its chains" {
+  expect means(schedule(72, [months(0, 41) + [60], months(42, 60)]))
+    == [(3, 3), (4, 3), (5, 4), (6, 5)]
 }
 
 test "each length's means match a plain fit of just its own months" (seed: Int) {
   var rng = random.new(seed)
-  by_month = random_readings(60, edit rng)
+  by_month = each(random_readings(60, edit rng), random_relay(60, edit rng))
   found = each_length(by_month[0].size, by_month, yearly_means: true)
   for years in 1..=5 {
     own = by_month[..12 * years]
@@ -179,12 +189,12 @@ test "at most an eleventh of a seasonal swing gets into the means, whatever the 
 
 test "a margin for means covers the worst errors in the sea" (seed: Int) {
   var rng = random.new(seed)
-  by_month = random_readings(36, edit rng)
-  [own] = each_length(by_month[0].size, by_month, yearly_means: true) else return
+  by_month = random_relay(60, edit rng)
+  own = each_length(by_month[0].size, by_month, yearly_means: true).last() else return
 
   // A mean moves furthest when all of its months do.
   weights = plain.points(plain.chains_by_month(by_month), true).map(moved => {
-    nudged = List.filled_by(36, at => {
+    nudged = List.filled_by(60, at => {
       by_month[at].map(slot => slot.map(_ => if moved.has(at) { 1.0 } else { 0.0 }))
     })
 
@@ -198,7 +208,7 @@ test "a margin for means covers the worst errors in the sea" (seed: Int) {
 
 test "a steady rise's means stay within the margin, even bunched thousands of years late" {
   rate = each(3.0, 1000.0)
-  measured: [List<Size>; 2] = [[119_975, 119_976, 119_980], [119_980, 119_987, 119_988]]
+  measured: [List<Size>; 2] = [months(119_965, 119_980), months(119_980, 119_998)]
   by_month: List<Readings> = List.filled_by(120_000, at => List.filled_by(2, mission => {
     height = rate * F64(at) / 12.0 + 10_000.0 * F64(mission)
     if measured[mission].has(at) { some(height) } else { none }

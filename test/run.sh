@@ -92,7 +92,7 @@ done
 second_mission='{"name": "b", "noise_mm": 1, "flight": {"from": "2003-02", "to": "2042-12"}}'
 seasonal_study "$first_mission \"2003-01\"}}, $second_mission"
 expect_exit 0 "$PROGRAM" compare seasonal.json
-grep -qE '^both,middle,1993-01,50,[0-9]+,1[456]$' out || { echo "not about 15: $(cat out)"; exit 1; }
+expect_text out 'both,middle,1993-01,50,15,15'
 
 # The longest period that can be written, with a record that spans it.
 sed -e 's/"from": "1900-01"/"from": "0000-01"/' -e 's/"from": "1993-01"/"from": "0000-01"/' \
