@@ -281,6 +281,28 @@ test "every command that reads a study refuses more than a million trials" with 
   })
 }
 
+test "every command refuses a target that's a fraction, or that false alarms reach" with scenarios {
+  plan = each(
+    `{"target_percent": 0.9}`,
+    `{"target_percent": 0.9, "false_alarm_percent": 0.05}`,
+    `{"target_percent": 1, "false_alarm_percent": 0.05}`,
+    `{"target_percent": 0.99865}`,
+    `{"target_percent": 0}`,
+    `{"target_percent": 5}`,
+    `{"false_alarm_percent": 90}`,
+  )
+
+  with_tool(() => {
+    for command in ["history", "budget", "observe", "detect", "compare"] {
+      refusal = run_command("{command} -", input: calm_study(brief_mission, plan))
+      expect refusal.exit_code == 1 and refusal.stdout == ""
+      for part in ["target_percent", "above 1 and above false_alarm_percent", "90% is written 90"] {
+        expect refusal.stderr.contains(part)
+      }
+    }
+  })
+}
+
 test "--trial can go past the cap on a study's trials" with scenarios {
   input = calm_study(brief_mission, plan: `{"trials": 1000000, "threshold_trials": 1000000}`)
   with_tool(() => {
