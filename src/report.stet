@@ -65,6 +65,12 @@ fn verdict(plan: Plan, lengths: [fit.Length], detections: [Size]) -> Text {
 fn years(length: fit.Length) -> Text { length.years.with_noun("year", "years") }
 
 fn reaches_target(count: Size, plan: Plan) -> Bool {
+  // In no study is a record called long enough for a rate of 1%, or one that false alarms may give.
+  claim if result {
+    100 * count > plan.trials
+      and 100 * count * 10_000 > plan.false_alarm_percent.units * plan.trials
+  }
+
   i128(count) * 1_000_000 >= i128(plan.target_percent.units) * plan.trials
 }
 

@@ -53,6 +53,24 @@ test "there may be a million trials of each kind, and no more" {
   }
 }
 
+test "a target is accepted exactly if it's above 1 and above the false alarms, given or not" {
+  // An empty one is left at its default.
+  (target, alarms) = (
+    each("", "0.0001", "0.9", "1", "1.0001", "5", "5.0001", "90", "90.0001", "100"),
+    each("", "0.05", "1", "5", "89.9999", "90", "99.9999"),
+  )
+
+  var fields = `"trials": 1`
+  if target != "" { fields.add(", \"target_percent\": {target}") }
+  if alarms != "" { fields.add(", \"false_alarm_percent\": {alarms}") }
+  found = complaint(`"scenarios"`, "\"detection\": \{{fields}}, \"scenarios\"", smallest)
+  if (target.to_float() else 90.0) > max(1.0, alarms.to_float() else 5.0) {
+    expect found == "nothing"
+  } else {
+    expect found.contains("target_percent") and found.contains("90% is written 90")
+  }
+}
+
 test "a field that has no effect is accepted" {
   expect complaint(`"thickness_m": 1700`, `"thickness_m": 1700, "mixing_cm2_per_s": 3`) == "nothing"
   expect complaint(`"memory_months": 18`, `"memory_months": 0`) == "nothing"
