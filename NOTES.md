@@ -79,5 +79,7 @@ None.
 - A field that happens to have no effect is accepted, such as the bottom layer's `mixing_cm2_per_s`,
   or the `period_months` of a swing with no memory.
 - A study is refused if its threshold trials are too few for its false alarm rate: 5% needs 19.
+- The rule for `target_percent` holds for its default too, so a `false_alarm_percent` of 90 or more
+  needs a target to be given. Every command that reads a study refuses one that breaks it.
 - Every command that reads a study refuses one with over 1,000,000 `trials` or `threshold_trials`,
   even a command that runs no trials. `--trial` can be higher than either.

@@ -69,7 +69,7 @@ optional. An unknown field, or a number far outside what's physical, is refused 
 | *eruptions* | Each has a month, and a cooling_w_per_m2 that fades exponentially over *decay_months* (12). |
 | *land_water* | Random swings, which add up. Each has a standard deviation spread_mm, fades over memory_months, and may tend to recur every *period_months*. |
 | *missions* | In order of launch, each with a name, a flight span and *outages*. Its calibration offset is *offset_mm*, plus a draw for each trial with deviation *offset_spread_mm*. Each month adds noise with deviation *noise_mm*. All three are 0 by default. |
-| *detection* | *trials* (2000), *threshold_trials* (2000), *false_alarm_percent* (5) and *target_percent* (90). Each number of trials may be at most 1,000,000. |
+| *detection* | *trials* (2000), *threshold_trials* (2000), *false_alarm_percent* (5) and *target_percent* (90). Each number of trials may be at most 1,000,000. The target must be above 1 and above the false alarm rate: 90% is written 90. |
 | *analyses* | Each has a name, which can't be `standard`, and any of the fields below. |
 | *seed* | Decides all that's random (1). |
 
@@ -174,7 +174,7 @@ with an error. Three jobs are only tested, and every rule below leans on them:
 - `history`, `budget` and `observe` ask for the scenario trial that `--trial` names. That they agree
   with `detect`'s counts is only tested.
 - Given the counts, the tool finds the first length that meets the target, and the first from which
-  all do.
+  all do. A rate of 1% or less, or one that's no higher than `false_alarm_percent`, never meets it.
 
 **Checked by the compiler:** the code that works out the output can read its input, but no clock,
 setting or fresh random number. A new version of Stet may change a normal draw's last digits.

@@ -61,6 +61,7 @@ pub fn random_study(edit rng: Rng) -> Study {
       trials: rng.between(1, 12),
       threshold_trials: rng.between(9, 15),
       false_alarm_percent: threshold.Percent.units(rng.between(100_000, 900_000)),
+      target_percent: 95,
     },
     seed: rng.between(-1000, 1000),
   }

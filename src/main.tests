@@ -288,6 +288,7 @@ test "every command refuses a target that's a fraction, or that false alarms rea
     `{"target_percent": 1, "false_alarm_percent": 0.05}`,
     `{"target_percent": 0.99865}`,
     `{"target_percent": 0}`,
+    `{"target_percent": 1e-9}`,
     `{"target_percent": 5}`,
     `{"false_alarm_percent": 90}`,
   )

@@ -73,10 +73,12 @@ test "the verdict says when the target is reached, and whether it holds" {
 }
 
 test "the report goes by the study's own rate and target" {
-  plan = Plan { trials: 3000, false_alarm_percent: 0.25, target_percent: 0.5 }
-  text = for_people(Study { ..example(), detection: plan }, findings())
+  plan = Plan { trials: 3000, false_alarm_percent: 0.25, target_percent: 1.5 }
+  var found = findings()
+  found.outcomes[1].detections = [3000, 45]
+  text = for_people(Study { ..example(), detection: plan }, found)
   expect text.contains("The thresholds allow 0.25% false alarms")
-  expect text.ends_with("reach 0.5%:\n  hot: 1 year\n  mild: 1 year\n")
+  expect text.ends_with("reach 1.5%:\n  hot: 1 year\n  mild: 1 year\n")
 }
 
 test "a rate is a share of the counted trials, however many set the thresholds" {

@@ -26,7 +26,9 @@ pub data Plan is Json {
   false_alarm_percent: Percent = 5,
   target_percent: Percent = 90,  // the detection rate that makes a record long enough
 }
-  where threshold.can_be_set(threshold_trials, false_alarm_percent),
+  where target_percent > 1 and target_percent > false_alarm_percent,
+    "needs target_percent to be above 1 and above false_alarm_percent (90% is written 90)",
+    threshold.can_be_set(threshold_trials, false_alarm_percent),
     "needs false_alarm_percent to be under 100, and at least 100 / (threshold_trials + 1)"
 
 pub data Study is Json {
@@ -48,6 +50,16 @@ pub fn parse(source: [u8]) -> Study {
     is_count = e.path is "detection.trials" | "detection.threshold_trials"
     if is_count and "{e.reason}" == "is out of range" {
       fail json.Error { ..e, reason: "must be from 1 to 1000000" }
+    }
+
+    // Nor does a target that isn't a Percent, such as 0 or 0.99865, reach Plan's rule.
+    is_no_percent = "{e.reason}" is "must be above 0, and at most 100"
+      | "must have at most 4 digits after the point" | "is out of range"
+    if e.path == "detection.target_percent" and is_no_percent {
+      fail json.Error {
+        ..e,
+        reason: "must be above 1 and above false_alarm_percent, and at most 100, with up to 4 decimals (90% is written 90)",
+      }
     }
 
     fail e
