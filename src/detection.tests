@@ -260,6 +260,22 @@ test "a perfect mission detects no acceleration in a steady rise" {
   expect run(steady_study(each(1.0, 1.5, 3.0))).outcomes[0].detections == List.filled(12, Size(0))
 }
 
+// Once the planet has caught up with a straight ramp of heating, it rises steadily. Here half a
+// joule a month is worth several nanometres of ice.
+test "rounding the heat isn't detected in a glacier's steady loss" {
+  var study = steady_study(1.0)
+  study.period = span("2000-01", "2049-12")
+  study.missions = [Mission { name: "perfect", flight: span("2020-01", "2049-12") }]
+  study.planet.feedback_w_per_m2_k = 3.0
+  study.planet.ocean.layers[0].thickness_m = 10.0
+  study.planet.glaciers = [
+    Group { name: "quick", ice_mm: 400.0, loss_per_k: 0.3, response_years: 0.1 },
+  ]
+  end = forcing.Point { month: month("2050-01"), w_per_m2: each(1.00023, 1.0016, 1.0073) }
+  study.scenarios[0].heating = study.scenarios[0].heating + [end]
+  expect run(study).outcomes[0].detections == List.filled(30, Size(0))
+}
+
 test "thresholds allow for a fixed offset after a gap, even if that makes them negative" {
   study = Study {
     ..steady_study(0.0),

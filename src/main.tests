@@ -799,3 +799,51 @@ test "a year that two chains split has a mean only at the lengths that link them
     ]
   })
 }
+
+test "a rise that slows in every month is detected by none of the four fits" with scenarios {
+  input = """
+    \{
+      "period": \{"from": "1993-01", "to": "2042-12"},
+      "planet": \{
+        "feedback_w_per_m2_k": 0,
+        "ocean": \{"mixing_cm2_per_s": 1, "layers": [\{"thickness_m": 1000, "expansion_per_k": 2e-4}]},
+        "glaciers": [\{"name": "small", "ice_mm": 0.3, "loss_per_k": 0.03, "committed_loss": 0.01,
+          "response_years": 30}]
+      },
+      "scenarios": [\{"name": "held", "heating": [\{"month": "1993-01", "w_per_m2": 1}]}],
+      "missions": [\{"name": "perfect", "flight": \{"from": "1993-01", "to": "2042-12"}}],
+      "detection": \{"trials": 20, "threshold_trials": 19, "target_percent": 5.0001},
+      "analyses": [
+        \{"name": "refit", "fit_offsets": true},
+        \{"name": "yearly", "yearly_means": true},
+        \{"name": "both", "yearly_means": true, "fit_offsets": true}
+      ]
+    }
+    """
+
+  with_tool(() => {
+    expect run_command("compare -", input: input).stdout.lines()[1..] == [
+      "standard,held,1993-01,50,,",
+      "refit,held,1993-01,50,,",
+      "yearly,held,1993-01,50,,",
+      "both,held,1993-01,50,,",
+    ]
+
+    expect run_command("detect - --csv", input: input).stdout
+      .ends_with("\nheld,50,600,-0.000000038,-0.000000038,0.000000000,20,0,0,0.000000\n")
+  })
+}
+
+test "a group that loses under a nanometre a month still shows its loss" with scenarios {
+  group = `{"name": "slow", "ice_mm": 1, "loss_per_k": 0, "committed_loss": 0.4,`
+    + ` "response_years": 100000}`
+  input = one_layer_study("2000-12", "\"scenarios\": [{calm}]")
+    .replace(`"ocean"`, "\"glaciers\": [{group}], \"ocean\"")
+  with_tool(() => {
+    sheet = Sheet(run_command("history -", input: input).stdout)
+    expect sheet.rows.map(row => row[1..].join(","))
+      == [0, 1, 1, 1, 2, 2, 2, 3, 3, 3, 4, 4].map(nm => {
+        "0.000000,0.00000{nm},0.000000,0.00000{nm},0.00000{nm}"
+      })
+  })
+}
