@@ -310,12 +310,34 @@ fn planet_that_never_speeds_up(edit rng: Rng) -> planet.Planet {
   }
 }
 
+// With no feedback, level heating warms one layer by at most so much a month. Glaciers of any size
+// and speed that begin at least a response time ahead of that warming can only slow down.
+fn planet_with_slowing_ice(w_per_m2: F64, edit rng: Rng) -> planet.Planet {
+  var slowing = steady_study(0.0).planet
+  warming = w_per_m2 * ocean.seconds_per_month / (4.1e6 * 0.71 * 50.0)
+  slowing.glaciers = List.filled_by(rng.between(1, 3), at => {
+    (response_years, loss_per_k) = (10.0.pow(3.0 * rng.float() - 2.0), 0.03 * rng.float())
+    ahead = (1.0 + 0.05 * rng.float()) / (1.0 / 12.0 / response_years).expm1()
+    Group {
+      name: "g{at}",
+      ice_mm: 10.0.pow(4.0 * rng.float() - 2.0),
+      loss_per_k,
+      committed_loss: loss_per_k * warming * ahead,
+      response_years,
+    }
+  })
+
+  slowing
+}
+
 test "a sea that never speeds up is detected no more often than a still one" (seed: Int) {
   var rng = random.new(seed)
   var study = random_study(edit rng)
   study.period = span("1991-01", "1999-12")
-  study.planet = planet_that_never_speeds_up(edit rng)
-  study.scenarios = steady_study(5.0 * rng.float()).scenarios
+  w_per_m2 = 5.0 * rng.float()
+  study.planet =
+    each(planet_that_never_speeds_up(edit rng), planet_with_slowing_ice(w_per_m2, edit rng))
+  study.scenarios = steady_study(w_per_m2).scenarios
   study.eruptions = []
 
   // All that's random is scaled down, as far as the size of the rounding and to nothing.
@@ -339,6 +361,22 @@ test "a sea that never speeds up is detected no more often than a still one" (se
     expect findings.outcomes[0].detections[length]
       <= when_still.count(found => found[length] > limit)
   }
+}
+
+test "no fit detects slowing glaciers in a long, perfect record" (seed: Int) {
+  var rng = random.new(seed)
+  w_per_m2 = 5.0 * rng.float()
+  period = span("2000-01", "2049-12")
+  study = Study {
+    ..steady_study(w_per_m2),
+    period,
+    planet: planet_with_slowing_ice(w_per_m2, edit rng),
+    missions: [Mission { name: "perfect", flight: period }],
+    detection: Plan { trials: 1, threshold_trials: 1, false_alarm_percent: 50 },
+  }
+
+  chosen = Analysis { name: "x", fit_offsets: rng.below(2) == 0, yearly_means: rng.below(2) == 0 }
+  expect run(study, chosen).outcomes[0].detections.sum() == 0
 }
 
 test "a perfect mission detects even a faint acceleration, at every length" {

@@ -156,3 +156,53 @@ test "each group melts by the month's own warming, on any planet" (
     expect F64(state.heat.melting).is_near(melted_kg * 334_000.0, 1.0)
   }
 }
+
+test "a group that ignores warming shows its exact loss so far, to the nearest nanometre" (
+  group: Group,
+  forcing: i8,
+) {
+  planet = Planet { ..planet_of(1.2, 0.0, [50.0]), glaciers: [Group { ..group, loss_per_k: 0.0 }] }
+  var state = planet.at_rest()
+  for months in 1..=600 {
+    planet.advance(edit state, F64(forcing))
+    share = -(-F64(months) / 12.0 / group.response_years).expm1()
+    expect amounts.float_mm(state.water.melted[0])
+      .is_near(group.ice_mm * group.committed_loss * share, 0.501e-6)
+  }
+}
+
+// With `scale` times the heating and the ice, and that much less loss for each kelvin, the exact
+// steps give `scale` times the heights. So a large planet shows a small one's with little rounding.
+test "however long a planet with glaciers runs, its heights are rounded only once" (
+  drawn: Planet,
+  first: Group,
+  start: i8,
+  end: i8,
+) {
+  scale = 1024.0
+  groups =
+    [Group { ..first, name: "first" }] + drawn.glaciers.filter(group => group.name != "first")
+  small = Planet {
+    ..drawn,
+    glaciers: groups.map(group => Group { ..group, ice_mm: group.ice_mm / scale }),
+  }
+
+  large = Planet {
+    ..drawn,
+    glaciers: groups.map(group => Group { ..group, loss_per_k: group.loss_per_k / scale }),
+  }
+
+  var found = small.at_rest(), finer = large.at_rest()
+  for months in 0..240 {
+    forcing = (F64(start) + (F64(end) - F64(start)) * F64(months) / 240.0) / 7.0
+    small.advance(edit found, forcing / scale)
+    large.advance(edit finer, forcing)
+    expected = large.heights(finer)
+    for at, height in small.heights(found) { expect height.is_near(expected[at] / scale, 0.51e-6) }
+  }
+}
+
+// The expansion, and then each group's loss.
+fn Planet.heights(self, state: State) -> List<F64> {
+  ([@ocean.expansion(state.heat)] + state.water.melted).map(height => amounts.float_mm(height))
+}
