@@ -1,7 +1,17 @@
 # Notes
 
 ## Open questions
-None.
+Rule 12 can fail in two ways without glaciers. Both are left as they are, since the ticket that
+extended the rule also says that no number may change without glaciers. Which should give way?
+- With `fit_offsets`, a slowing rise can be detected if one chain flies inside another's outage.
+  That comes from the fit itself, so glaciers don't prevent it. Heat one layer of 10 m by 1 W/m² from
+  2000-01, with a feedback of 1.2. Let one mission measure just 2000-01 and 2009-12, and another
+  2003-01 to 2003-03. The first's slope is steeper and stands later, so at 10 years the true
+  acceleration is +0.059 mm/yr². Should chains that take turns be refused, or fitted another way?
+- With no glaciers, each month's heat is rounded to whole joules, and that can be detected in a
+  steady rise with no noise. It takes a very faint ramp, such as from 1 to 1.000001 W/m² over 1800 to
+  2100, on one layer of 100 m with a feedback of 1.2, measured from 2070. Setting `keeps_fractions`
+  in `Planet.at_rest` for every planet would mend it, and change last digits.
 
 ## Rules that must always hold
 1. No heat appears or vanishes. What came in, less what was radiated, is in the ocean or melted ice.
@@ -22,7 +32,8 @@ None.
 10. With `fit_offsets`, no mission's offset, fixed or drawn, changes any result, apart from rounding.
 11. Every analysis works on the same trials, with the readings that `observe` prints. Adding,
     removing or reordering analyses changes no other analysis's results.
-12. Under no analysis is a steady rise detected more often than a still sea.
+12. Under no analysis is a steady or slowing rise detected more often than a still sea, whatever the
+    glaciers, and even with no noise. The open questions have the two known exceptions.
 13. `compare` agrees with `detect` for every analysis, including one that fits yearly means.
 14. A year has a mean only if at least 11 of its months have a height, in one chain if the offsets
     are fitted. So it never has two.
@@ -56,6 +67,9 @@ None.
   point may lie outside the period, and counts as far as it reaches into it.
 - A row shows the state at its month's end, and the month's mean forcing. Expansion and melt are
   measured from the period's start, and land water from its long-run mean.
+- With glaciers, the monthly steps are worked without rounding, and each group's loss and each flow
+  of heat is rounded as a total so far. So a group whose `loss_per_k` is 0 shows its exact loss, to
+  the nearest nanometre. With no glaciers, each month's flows are rounded to whole joules.
 - Glaciers grow when it's cold enough, even past their starting size, and that gives heat back.
 - The ocean covers 71% of the Earth, and holds 4.1 MJ per cubic metre per kelvin. Melting takes
   334 kJ per kilogram. Every month is a twelfth of 365.25 days.

@@ -139,8 +139,10 @@ with an error. Three jobs are only tested, and every rule below leans on them:
 
 **Proved of the sea**
 - The heat and water budgets close exactly, in whole joules per square metre and whole nanometres.
-  Each month takes in just its forcing, and the heat spent on melting matches the ice that's lost.
-  That the amounts are the ones that physics asks for is only tested.
+  Each month takes in just its forcing, and with glaciers, carries the fraction of a joule on to the
+  next. The heat spent on melting matches the ice that's lost, and a group's loss is its unrounded
+  total, to the nearest nanometre. That the amounts are the ones that physics asks for is only
+  tested.
 - A month's contributions add up exactly to its total.
 
 **Proved of the record**
@@ -185,6 +187,8 @@ did.
 **Tested**
 - The physics, against solutions on paper, and against its equations on generated planets. The
   budgets also close when they're rebuilt from the printed temperatures and heights.
+- On generated planets with glaciers, rounding doesn't pile up from month to month. A group with a
+  `loss_per_k` of 0 shows its exact loss so far, to the nearest nanometre.
 - The statistics and independence of the swings and errors, and the fit, against exact arithmetic.
 - The ties between missions, and all of `detect`'s findings, against slow, plain versions on
   generated studies with overlaps, outages and gaps.
@@ -199,7 +203,9 @@ did.
   each start beside an older one give the true sea plus the oldest one's offset.
 - False alarms come at the asked rate, and detection rates match theory for white noise.
 - A steady or slowing rise is detected no more often than a still sea, in generated analyses and
-  even with no noise at all.
+  even with no noise at all, with glaciers of any speed. [NOTES.md](NOTES.md) has two known
+  exceptions: `fit_offsets` with one chain inside another's outage, and a very faint ramp of heating
+  on a planet with no glaciers.
 - Stopping a generated study early changes none of the lengths that it has reached, in any analysis.
 - A seed repeats its results, and the example gives the figures above.
 - No table or report prints a zero with a minus sign.

@@ -1,5 +1,5 @@
 // Heat and water are counted in tiny whole units, so that moving them about can't round any away.
-// Floats only decide how much to move.
+// Floats decide how much to move, and remember what's too small to book yet.
 
 // Joules per square metre of the Earth's surface.
 pub type Joules = Int

@@ -157,7 +157,7 @@ fn Survey.new(study: Study, analysis: Analysis = standard) -> Survey {
 
 // The expansion and each group's melt are rounded to the nanometre, which bends even a steady rise.
 // A still sea has none of that, so the thresholds don't allow for it. Each part is given a whole
-// nanometre, to leave room for the rounding of heat and of floats.
+// nanometre, to leave room for the rounding of floats, and of heat if there are no glaciers.
 fn rounding_mm(study: Study) -> F64 { 1e-6 * F64(1 + study.planet.glaciers.size) }
 
 // The sea with no acceleration. It stands for any steady rise, since adding one changes neither

@@ -21,7 +21,7 @@ pub data Group is Json {
 
 // The millimetres that melt in a month at this warming. It never falls as the warming rises, and
 // it's negative if the group grows.
-pub fn Group.melt(self, ice_left_mm: F64, warming: F64) -> F64 {
-  sustainable = @ice_mm * max(0.0, 1.0 - @committed_loss - @loss_per_k * warming)
-  (ice_left_mm - sustainable) * -(-1.0 / (12.0 * @response_years)).expm1()
+pub fn Group.melt(self, lost_mm: F64, warming: F64) -> F64 {
+  lost_in_the_end = @ice_mm * min(1.0, @committed_loss + @loss_per_k * warming)
+  (lost_in_the_end - lost_mm) * -(-1.0 / (12.0 * @response_years)).expm1()
 }

@@ -829,8 +829,9 @@ test "a rise that slows in every month is detected by none of the four fits" wit
       "both,held,1993-01,50,,",
     ]
 
+    // The exact steps give -3.84e-8, and -3.855e-8 once their heights are whole nanometres.
     expect run_command("detect - --csv", input: input).stdout
-      .ends_with("\nheld,50,600,-0.000000038,-0.000000038,0.000000000,20,0,0,0.000000\n")
+      .ends_with("\nheld,50,600,-0.000000039,-0.000000039,0.000000000,20,0,0,0.000000\n")
   })
 }
 

@@ -1,6 +1,6 @@
 // A stack of well-mixed layers, which pass heat to their neighbours and swell as they warm.
 import json { Json }
-import ./amounts { Joules, Mm }
+import ./amounts { Mm }
 import ./heat
 
 pub const share_of_earth = 0.71
@@ -24,7 +24,7 @@ pub data Ocean is Json { mixing_cm2_per_s: Mixing, layers: Layers }
 // The joules that warm this layer by 1 K, per square metre of the Earth's surface.
 fn Layer.capacity(self) -> F64 { joules_per_m3_k * share_of_earth * @thickness_m }
 
-pub fn Layer.warming(self, gained: Joules) -> F64 { F64(gained) / @capacity() }
+pub fn Layer.warming(self, gained: F64) -> F64 { gained / @capacity() }
 
 // The joules that go down in a month for each kelvin that a layer is warmer than the next.
 fn Ocean.conductance(self, upper: Size) -> F64 {
@@ -36,7 +36,7 @@ fn Ocean.conductance(self, upper: Size) -> F64 {
 pub fn Ocean.expansion(self, budget: heat.Budget) -> Mm {
   var metres = 0.0
   for at, layer in @layers {
-    metres += layer.expansion_per_k * layer.thickness_m * layer.warming(budget.layers[at])
+    metres += layer.expansion_per_k * layer.thickness_m * layer.warming(budget.gained(at))
   }
 
   amounts.mm(metres * 1000.0)
@@ -51,7 +51,7 @@ pub data Column { capacity: F64, heat: F64 }
 // the column that each layer tops.
 pub fn Ocean.columns(self, budget: heat.Budget) -> List<Column> {
   var columns = List.filled_by(@layers.size, at => {
-    Column { capacity: @layers[at].capacity(), heat: F64(budget.layers[at]) }
+    Column { capacity: @layers[at].capacity(), heat: budget.gained(at) }
   })
 
   for upper in reverse 0..@layers.size - 1 {
@@ -76,7 +76,7 @@ pub fn Ocean.mix(self, edit budget: heat.Budget, columns: [Column], surface_warm
   for upper in 0..@layers.size - 1 {
     below = columns[upper + 1]
     flow = @reach(upper, below) * (below.capacity * warming - below.heat)
-    budget.mix_down(upper, amounts.joules(flow))
+    budget.mix_down(upper, flow)
     warming = (below.heat + flow) / below.capacity
   }
 }
