@@ -365,6 +365,7 @@ test "an analysis ignores readings in its ages, ties and lengths" with scenarios
       How often acceleration is detected in a record that begins in 2000-07
       Each rate is from 20 trials. The thresholds allow 5% false alarms,
       and come from 19 other trials with no acceleration.
+      That's for one look at one length. Looking again each year raises more false alarms.
 
       years  months measured  threshold mm/yr²  false alarms    ramp
           1               12          0.000000          0.0%  100.0%

@@ -29,6 +29,7 @@ test "the report has a rate for each length and scenario, and the length needed"
     How often acceleration is detected in a record that begins in 1993-01
     Each rate is from 3,000 trials. The thresholds allow 5% false alarms,
     and come from 2,000 other trials with no acceleration.
+    That's for one look at one length. Looking again each year raises more false alarms.
 
     years  months measured  threshold mm/yr²  false alarms    hot    mild
         1               12          1.500000          5.0%  89.9%  100.0%
@@ -83,13 +84,13 @@ test "the report goes by the study's own rate and target" {
 
 test "a rate is a share of the counted trials, however many set the thresholds" {
   study = Study { ..example(), detection: Plan { trials: 3000, threshold_trials: each(19, 9000) } }
-  expect for_people(study, findings()).lines()[5].ends_with("5.0%  89.9%  100.0%")
+  expect for_people(study, findings()).lines()[6].ends_with("5.0%  89.9%  100.0%")
   expect as_csv(study, findings()).lines()[1].ends_with(",3000,150,2699,0.899667")
 }
 
 test "a threshold has a minus sign only if it isn't printed as zero" {
   found = Findings { ..findings(), thresholds: [-0.000000499, -0.000000501] }
-  expect for_people(study_of(3000), found).lines()[5..7] == [
+  expect for_people(study_of(3000), found).lines()[6..8] == [
     "    1               12          0.000000          5.0%  89.9%  100.0%",
     "    2               20         -0.000001          4.7%  90.0%    1.0%",
   ]
