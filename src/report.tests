@@ -82,6 +82,15 @@ test "the report goes by the study's own rate and target" {
   expect text.ends_with("reach 1.5%:\n  hot: 1 year\n  mild: 1 year\n")
 }
 
+test "whatever the plan, a report that promises a false alarm rate says it's for one look" (
+  plan: Plan,
+) {
+  lines = for_people(Study { ..example(), detection: plan }, findings()).lines()
+  promise = lines.find_where(line => line.ends_with("with no acceleration."))
+    else panic("the report says where its thresholds come from")
+  expect lines[promise + 1].starts_with("That's for one look at one length.")
+}
+
 test "a rate is a share of the counted trials, however many set the thresholds" {
   study = Study { ..example(), detection: Plan { trials: 3000, threshold_trials: each(19, 9000) } }
   expect for_people(study, findings()).lines()[6].ends_with("5.0%  89.9%  100.0%")
