@@ -14,6 +14,7 @@ pub fn for_people(study: Study, findings: Findings) -> Text {
     How often acceleration is detected in a record that begins in {findings.record_from}
     Each rate is from {plan.trials.with_noun("trial", "trials")}. The thresholds allow {false_alarms}% false alarms,
     and come from {plan.threshold_trials.with_noun("other trial", "other trials")} with no acceleration.
+    That's for one look at one length. Looking again each year raises more false alarms.
 
     {rates_table(plan, findings)}
     Record needed for the rate to reach {plain(plan.target_percent)}%:
