@@ -187,6 +187,23 @@ test "at most an eleventh of a seasonal swing gets into the means, whatever the 
   }
 }
 
+test "neither an offset nor a later month changes a length's means" (seed: Int) {
+  var rng = random.new(seed)
+  by_month = random_relay(96, edit rng)
+  offsets_mm = by_month[0].map(_ => F64(rng.between(-10_000, 10_000)))
+  shifted = by_month.map(month => {
+    List.filled_by(month.size, mission => month[mission].map(mm => mm + offsets_mm[mission]))
+  })
+
+  for own in each_length(offsets_mm.size, by_month, yearly_means: true) {
+    alone = each_length(offsets_mm.size, shifted[..12 * own.length.years], yearly_means: true)
+        .last()
+      else panic("it has the same months")
+    expect alone.length == own.length
+    expect (alone.parabola.acceleration() - own.parabola.acceleration()).abs() <= 0.000000001
+  }
+}
+
 test "a margin for means covers the worst errors in the sea" (seed: Int) {
   var rng = random.new(seed)
   by_month = random_relay(60, edit rng)
