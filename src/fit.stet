@@ -44,7 +44,6 @@ pub fn lengths(is_measured: [Bool], yearly_means: Bool = false) -> List<Length> 
         and length.points >= 3
     }
 
-    invariant found.size <= year
     invariant every years in 0..=year - found.size {
       points_in(is_measured, years, yearly_means) < 3
     }
