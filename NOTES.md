@@ -1,17 +1,18 @@
 # Notes
 
 ## Open questions
-Rule 12 can fail in two ways without glaciers. Both are left as they are, since the ticket that
-extended the rule also says that no number may change without glaciers. Which should give way?
+Rule 12 can fail in two ways without glaciers. Both are left as they are, since the owner also
+asked that no number change without glaciers. Which should give way?
 - With `fit_offsets`, a slowing rise can be detected if one chain flies inside another's outage.
-  That comes from the fit itself, so glaciers don't prevent it. Heat one layer of 10 m by 1 W/m² from
-  2000-01, with a feedback of 1.2. Let one mission measure just 2000-01 and 2009-12, and another
-  2003-01 to 2003-03. The first's slope is steeper and stands later, so at 10 years the true
-  acceleration is +0.059 mm/yr². Should chains that take turns be refused, or fitted another way?
+  That comes from the fit itself, so it can happen with glaciers too. Heat one layer of 10 m, which
+  expands by 2e-4 per kelvin, by 1 W/m² from 2000-01, with a feedback of 1.2. Let one mission
+  measure just 2000-01 and 2009-12, and another 2003-01 to 2003-03. The first's slope is steeper and
+  stands later, so at 10 years the true acceleration is +0.059 mm/yr². Should chains that take turns
+  be refused, or fitted another way?
 - With no glaciers, each month's heat is rounded to whole joules, and that can be detected in a
-  steady rise with no noise. It takes a very faint ramp, such as from 1 to 1.000001 W/m² over 1800 to
-  2100, on one layer of 100 m with a feedback of 1.2, measured from 2070. Setting `keeps_fractions`
-  in `Planet.at_rest` for every planet would mend it, and change last digits.
+  steady rise with no noise. It takes a very faint ramp, such as from 1 to 1.000001 W/m² over 1800
+  to 2100, on one layer of 100 m with a feedback of 1.2, measured from 2070. Setting
+  `keeps_fractions` in `Planet.at_rest` for every planet would mend it, and change last digits.
 
 ## Rules that must always hold
 1. No heat appears or vanishes. What came in, less what was radiated, is in the ocean or melted ice.

@@ -139,10 +139,9 @@ with an error. Three jobs are only tested, and every rule below leans on them:
 
 **Proved of the sea**
 - The heat and water budgets close exactly, in whole joules per square metre and whole nanometres.
-  Each month takes in just its forcing, and with glaciers, carries the fraction of a joule on to the
-  next. The heat spent on melting matches the ice that's lost, and a group's loss is its unrounded
-  total, to the nearest nanometre. That the amounts are the ones that physics asks for is only
-  tested.
+  Each month takes in just its forcing, give or take a fraction of a joule that's carried over. The
+  heat spent on melting matches the ice that's lost, and a group's loss is its unrounded total, to
+  the nearest nanometre. That the amounts are the ones that physics asks for is only tested.
 - A month's contributions add up exactly to its total.
 
 **Proved of the record**
@@ -160,8 +159,8 @@ with an error. Three jobs are only tested, and every rule below leans on them:
 - It asks for yearly means exactly when it has `yearly_means`, for the trials and the true
   accelerations alike. The means' times and heights are only tested.
 - With the usual joining, the lengths are the whole years that have three measured months so far, or
-  with `yearly_means`, three years of at least 11. That the fit takes its means from just those years
-  is only tested. So are the lengths and the chains with `fit_offsets`.
+  with `yearly_means`, three years that each have at least 11. That the fit takes its means from
+  just those years is only tested. So are the lengths and the chains with `fit_offsets`.
 - A length's fit uses no later month. That the usual joining doesn't look ahead is only tested, and
   so is that the parabola and any fitted offsets are the best fits.
 
