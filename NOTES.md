@@ -1,19 +1,5 @@
 # Notes
 
-## Open questions
-Rule 12 can fail in two ways without glaciers. Both are left as they are, since the owner also
-asked that no number change without glaciers. Which should give way?
-- With `fit_offsets`, a slowing rise can be detected if one chain flies inside another's outage.
-  That comes from the fit itself, so it can happen with glaciers too. Heat one layer of 10 m, which
-  expands by 2e-4 per kelvin, by 1 W/m² from 2000-01, with a feedback of 1.2. Let one mission
-  measure just 2000-01 and 2009-12, and another 2003-01 to 2003-03. The first's slope is steeper and
-  stands later, so at 10 years the true acceleration is +0.059 mm/yr². Should chains that take turns
-  be refused, or fitted another way?
-- With no glaciers, each month's heat is rounded to whole joules, and that can be detected in a
-  steady rise with no noise. It takes a very faint ramp, such as from 1 to 1.000001 W/m² over 1800
-  to 2100, on one layer of 100 m with a feedback of 1.2, measured from 2070. Setting
-  `keeps_fractions` in `Planet.at_rest` for every planet would mend it, and change last digits.
-
 ## Rules that must always hold
 1. No heat appears or vanishes. What came in, less what was radiated, is in the ocean or melted ice.
 2. No water appears or vanishes. What the glaciers and the land lose, the ocean gains, and no
@@ -34,7 +20,8 @@ asked that no number change without glaciers. Which should give way?
 11. Every analysis works on the same trials, with the readings that `observe` prints. Adding,
     removing or reordering analyses changes no other analysis's results.
 12. Under no analysis is a steady or slowing rise detected more often than a still sea, whatever the
-    glaciers, and even with no noise. The open questions have the two known exceptions.
+    glaciers, and even with no noise. It has two known limits, which README.md describes: chains
+    that take turns under `fit_offsets`, and a very faint ramp with no glaciers or noise.
 13. `compare` agrees with `detect` for every analysis, including one that fits yearly means.
 14. A year has a mean only if at least 11 of its months have a height, in one chain if the offsets
     are fitted. So it never has two.

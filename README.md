@@ -77,15 +77,14 @@ optional. An unknown field, or a number far outside what's physical, is refused 
 |-|-|
 | *leave_out* | A list of missions' names. Their readings are ignored, in ages and ties too. |
 | *from* | A month. All readings before it are ignored in the same way. |
-| *remove_land_water_percent* | This share of the month's `land_water_mm` is subtracted from each reading. From 0 (the default) to 100. |
+| *remove_land_water_percent* | This share of the month's `land_water_mm` is subtracted from each reading. It's a percentage from 0 (the default) to 100, so 0.5 means 0.5%. |
 | *remove_eruptions_percent* | The same, for `total_mm` less `total_without_eruptions_mm`. |
 | *fit_offsets* | If true, the offsets are fitted, in place of the usual joining (false). |
 | *yearly_means* | If true, the parabola is fitted to each year's mean height, in place of the monthly heights (false). A year needs at least 11 measured months to have a mean. |
 
 ## The method
 - **Heat** enters the top layer, which radiates some, spends some on melting ice and mixes some
-  down. Each month is one implicit step, which is stable for any layers. The model is linear, and
-  knows nothing of freezing, boiling or a sea that runs dry.
+  down. Each month is one implicit step, which is stable for any layers.
 - **Height** is the layers' expansion, plus each group's melt, plus what the land has lost.
   `total_without_eruptions_mm` is for comparison, and isn't a contribution.
 - **The record** takes each month from the oldest mission that's measuring. The older of two is the
@@ -96,8 +95,8 @@ optional. An unknown field, or a number far outside what's physical, is refused 
 - **Detection** fits a parabola to the record's first 1, 2, 3… years, and asks whether the
   acceleration is above that length's threshold, by more than rounding the heights could explain.
   Thresholds come from separate trials that have the same swings, missions and gaps, but no
-  acceleration. A third set, again with none, gives the false alarm rate, which is for one look at
-  one length. Only a rise that speeds up is looked for.
+  acceleration. A third set, again with none, gives the false alarm rate. Only a rise that speeds
+  up is looked for.
 - **An analysis** changes how the readings are treated, and never what's read. Its record runs from
   the first launch that it keeps, or from `from` if that's later, to the end of the last flight that
   it keeps. It has its own thresholds and false alarms, from trials that are analysed in its way.
@@ -116,17 +115,57 @@ optional. An unknown field, or a number far outside what's physical, is refused 
   length is left out until it has three means, in one chain if the offsets are fitted. The
   thresholds, false alarms and true accelerations all come from this fit.
 
-**Removal assumes perfect knowledge of that share.** It subtracts part of the true land water or of
-the eruptions' true effect. A real team would subtract an estimate, with errors of its own.
+## Limits
+### What the answer can't tell you
+- **Few threshold trials give an unsure answer,** which looks as sure as any other. Over seeds 1 to
+  20, the example's `middle` needs 26 to 37 years with 19 of them, and 31 or 32 with 2,000.
+- **The false alarm rate is for one look at one length.** Looking again each year raises more.
+- **Outages at the very start count toward the record's length.** A late start gives the same
+  heights as a later launch or as outages, but not the same years. Launch the example's `alpha` five
+  years earlier, with an outage for all five, and `high` needs 27 years in place of 22.
+- **An eruption can hide acceleration, or be detected as it.** It bends the sea's curve, and it's
+  left out of the trials that set the thresholds. `detect --csv` gives the true acceleration both
+  with and without eruptions.
+- **Removal assumes perfect knowledge of that share.** It subtracts part of the true land water or
+  of the eruptions' true effect. A real team would subtract an estimate, with errors of its own.
+- **`offset_mm` is an offset that the analyst knows,** since the threshold trials fly the same
+  missions, fixed offsets included. One that no overlap removes can make a threshold negative, so
+  that a record which appears to slow counts as a detection. Use `offset_spread_mm` for an offset
+  that the analyst doesn't know. With `fit_offsets`, neither kind has any effect.
+- **The planet is a linear model.** It knows nothing of freezing, boiling or a sea that runs dry.
 
-**An eruption can hide acceleration, or be detected as it.** It bends the sea's curve, and it's left
-out of the trials that set the thresholds. `detect --csv` gives the true acceleration both with and
-without eruptions.
+### When a rise that doesn't speed up is detected
+A steady or slowing rise should be detected no more often than a still sea. That's rule 12 in
+[NOTES.md](NOTES.md), and it has two known limits.
+- **With `fit_offsets`, chains that take turns can make a slowing rise look as if it speeds up.** It
+  happens when one chain flies inside another's outage, with or without glaciers. To see it, heat
+  one layer of 10 m, which expands by 2e-4 per kelvin, by 1 W/m² from 2000-01, with a feedback of
+  1.2. Let one mission measure just 2000-01 and 2009-12, and another 2003-01 to 2003-03. The first's
+  slope is steeper and stands later, so at 10 years the true acceleration is +0.059 mm/yr².
+- **With no glaciers and no noise, the rounding of heat can be detected.** Such a planet rounds each
+  month's heat to whole joules. It takes a very faint ramp to show, such as from 1 to 1.000001 W/m²
+  over 1800 to 2100, on one layer of 100 m with a feedback of 1.2, measured from 2070.
 
-**`offset_mm` is an offset that the analyst knows,** since the threshold trials fly the same
-missions, fixed offsets included. One that no overlap removes can make a threshold negative, so that
-a record which appears to slow counts as a detection. Use `offset_spread_mm` for an offset that the
-analyst doesn't know. With `fit_offsets`, neither kind has any effect.
+### Edits that redraw a trial
+The same study and seed always give the same numbers, but a small edit can change the random draws.
+Two runs of `observe` then differ by more than the edit's own effect.
+- An outage redraws that mission's later noise.
+- Moving the period's start redraws the swings.
+- Adding a swing or a mission redraws those that are listed after it.
+
+### Time and memory
+The time that `detect` takes grows with months × trials × the number of missions, outages and swings,
+and also with the number of glacier groups. Its memory grows with years × `threshold_trials`, and
+also with months × missions.
+
+The example takes 0.2 s on four cores, and stretched to 10,000 years it takes 30 s and 300 MB. One
+mission of 800 years takes 1 s, or 13 s with an outage in every year. With a million trials of each
+kind, the example takes 100 s and 500 MB.
+
+`compare` runs the analyses one after another, so on the example it takes 0.7 s, or 5 minutes with a
+million trials of each kind. `fit_offsets` takes half as long again on the example, and slows down
+if many missions fly at once: 5 times as long for 10 of them, 20 times for 50, and 200 for 200.
+`yearly_means` is a little quicker than the monthly fit, unless several chains measure in most years.
 
 ## How sure it is
 The proofs are about the parts of the tool, in runs that finish. None says that a run can't stop
@@ -202,20 +241,9 @@ did.
   each start beside an older one give the true sea plus the oldest one's offset.
 - False alarms come at the asked rate, and detection rates match theory for white noise.
 - A steady or slowing rise is detected no more often than a still sea, in generated analyses and
-  even with no noise at all, with glaciers of any speed. [NOTES.md](NOTES.md) has two known
-  exceptions: `fit_offsets` with one chain inside another's outage, and a very faint ramp of heating
-  on a planet with no glaciers.
+  even with no noise at all, with glaciers of any speed. The
+  [two known limits](#when-a-rise-that-doesnt-speed-up-is-detected) are the exceptions.
 - Stopping a generated study early changes none of the lengths that it has reached, in any analysis.
 - A seed repeats its results, and the example gives the figures above.
 - No table or report prints a zero with a minus sign.
 - Refusals and exit codes.
-
-The time that `detect` takes grows with months × trials × the number of missions, outages and swings,
-and its memory with years × `threshold_trials`. The example takes 0.2 s on four cores, and stretched
-to 10,000 years it takes 30 s and 300 MB. One mission of 800 years takes 1 s, or 13 s with an outage
-in every year. With a million trials of each kind, the example takes 100 s and 500 MB.
-
-`compare` runs the analyses one after another, so on the example it takes 0.7 s, or 5 minutes with a
-million trials of each kind. `fit_offsets` takes half as long again on the example, and slows down
-if many missions fly at once: 5 times as long for 10 of them, 20 times for 50, and 200 for 200.
-`yearly_means` is a little quicker than the monthly fit, unless several chains measure in most years.
