@@ -87,33 +87,36 @@ optional. An unknown field, or a number far outside what's physical, is refused 
   down. Each month is one implicit step, which is stable for any layers.
 - **Height** is the layers' expansion, plus each group's melt, plus what the land has lost.
   `total_without_eruptions_mm` is for comparison, and isn't a contribution.
-- **The record** takes each month from the oldest mission that's measuring. The older of two is the
-  one whose first measured month is earlier, or if that's the same month, the one that's listed
-  first. So a late start can be written as a later launch or as outages. A mission is corrected by
-  its mean difference from the record in the earlier months that it shared with an older one. Until
-  it has such a month its offset stays in, and no month is revised afterwards.
-- **Detection** fits a parabola to the record's first 1, 2, 3… years, and asks whether the
-  acceleration is above that length's threshold, by more than rounding the heights could explain.
-  Thresholds come from separate trials that have the same swings, missions and gaps, but no
-  acceleration. A third set, again with none, gives the false alarm rate. Only a rise that speeds
-  up is looked for.
+- **The record** runs from the first launch to the end of the last flight, and `observe` prints just
+  those months. It takes each month from the oldest mission that's measuring. The older of two is
+  the one whose first measured month is earlier, or if that's the same month, the one that's listed
+  first. A mission is corrected by its mean difference from the record in the earlier months that it
+  shared with an older one, which ties the two together. Until it has such a month its offset stays
+  in, and no month is revised afterwards. This is the usual joining.
+- **Detection** fits a parabola to the record's first 1, 2, 3… whole years, and leaves out a length
+  with fewer than three measured months. It asks whether the acceleration is above that length's
+  threshold, by more than rounding the heights could explain. Thresholds come from separate trials
+  that have the same swings, missions and gaps, but no acceleration. A third set, again with none,
+  gives the false alarm rate. Only a rise that speeds up is looked for.
 - **An analysis** changes how the readings are treated, and never what's read. Its record runs from
   the first launch that it keeps, or from `from` if that's later, to the end of the last flight that
   it keeps. It has its own thresholds and false alarms, from trials that are analysed in its way.
-  Its true accelerations are what its fit finds in its months, with nothing removed.
+  Its true accelerations are what its fit finds in its measured months, with no swings or errors,
+  and with nothing removed.
 - **With `fit_offsets`,** each length finds from its own months a height for each measured month and
   an offset for each mission, by least squares with every reading counting equally. Missions that
   have shared one of those months, directly or through others, form a chain. Nothing ties one chain
   to another, so the parabola has a level for each, and every measured month counts once. A length
   is left out until some chain has three measured months.
-- **With `yearly_means`,** the monthly heights are found as usual, and then averaged over the
-  record's first twelve months, its next twelve, and so on. A year has a mean only if at least 11 of
-  its months have a height, since fewer would leave a seasonal swing in it. With `fit_offsets`, the
-  11 must be in one of that length's chains, and the mean is of that chain's months alone. Each mean
-  stands at the mean time of its months, and all count equally. A year with no mean still counts
-  toward the length and `months_measured`, and its readings still tie missions and fit offsets. A
-  length is left out until it has three means, in one chain if the offsets are fitted. The
-  thresholds, false alarms and true accelerations all come from this fit.
+- **With `yearly_means`,** the monthly heights are found as usual, and then averaged over the first
+  twelve months of the analysis's record, its next twelve, and so on. A year has a mean only if at
+  least 11 of its months have a height, since fewer would leave a seasonal swing in it. With
+  `fit_offsets`, the 11 must be in one of that length's chains, and the mean is of that chain's
+  months alone, so a year can gain a mean once a later month links its chains. Each mean stands at
+  the mean time of its months, and all count equally. A year with no mean still counts toward the
+  length and `months_measured`, and its readings still tie missions and fit offsets. A length is
+  left out until it has three means, in one chain if the offsets are fitted. The thresholds, false
+  alarms and true accelerations all come from this fit.
 
 ## Limits
 ### What the answer can't tell you
