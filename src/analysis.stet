@@ -3,6 +3,7 @@ import json { Json }
 import time { YearMonth }
 import ./amounts { Mm, float_mm }
 import ./basics { Name, Span, are_distinct, is_within }
+import ./fit { Basis }
 import ./missions { Mission }
 import ./record { Readings }
 
@@ -24,6 +25,12 @@ pub const standard = Analysis { name: "standard" }
 pub type Analyses = List<Analysis>
   where are_distinct(it.map(listed => listed.name)), "has two analyses with one name",
     it.all(listed => listed.name != standard.name), "can't have another analysis named standard"
+
+pub fn Analysis.basis(self) -> Basis {
+  claim (result is :yearly_means) == @yearly_means
+
+  if @yearly_means { :yearly_means } else { :monthly_heights }
+}
 
 fn Analysis.keeps(self, mission: Mission) -> Bool { not @leave_out.has(mission.name) }
 

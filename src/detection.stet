@@ -104,7 +104,7 @@ type Survey {
   // Its months are the record's, and its lengths are all that those months allow.
   claim @study.record_span() returns flown and @flown_months == flown.months()
   claim @analysis.record_span(@study.missions) is some(span) and @months == span.months()
-  claim @analysis.fit_offsets or @lengths == fit.lengths(@is_measured, @analysis.yearly_means)
+  claim @analysis.fit_offsets or @lengths == fit.lengths(@is_measured, @analysis.basis())
 
   // They're a run of the flown months, and none is before the analysis's `from`.
   claim @skipped + @months.size <= @flown_months.size
@@ -142,13 +142,13 @@ fn Survey.new(study: Study, analysis: Analysis = standard) -> Survey {
   fleet = study.missions.map(mission => analysis.view_of(mission))
   is_measured = months.map(month => fleet.any(mission => mission.is_measuring(month)))
   error_mm = rounding_mm(study)
-  yearly_means = analysis.yearly_means
+  basis = analysis.basis()
   (lengths, margins) = if analysis.fit_offsets {
     schedule = record.measure_exactly(fleet, months, List.filled(months.size, 0.0))
-    fits = refit.each_length(fleet.size, schedule, yearly_means)
+    fits = refit.each_length(fleet.size, schedule, basis)
     (fits.map(own => own.length), fits.map(own => own.parabola.margin(own.length, error_mm)))
   } else {
-    (fit.lengths(is_measured, yearly_means), fit.margins(is_measured, error_mm, yearly_means))
+    (fit.lengths(is_measured, basis), fit.margins(is_measured, error_mm, basis))
   }
 
   if lengths.is_empty() { fail RecordTooShort {} }
@@ -288,8 +288,8 @@ fn Survey.measured_accelerations(self, sea: Sea, trial: Trial) -> List<Accelerat
 fn Survey.true_accelerations(self, sea: [Mm]) -> List<Acceleration> {
   require sea.size == @flown_months.size
 
-  claim before fit.accelerations(fitted, yearly_means) {
-    @has_same_gaps(fitted) and yearly_means == @analysis.yearly_means
+  claim before fit.accelerations(fitted, basis) {
+    @has_same_gaps(fitted) and basis == @analysis.basis()
   }
 
   heights = sea[@skipped..][..@months.size].map(height => amounts.float_mm(height))
@@ -302,7 +302,7 @@ fn Survey.true_accelerations(self, sea: [Mm]) -> List<Acceleration> {
     if @is_measured[at] { some(heights[at]) } else { none }
   })
 
-  fit.accelerations(measured, @analysis.yearly_means)
+  fit.accelerations(measured, @analysis.basis())
 }
 
 // The analysis's own fit, at each of its lengths.
@@ -310,18 +310,18 @@ fn Survey.accelerations(self, by_month: [Readings]) -> List<Acceleration> {
   // Whoever calls this, it gets every reading that the analysis keeps, and no others.
   proved require record.are_scheduled(by_month, @fleet, @months)
 
-  claim before fit.accelerations(fitted, yearly_means) {
-    @has_same_gaps(fitted) and yearly_means == @analysis.yearly_means
+  claim before fit.accelerations(fitted, basis) {
+    @has_same_gaps(fitted) and basis == @analysis.basis()
   }
 
-  claim before refit.each_length(_, fitted, yearly_means) {
-    identical(fitted, by_month) and yearly_means == @analysis.yearly_means
+  claim before refit.each_length(_, fitted, basis) {
+    identical(fitted, by_month) and basis == @analysis.basis()
   }
 
   if @analysis.fit_offsets {
-    refit.each_length(@fleet.size, by_month, @analysis.yearly_means)
+    refit.each_length(@fleet.size, by_month, @analysis.basis())
       .map(own => own.parabola.acceleration())
   } else {
-    fit.accelerations(record.join(@fleet, @months, by_month), @analysis.yearly_means)
+    fit.accelerations(record.join(@fleet, @months, by_month), @analysis.basis())
   }
 }

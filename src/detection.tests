@@ -97,7 +97,7 @@ test "the trials that are counted are the ones that observe prints" {
   for number in 1..=25 {
     sheet = Sheet(tables.observations(study, study.scenarios[0], study.trial(:scenario, number)))
     heights = List.filled_by(sheet.rows.size, row => sheet.cell(row, "record_mm").to_float())
-    for at, found in fit.accelerations(heights) {
+    for at, found in fit.accelerations(heights, :monthly_heights) {
       if found > findings.thresholds[at] { counts[at] += 1 }
     }
   }

@@ -6,27 +6,30 @@ pub type Acceleration = Decimal(9)
 
 pub fn float(acceleration: Acceleration) -> F64 { F64(acceleration.units) / 1e9 }
 
+// The points that a parabola is fitted to.
+pub type Basis = monthly_heights | yearly_means
+
 // A record's first so many years, how many of those months have a height, and how many points the
-// parabola is fitted to. The points are those heights, or else their yearly means.
+// parabola is fitted to.
 pub data Length { years: Size, measured_months: Size, points: Size }
 
 // A year needs this many measured months to have a mean. Fewer would leave a seasonal swing in it.
 pub const months_for_mean = 11
 
 // The whole numbers of years at which a record has the three points that a parabola needs.
-pub fn lengths(is_measured: [Bool], yearly_means: Bool = false) -> List<Length> {
+pub fn lengths(is_measured: [Bool], basis: Basis) -> List<Length> {
   // Each length says how many of its own months are measured, and it has enough points for a fit.
   claim every length in result {
     length.years * 12 <= is_measured.size
       and length.measured_months == measured_in(is_measured, length.years)
-      and length.points == points_in(is_measured, length.years, yearly_means)
+      and length.points == points_in(is_measured, length.years, basis)
       and length.points >= 3
   }
 
   // They're in order, and none is missing.
   claim every at in 1..result.size { result[at].years == result[at - 1].years + 1 }
   claim every years in 1..=is_measured.size / 12 {
-    if points_in(is_measured, years, yearly_means) >= 3 {
+    if points_in(is_measured, years, basis) >= 3 {
       any length in result { length.years == years }
     }
   }
@@ -34,24 +37,26 @@ pub fn lengths(is_measured: [Bool], yearly_means: Bool = false) -> List<Length> 
   var found = List<Length>(), measured_months = 0, means = 0
   for year in 0..is_measured.size / 12 {
     invariant measured_months == measured_in(is_measured, year)
-    invariant means == points_in(is_measured, year, true)
+    invariant means == points_in(is_measured, year, :yearly_means)
 
     // The lengths so far are the years up to this one, from the first that had enough points.
     invariant every at, length in found {
       length.years == year - found.size + at + 1
         and length.measured_months == measured_in(is_measured, length.years)
-        and length.points == points_in(is_measured, length.years, yearly_means)
+        and length.points == points_in(is_measured, length.years, basis)
         and length.points >= 3
     }
 
-    invariant every years in 0..=year - found.size {
-      points_in(is_measured, years, yearly_means) < 3
-    }
+    invariant every years in 0..=year - found.size { points_in(is_measured, years, basis) < 3 }
 
     months = is_measured[year * 12..][..12].count(has_height => has_height)
     measured_months += months
     if months >= months_for_mean { means += 1 }
-    points = if yearly_means { means } else { measured_months }
+    points = match basis {
+      :monthly_heights => measured_months
+      :yearly_means => means
+    }
+
     if points >= 3 {
       found.push(Length { years: year + 1, measured_months, points })
     }
@@ -65,33 +70,33 @@ spec fn measured_in(is_measured: [Bool], years: Int) -> Int {
 }
 
 // A year has a mean if it adds at least 11 measured months to the record.
-spec fn points_in(is_measured: [Bool], years: Int, yearly_means: Bool) -> Int {
-  if not yearly_means { return measured_in(is_measured, years) }
+spec fn points_in(is_measured: [Bool], years: Int, basis: Basis) -> Int {
+  if basis is :monthly_heights { return measured_in(is_measured, years) }
   range_list(0, years).count(year => {
     measured_in(is_measured, year + 1) - measured_in(is_measured, year) >= 11
   })
 }
 
 // The record's acceleration at each of its `lengths`. Empty months are skipped.
-pub fn accelerations(heights: [F64?], yearly_means: Bool = false) -> List<Acceleration> {
+pub fn accelerations(heights: [F64?], basis: Basis) -> List<Acceleration> {
   // Each is worked out from its own years' heights, and no later ones.
-  spec all = lengths(heights.map(height => height is not none), yearly_means)
+  spec all = lengths(heights.map(height => height is not none), basis)
   claim if succeeds {
-    result.size == all.size and are_own_fits(result, all, heights, yearly_means)
+    result.size == all.size and are_own_fits(result, all, heights, basis)
   }
 
   var parabola = Parabola {}, years_seen = 0, found = List<Acceleration>()
-  for done, length in lengths(heights.map(height => height is not none), yearly_means) {
+  for done, length in lengths(heights.map(height => height is not none), basis) {
     // The lengths so far are fitted, and the parabola has seen just the last one's months.
-    invariant found.size == done and are_own_fits(found, all, heights, yearly_means)
+    invariant found.size == done and are_own_fits(found, all, heights, basis)
     invariant years_seen == if done == 0 { 0 } else { all[done - 1].years }
     invariant years_seen * 12 <= heights.size
-      and identical(parabola, parabola_of(heights[..years_seen * 12], yearly_means))
+      and identical(parabola, parabola_of(heights[..years_seen * 12], basis))
 
     for year in years_seen..length.years {
-      invariant identical(parabola, parabola_of(heights[..year * 12], yearly_means))
+      invariant identical(parabola, parabola_of(heights[..year * 12], basis))
 
-      parabola.add_year(heights[year * 12..][..12], yearly_means)
+      parabola.add_year(heights[year * 12..][..12], basis)
     }
 
     years_seen = length.years
@@ -101,16 +106,11 @@ pub fn accelerations(heights: [F64?], yearly_means: Bool = false) -> List<Accele
   found
 }
 
-spec fn are_own_fits(
-  found: [Acceleration],
-  all: [Length],
-  heights: [F64?],
-  yearly_means: Bool,
-) -> Bool {
+spec fn are_own_fits(found: [Acceleration], all: [Length], heights: [F64?], basis: Basis) -> Bool {
   every at in 0..found.size {
     at < all.size
       and all[at].years * 12 <= heights.size
-      and parabola_of(heights[..all[at].years * 12], yearly_means).acceleration() returns own
+      and parabola_of(heights[..all[at].years * 12], basis).acceleration() returns own
       and found[at] == own
   }
 }
@@ -120,12 +120,12 @@ pub type Margin = Acceleration where it >= 0
 
 // At each of a record's `lengths`, the most that its acceleration can move if no height moves by
 // more than `error_mm`.
-pub fn margins(is_measured: [Bool], error_mm: F64, yearly_means: Bool = false) -> List<Margin> {
+pub fn margins(is_measured: [Bool], error_mm: F64, basis: Basis) -> List<Margin> {
   heights = is_measured.map(has_height => if has_height { some(0.0) } else { none })
   var parabola = Parabola {}, found = List<Margin>()
-  for length in lengths(is_measured, yearly_means) {
+  for length in lengths(is_measured, basis) {
     for year in parabola.months_seen / 12..length.years {
-      parabola.add_year(heights[year * 12..][..12], yearly_means)
+      parabola.add_year(heights[year * 12..][..12], basis)
     }
 
     found.push(parabola.margin(length, error_mm))
@@ -141,22 +141,22 @@ pub type Parabola { triangle: [[F64; 4]; 3] = [[0.0; 4]; 3], months_seen: Size =
 pub fn Parabola.new() -> Parabola { Parabola {} }
 
 // The parabola that has seen these whole years and no others.
-spec fn parabola_of(heights: [F64?], yearly_means: Bool) -> Parabola {
+spec fn parabola_of(heights: [F64?], basis: Basis) -> Parabola {
   if heights.size < 12 { return Parabola {} }
   last = heights.size - 12
-  parabola_of(heights[..last], yearly_means).plus(heights[last..][..12], yearly_means)
+  parabola_of(heights[..last], basis).plus(heights[last..][..12], basis)
 }
 
 // `add_year` in a form that a claim can call.
-fn Parabola.plus(self, heights: [F64?], yearly_means: Bool) -> Parabola {
+fn Parabola.plus(self, heights: [F64?], basis: Basis) -> Parabola {
   var next = copy self
-  next.add_year(heights, yearly_means)
+  next.add_year(heights, basis)
   next
 }
 
 // Adds the next year's heights, or else their mean if it has one.
-fn Parabola.add_year(edit self, heights: [F64?], yearly_means: Bool) {
-  if not yearly_means {
+fn Parabola.add_year(edit self, heights: [F64?], basis: Basis) {
+  if basis is :monthly_heights {
     for height in heights { @add(height) }
     return
   }

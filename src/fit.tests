@@ -9,31 +9,31 @@ fn curve(months: Size, start: F64, rate: F64, acceleration: F64) -> List<F64?> {
 }
 
 test "a parabola's acceleration is found at each whole year" {
-  expect accelerations(curve(47, 120.0, 3.3, 0.084)) == [0.084, 0.084, 0.084]
-  expect accelerations(curve(12, 0.0, 0.0, -2.0)) == [-2.0]
-  expect accelerations(curve(11, 0.0, 0.0, -2.0)).is_empty()
+  expect accelerations(curve(47, 120.0, 3.3, 0.084), :monthly_heights) == [0.084, 0.084, 0.084]
+  expect accelerations(curve(12, 0.0, 0.0, -2.0), :monthly_heights) == [-2.0]
+  expect accelerations(curve(11, 0.0, 0.0, -2.0), :monthly_heights).is_empty()
 }
 
 test "a steady rise has no acceleration" (start: i8, rate: i8) {
-  expect accelerations(curve(1200, F64(start) * 10.1, F64(rate) / 7.0, 0.0))
+  expect accelerations(curve(1200, F64(start) * 10.1, F64(rate) / 7.0, 0.0), :monthly_heights)
     .all(found => found == 0)
 }
 
 test "a length needs three heights" {
   var heights = curve(48, 5.0, 1.0, 0.5)
   for at in 2..30 { heights[at] = none }
-  expect lengths(heights.map(height => height is not none)) == [
+  expect lengths(heights.map(height => height is not none), :monthly_heights) == [
     Length { years: 3, measured_months: 8, points: 8 },
     Length { years: 4, measured_months: 20, points: 20 },
   ]
-  expect accelerations(heights) == [0.5, 0.5]
-  expect accelerations(List.filled(24, none)).is_empty()
+  expect accelerations(heights, :monthly_heights) == [0.5, 0.5]
+  expect accelerations(List.filled(24, none), :monthly_heights).is_empty()
 }
 
 test "heights that are bunched thousands of years apart still fit" {
   var heights = curve(120_000, 100.0, 2.0, 0.001)
   for at in 1..119_998 { heights[at] = none }
-  expect accelerations(heights) == [0.001]
+  expect accelerations(heights, :monthly_heights) == [0.001]
 }
 
 // Solves the normal equations exactly, by Cramer's rule. Time is in months here.
@@ -52,7 +52,7 @@ fn exact_acceleration(heights: [i8?]) -> F64 {
 }
 
 test "each length matches an exact fit of just its own months" (heights: [i8?; 48]) {
-  found = accelerations(heights.map(slot => slot.map(height => F64(height))))
+  found = accelerations(heights.map(slot => slot.map(height => F64(height))), :monthly_heights)
   expected = [12, 24, 36, 48]
     .filter(months => heights[..months].count(slot => slot is not none) >= 3)
     .map(months => exact_acceleration(heights[..months]))
@@ -61,22 +61,22 @@ test "each length matches an exact fit of just its own months" (heights: [i8?; 4
 }
 
 test "three measured months are enough, and two aren't" {
-  expect lengths(List.filled_by(12, at => at < 3))
+  expect lengths(List.filled_by(12, at => at < 3), :monthly_heights)
     == [Length { years: 1, measured_months: 3, points: 3 }]
-  expect lengths(List.filled_by(12, at => at < 2)).is_empty()
+  expect lengths(List.filled_by(12, at => at < 2), :monthly_heights).is_empty()
 }
 
 test "an acceleration is rounded to the nearest billionth" {
-  expect accelerations(curve(120, 0.0, 0.0, 0.0123456786))[9] == 0.012345679
-  expect accelerations(curve(120, 0.0, 0.0, -0.0123456786))[9] == -0.012345679
+  expect accelerations(curve(120, 0.0, 0.0, 0.0123456786), :monthly_heights)[9] == 0.012345679
+  expect accelerations(curve(120, 0.0, 0.0, -0.0123456786), :monthly_heights)[9] == -0.012345679
 }
 
 test "a margin covers the worst errors, by the bound that its exact weights give" (
   is_measured: [Bool; 48],
 ) {
-  found = margins(is_measured, 1.0)
-  expect found.size == lengths(is_measured).size
-  for at, length in lengths(is_measured) {
+  found = margins(is_measured, 1.0, :monthly_heights)
+  expect found.size == lengths(is_measured, :monthly_heights).size
+  for at, length in lengths(is_measured, :monthly_heights) {
     // The fit is linear, so the worst errors each push it the same way.
     own = is_measured[..length.years * 12]
     var worst = 0.0, squares = 0.0
@@ -102,7 +102,7 @@ test "a margin covers the worst errors, by the bound that its exact weights give
 test "yearly means find a parabola's acceleration under any seasonal swing" (swing: [i8; 12]) {
   heights = curve(71, 120.0, 3.3, 0.084)
   swung = List.filled_by(71, at => heights[at].map(mm => mm + F64(swing[at % 12])))
-  expect accelerations(swung, yearly_means: true) == [0.084, 0.084, 0.084]
+  expect accelerations(swung, :yearly_means) == [0.084, 0.084, 0.084]
 }
 
 test "at most an eleventh of a seasonal swing gets into the means, whatever's missing" (seed: Int) {
@@ -110,17 +110,17 @@ test "at most an eleventh of a seasonal swing gets into the means, whatever's mi
   season = random_season(edit rng)
   is_measured = random_relay(96, edit rng).map(month => month.any(slot => slot is not none))
   heights = List.filled_by(96, at => if is_measured[at] { some(season[at % 12]) } else { none })
-  allowed = margins(is_measured, 1.0 / 11.0, yearly_means: true)
-  for at, found in accelerations(heights, yearly_means: true) { expect found.abs() <= allowed[at] }
+  allowed = margins(is_measured, 1.0 / 11.0, :yearly_means)
+  for at, found in accelerations(heights, :yearly_means) { expect found.abs() <= allowed[at] }
 }
 
 test "a length needs three means, and a year with under 11 heights has none" {
   is_measured = List.filled_by(83, at => at < 22 or at == 35 or (at >= 37 and at != 66))
-  expect lengths(is_measured, yearly_means: true) == [
+  expect lengths(is_measured, :yearly_means) == [
     Length { years: 5, measured_months: 46, points: 3 },
     Length { years: 6, measured_months: 57, points: 4 },
   ]
-  expect lengths(List.filled(35, true), yearly_means: true).is_empty()
+  expect lengths(List.filled(35, true), :yearly_means).is_empty()
 }
 
 test "a steady rise's means have no acceleration, whichever months are missing" (
@@ -131,7 +131,7 @@ test "a steady rise's means have no acceleration, whichever months are missing" 
   is_measured = random_relay(60, edit rng).map(month => month.any(slot => slot is not none))
   steady = curve(60, 40.0, F64(rate), 0.0)
   heights = List.filled_by(60, at => if is_measured[at] { steady[at] } else { none })
-  expect accelerations(heights, yearly_means: true).all(found => found == 0)
+  expect accelerations(heights, :yearly_means).all(found => found == 0)
 }
 
 // The time and height of each year's mean, for the years that have one.
@@ -157,8 +157,8 @@ test "each length's means give a plain fit's acceleration, and its weights' marg
   var rng = random.new(seed)
   one_in = rng.between(2, 30)
   heights = List.filled_by(77, _ => if rng.below(one_in) == 0 { none } else { some(rng.normal()) })
-  found = accelerations(heights, yearly_means: true)
-  allowed = margins(heights.map(height => height is not none), 1.0, yearly_means: true)
+  found = accelerations(heights, :yearly_means)
+  allowed = margins(heights.map(height => height is not none), 1.0, :yearly_means)
   by_length =
     List.filled_by(6, at => plain_means(heights[..12 * (at + 1)])).filter(means => means.size >= 3)
   expect found.size == by_length.size and allowed.size == by_length.size

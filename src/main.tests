@@ -70,7 +70,7 @@ test "observe prints the very trials that detect counts" with scenarios {
     for number in 1..=5 {
       seen = Sheet(run_command("observe - --scenario middle --trial {number}", input: input).stdout)
       heights = List.filled_by(600, row => seen.cell(row, "record_mm").to_float())
-      for at, acceleration in fit.accelerations(heights) {
+      for at, acceleration in fit.accelerations(heights, :monthly_heights) {
         if fit.float(acceleration) > found.number(at, "threshold_mm_per_yr2") { counts[at] += 1 }
       }
     }

@@ -6,7 +6,7 @@ import time { YearMonth }
 import ./amounts { Mm }
 import ./analysis { Analysis, standard }
 import ./detection { Findings, Outcome }
-import ./fit { Acceleration, Length }
+import ./fit { Acceleration, Basis, Length }
 import ./forcing { Scenario }
 import ./history { Causes }
 import ./land
@@ -40,6 +40,10 @@ pub fn findings(study: Study, analysis: Analysis = standard) -> Findings? {
 }
 
 type Plain { study: Study, analysis: Analysis, lengths: List<Length> = [] }
+
+fn Plain.basis(self) -> Basis {
+  if @analysis.yearly_means { :yearly_means } else { :monthly_heights }
+}
 
 fn Plain.is_left_out(self, mission: Mission) -> Bool { @analysis.leave_out.has(mission.name) }
 
@@ -79,26 +83,23 @@ fn Plain.find_lengths(self) -> List<Length> {
       own.map(measured => if measured { some(Size(0)) } else { none })
     }
 
-    if not has_long_chain(chain_of, @analysis.yearly_means) { return none }
+    if not has_long_chain(chain_of, @basis()) { return none }
     Length {
       years,
       measured_months: own.count(measured => measured),
-      points: points(chain_of, @analysis.yearly_means).size,
+      points: points(chain_of, @basis()).size,
     }
   })
 }
 
 fn Plain.refit_of(self, by_month: [Readings], length: Length) -> fit.Parabola {
-  fits =
-    refit.each_length(@study.missions.size, by_month[..12 * length.years], @analysis.yearly_means)
+  fits = refit.each_length(@study.missions.size, by_month[..12 * length.years], @basis())
   (fits.last() else panic("a chain has three points")).parabola
 }
 
 fn Plain.margins(self) -> List<fit.Margin> {
   error_mm = 1e-6 * F64(1 + @study.planet.glaciers.size)
-  if not @analysis.fit_offsets {
-    return fit.margins(@is_measured(), error_mm, @analysis.yearly_means)
-  }
+  if not @analysis.fit_offsets { return fit.margins(@is_measured(), error_mm, @basis()) }
 
   schedule = @kept_readings((_, _) => some(0.0))
   @lengths.map(length => @refit_of(schedule, length).margin(length, error_mm))
@@ -128,7 +129,7 @@ fn Plain.fit_each_length(self, by_month: [Readings]) -> List<Acceleration> {
 
   heights = joined(by_month)
   @lengths.map(length => {
-    fit.accelerations(heights[..12 * length.years], @analysis.yearly_means).last()
+    fit.accelerations(heights[..12 * length.years], @basis()).last()
       else panic("it has three points")
   })
 }
@@ -238,17 +239,17 @@ pub fn chains(by_month: [Readings]) -> List<Size> {
 
 // The months that make up each point of a fit, given each measured month's chain. A point is a
 // month, or else all of one chain's months in one year, if there are at least 11.
-pub fn points(chain_of: [Size?], yearly_means: Bool) -> List<List<Size>> {
+pub fn points(chain_of: [Size?], basis: Basis) -> List<List<Size>> {
   measured = List.filled_by(chain_of.size, at => Size(at)).filter(at => chain_of[at] is not none)
   measured
-    .group_by(at => (if yearly_means { at / 12 } else { at }, chain_of[at]))
+    .group_by(at => (if basis is :yearly_means { at / 12 } else { at }, chain_of[at]))
     .values()
-    .filter(months => not yearly_means or months.size >= 11)
+    .filter(months => basis is :monthly_heights or months.size >= 11)
 }
 
 // Whether some chain has three points.
-pub fn has_long_chain(chain_of: [Size?], yearly_means: Bool = false) -> Bool {
-  by_point = points(chain_of, yearly_means).map(months => chain_of[months[0]])
+pub fn has_long_chain(chain_of: [Size?], basis: Basis) -> Bool {
+  by_point = points(chain_of, basis).map(months => chain_of[months[0]])
   by_point.any(chain => by_point.count(own => own == chain) >= 3)
 }
 

@@ -6,51 +6,52 @@
 // parabola for its own readings, and a length only has to shift and combine those.
 //
 // A yearly mean is a weighted mean of readings too, so it's shared out in the same way.
-import ./fit { Length, Mean, Parabola, months_for_mean }
+import ./fit { Basis, Length, Mean, Parabola, months_for_mean }
 import ./offsets { Fitted, Overlaps }
 import ./record { Readings }
 
 pub data Fit { length: Length, parabola: Parabola }
 
 // The fit at each whole year by which some chain has three points.
-pub fn each_length(missions: Size, by_month: [Readings], yearly_means: Bool = false) -> List<Fit> {
+pub fn each_length(missions: Size, by_month: [Readings], basis: Basis) -> List<Fit> {
   // Each is worked out from its own years' readings, and no later ones.
-  claim every own in result { is_own_fit(own, missions, by_month, yearly_means) }
+  claim every own in result { is_own_fit(own, missions, by_month, basis) }
 
-  var tally = Tally(missions), found = List<Fit>()
+  var tally = Tally(missions, basis), found = List<Fit>()
   for year in 0..by_month.size / 12 {
-    invariant identical(tally, tally_of(missions, by_month[..year * 12], yearly_means))
-    invariant every own in found { is_own_fit(own, missions, by_month, yearly_means) }
+    invariant identical(tally, tally_of(missions, by_month[..year * 12], basis))
+    invariant every own in found { is_own_fit(own, missions, by_month, basis) }
 
-    tally.add_year(by_month[year * 12..][..12], yearly_means)
+    tally.add_year(by_month[year * 12..][..12])
     if tally.fit(year + 1) is some(own) { found.push(own) }
   }
 
   found
 }
 
-spec fn is_own_fit(own: Fit, missions: Size, by_month: [Readings], yearly_means: Bool) -> Bool {
+spec fn is_own_fit(own: Fit, missions: Size, by_month: [Readings], basis: Basis) -> Bool {
   years = own.length.years
   years * 12 <= by_month.size
-    and identical(tally_of(missions, by_month[..years * 12], yearly_means).fit(years), some(own))
+    and identical(tally_of(missions, by_month[..years * 12], basis).fit(years), some(own))
 }
 
 // The tally that has seen these whole years and no others.
-spec fn tally_of(missions: Size, by_month: [Readings], yearly_means: Bool) -> Tally {
-  if by_month.size < 12 { return Tally(missions) }
+spec fn tally_of(missions: Size, by_month: [Readings], basis: Basis) -> Tally {
+  if by_month.size < 12 { return Tally(missions, basis) }
   last = by_month.size - 12
-  tally_of(missions, by_month[..last], yearly_means).plus(by_month[last..][..12], yearly_means)
+  tally_of(missions, by_month[..last], basis).plus(by_month[last..][..12])
 }
 
 // `add_year` in a form that a claim can call.
-fn Tally.plus(self, year: [Readings], yearly_means: Bool) -> Tally {
+fn Tally.plus(self, year: [Readings]) -> Tally {
   var next = copy self
-  next.add_year(year, yearly_means)
+  next.add_year(year)
   next
 }
 
 // What's been read so far.
 type Tally {
+  basis: Basis,
   overlaps: Overlaps,
   points: Points,
   fitted: List<Fitted> = [],
@@ -62,19 +63,19 @@ type Tally {
   split_years: List<List<Part>> = [],
 }
 
-fn Tally.new(missions: Size) -> Tally {
+fn Tally.new(missions: Size, basis: Basis) -> Tally {
   points = Points {
     parabolas: List.filled(missions, Parabola.new()),
     counts: List.filled(missions, Size(0)),
   }
 
-  Tally { overlaps: Overlaps(missions), points }
+  Tally { basis, overlaps: Overlaps(missions), points }
 }
 
-fn Tally.add_year(edit self, year: [Readings], yearly_means: Bool) {
+fn Tally.add_year(edit self, year: [Readings]) {
   for month in year { @overlaps.add(month) }
   @fitted = @overlaps.fit()
-  if yearly_means {
+  if @basis is :yearly_means {
     parts = parts_of(year, @months_seen)
     if parts.all(part => @fitted[part.mission].chain == @fitted[parts[0].mission].chain) {
       @points.add_mean(parts, @fitted)

@@ -3,7 +3,7 @@ import ./helpers { random_readings, random_relay, random_season }
 import ./plain
 
 fn accelerations(by_month: [Readings]) -> List<fit.Acceleration> {
-  each_length(by_month[0].size, by_month).map(own => own.parabola.acceleration())
+  each_length(by_month[0].size, by_month, :monthly_heights).map(own => own.parabola.acceleration())
 }
 
 // Each mission reads a sea that speeds up by 0.5 mm/yr² in its own months, with a large offset.
@@ -16,7 +16,8 @@ fn schedule(months: Size, measured: [List<Size>]) -> List<Readings> {
 }
 
 fn lengths(by_month: [Readings]) -> List<(Size, Size)> {
-  each_length(by_month[0].size, by_month).map(own => (own.length.years, own.length.measured_months))
+  each_length(by_month[0].size, by_month, :monthly_heights)
+    .map(own => (own.length.years, own.length.measured_months))
 }
 
 test "a length needs three months in one chain, and a shared month counts once" {
@@ -63,9 +64,9 @@ fn only(chosen: Size, count: Size) -> List<F64> {
 }
 
 // README.md's rule, as two whole systems of equations. It's none if no chain has three points.
-fn plain_acceleration(by_month: [Readings], yearly_means: Bool = false) -> F64? {
+fn plain_acceleration(by_month: [Readings], basis: Basis) -> F64? {
   chain_of = plain.chains_by_month(by_month)
-  if not plain.has_long_chain(chain_of, yearly_means) { return none }
+  if not plain.has_long_chain(chain_of, basis) { return none }
 
   missions = by_month[0].size
   var readings = List<List<F64>>()
@@ -78,7 +79,7 @@ fn plain_acceleration(by_month: [Readings], yearly_means: Bool = false) -> F64? 
   }
 
   heights = least_squares(readings)
-  curve = plain.points(chain_of, yearly_means).map(months => {
+  curve = plain.points(chain_of, basis).map(months => {
     chain = chain_of[months[0]] else panic("it's measured")
     years = F64(months.sum()) / F64(months.size) / 12.0
     only(chain, missions) + [years, years * years, months.sum(at => heights[at]) / F64(months.size)]
@@ -90,15 +91,15 @@ fn plain_acceleration(by_month: [Readings], yearly_means: Bool = false) -> F64? 
 test "each length matches a plain fit of just its own months" (seed: Int) {
   var rng = random.new(seed)
   by_month = random_readings(36, edit rng)
-  found = each_length(by_month[0].size, by_month)
+  found = each_length(by_month[0].size, by_month, :monthly_heights)
   for years in 1..=3 {
     own = by_month[..12 * years]
     got = found.first_where(one => one.length.years == years) else {
-      expect plain_acceleration(own) is none
+      expect plain_acceleration(own, :monthly_heights) is none
       continue
     }
 
-    expected = plain_acceleration(own) else panic("no chain has three months")
+    expected = plain_acceleration(own, :monthly_heights) else panic("no chain has three months")
     expect fit.float(got.parabola.acceleration()).is_near(expected, 1e-7 * (1.0 + expected.abs()))
     expect got.length.measured_months == own.count(month => month.any(slot => slot is not none))
   }
@@ -107,11 +108,13 @@ test "each length matches a plain fit of just its own months" (seed: Int) {
 test "a margin covers the worst errors in the sea, by the bound that its weights give" (seed: Int) {
   var rng = random.new(seed)
   by_month = random_readings(12, edit rng)
-  [own] = each_length(by_month[0].size, by_month) else return
+  [own] = each_length(by_month[0].size, by_month, :monthly_heights) else return
   weights = List.filled_by(12, moved => {
     nudge = only(moved, 12)
-    plain_acceleration(List.filled_by(12, at => by_month[at].map(slot => slot.map(_ => nudge[at]))))
-      else panic("it has the same months")
+    plain_acceleration(
+      List.filled_by(12, at => by_month[at].map(slot => slot.map(_ => nudge[at]))),
+      :monthly_heights,
+    ) else panic("it has the same months")
   })
 
   margin = fit.float(own.parabola.margin(own.length, 1.0))
@@ -126,14 +129,14 @@ test "a margin covers the worst errors in the sea, by the bound that its weights
 test "the worst errors meet the margin exactly if every month has the same weight" {
   var by_month = schedule(12, [[]])
   for (at, error_mm) in [(0, 1.0), (1, -1.0), (3, -1.0), (4, 1.0)] { by_month[at] = [error_mm] }
-  [own] = each_length(1, by_month) else panic("it has one year")
+  [own] = each_length(1, by_month, :monthly_heights) else panic("it has one year")
   expect own.parabola.acceleration() == 192
   expect 192 <= own.parabola.margin(own.length, 1.0) <= 192.000000001
 }
 
 // Each length's years and number of means.
 fn means(by_month: [Readings]) -> List<(Size, Size)> {
-  each_length(by_month[0].size, by_month, yearly_means: true)
+  each_length(by_month[0].size, by_month, :yearly_means)
     .map(own => (own.length.years, own.length.points))
 }
 
@@ -160,18 +163,18 @@ test "a year gets a mean once a later month links its chains" {
 test "each length's means match a plain fit of just its own months" (seed: Int) {
   var rng = random.new(seed)
   by_month = each(random_readings(60, edit rng), random_relay(60, edit rng))
-  found = each_length(by_month[0].size, by_month, yearly_means: true)
+  found = each_length(by_month[0].size, by_month, :yearly_means)
   for years in 1..=5 {
     own = by_month[..12 * years]
     got = found.first_where(one => one.length.years == years) else {
-      expect plain_acceleration(own, yearly_means: true) is none
+      expect plain_acceleration(own, :yearly_means) is none
       continue
     }
 
-    expected = plain_acceleration(own, yearly_means: true) else panic("no chain has three means")
+    expected = plain_acceleration(own, :yearly_means) else panic("no chain has three means")
     expect fit.float(got.parabola.acceleration()).is_near(expected, 1e-7 * (1.0 + expected.abs()))
     expect got.length.measured_months == own.count(month => month.any(slot => slot is not none))
-    expect got.length.points == plain.points(plain.chains_by_month(own), true).size
+    expect got.length.points == plain.points(plain.chains_by_month(own), :yearly_means).size
   }
 }
 
@@ -182,7 +185,7 @@ test "at most an eleventh of a seasonal swing gets into the means, whatever the 
   season = random_season(edit rng)
   flown = random_relay(96, edit rng)
   by_month = List.filled_by(96, at => flown[at].map(slot => slot.map(_ => season[at % 12])))
-  for own in each_length(by_month[0].size, by_month, yearly_means: true) {
+  for own in each_length(by_month[0].size, by_month, :yearly_means) {
     expect own.parabola.acceleration().abs() <= own.parabola.margin(own.length, 1.0 / 11.0)
   }
 }
@@ -195,9 +198,8 @@ test "neither an offset nor a later month changes a length's means" (seed: Int) 
     List.filled_by(month.size, mission => month[mission].map(mm => mm + offsets_mm[mission]))
   })
 
-  for own in each_length(offsets_mm.size, by_month, yearly_means: true) {
-    alone = each_length(offsets_mm.size, shifted[..12 * own.length.years], yearly_means: true)
-        .last()
+  for own in each_length(offsets_mm.size, by_month, :yearly_means) {
+    alone = each_length(offsets_mm.size, shifted[..12 * own.length.years], :yearly_means).last()
       else panic("it has the same months")
     expect alone.length == own.length
     expect (alone.parabola.acceleration() - own.parabola.acceleration()).abs() <= 0.000000001
@@ -207,15 +209,15 @@ test "neither an offset nor a later month changes a length's means" (seed: Int) 
 test "a margin for means covers the worst errors in the sea" (seed: Int) {
   var rng = random.new(seed)
   by_month = random_relay(60, edit rng)
-  own = each_length(by_month[0].size, by_month, yearly_means: true).last() else return
+  own = each_length(by_month[0].size, by_month, :yearly_means).last() else return
 
   // A mean moves furthest when all of its months do.
-  weights = plain.points(plain.chains_by_month(by_month), true).map(moved => {
+  weights = plain.points(plain.chains_by_month(by_month), :yearly_means).map(moved => {
     nudged = List.filled_by(60, at => {
       by_month[at].map(slot => slot.map(_ => if moved.has(at) { 1.0 } else { 0.0 }))
     })
 
-    plain_acceleration(nudged, yearly_means: true) else panic("it has the same months")
+    plain_acceleration(nudged, :yearly_means) else panic("it has the same months")
   })
 
   margin = fit.float(own.parabola.margin(own.length, 1.0))
@@ -231,6 +233,6 @@ test "a steady rise's means stay within the margin, even bunched thousands of ye
     if measured[mission].has(at) { some(height) } else { none }
   }))
 
-  [own] = each_length(2, by_month, yearly_means: true) else panic("only the last has three means")
+  [own] = each_length(2, by_month, :yearly_means) else panic("only the last has three means")
   expect own.parabola.acceleration().abs() <= own.parabola.margin(own.length, 1e-6)
 }
