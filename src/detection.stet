@@ -141,17 +141,19 @@ fn Survey.new(study: Study, analysis: Analysis = standard) -> Survey {
   months = span.months()
   fleet = study.missions.map(mission => analysis.view_of(mission))
   is_measured = months.map(month => fleet.any(mission => mission.is_measuring(month)))
-  error_mm = rounding_mm(study)
-  basis = analysis.basis()
-  (lengths, margins) = if analysis.fit_offsets {
+  fits = if analysis.fit_offsets {
     schedule = record.measure_exactly(fleet, months, List.filled(months.size, 0.0))
-    fits = refit.each_length(fleet.size, schedule, basis)
-    (fits.map(own => own.length), fits.map(own => own.parabola.margin(own.length, error_mm)))
+    refit.each_length(fleet.size, schedule, analysis.basis())
   } else {
-    (fit.lengths(is_measured, basis), fit.margins(is_measured, error_mm, basis))
+    fit.each_length(
+      is_measured.map(is_on => if is_on { some(0.0) } else { none }),
+      analysis.basis(),
+    )
   }
 
-  if lengths.is_empty() { fail RecordTooShort {} }
+  if fits.is_empty() { fail RecordTooShort {} }
+  lengths = fits.map(own => own.length)
+  margins = fits.map(own => own.margin(rounding_mm(study)))
   Survey { study, analysis, flown_months, skipped, months, fleet, is_measured, lengths, margins }
 }
 
@@ -288,7 +290,7 @@ fn Survey.measured_accelerations(self, sea: Sea, trial: Trial) -> List<Accelerat
 fn Survey.true_accelerations(self, sea: [Mm]) -> List<Acceleration> {
   require sea.size == @flown_months.size
 
-  claim before fit.accelerations(fitted, basis) {
+  claim before fit.each_length(fitted, basis) {
     @has_same_gaps(fitted) and basis == @analysis.basis()
   }
 
@@ -302,7 +304,7 @@ fn Survey.true_accelerations(self, sea: [Mm]) -> List<Acceleration> {
     if @is_measured[at] { some(heights[at]) } else { none }
   })
 
-  fit.accelerations(measured, @analysis.basis())
+  fit.each_length(measured, @analysis.basis()).map(own => own.acceleration())
 }
 
 // The analysis's own fit, at each of its lengths.
@@ -310,7 +312,7 @@ fn Survey.accelerations(self, by_month: [Readings]) -> List<Acceleration> {
   // Whoever calls this, it gets every reading that the analysis keeps, and no others.
   proved require record.are_scheduled(by_month, @fleet, @months)
 
-  claim before fit.accelerations(fitted, basis) {
+  claim before fit.each_length(fitted, basis) {
     @has_same_gaps(fitted) and basis == @analysis.basis()
   }
 
@@ -318,10 +320,11 @@ fn Survey.accelerations(self, by_month: [Readings]) -> List<Acceleration> {
     identical(fitted, by_month) and basis == @analysis.basis()
   }
 
-  if @analysis.fit_offsets {
+  fits = if @analysis.fit_offsets {
     refit.each_length(@fleet.size, by_month, @analysis.basis())
-      .map(own => own.parabola.acceleration())
   } else {
-    fit.accelerations(record.join(@fleet, @months, by_month), @analysis.basis())
+    fit.each_length(record.join(@fleet, @months, by_month), @analysis.basis())
   }
+
+  fits.map(own => own.acceleration())
 }

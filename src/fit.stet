@@ -6,12 +6,29 @@ pub type Acceleration = Decimal(9)
 
 pub fn float(acceleration: Acceleration) -> F64 { F64(acceleration.units) / 1e9 }
 
+// Accelerations that differ by no more than this can't be told apart.
+pub type Margin = Acceleration where it >= 0
+
 // The points that a parabola is fitted to.
 pub type Basis = monthly_heights | yearly_means
 
 // A record's first so many years, how many of those months have a height, and how many points the
 // parabola is fitted to.
 pub data Length { years: Size, measured_months: Size, points: Size }
+
+// The parabola that best fits one length of a record.
+pub data Fit { length: Length, parabola: Parabola }
+
+pub fn Fit.acceleration(self) -> Acceleration {
+  Acceleration.units((@parabola.second_derivative() * 1e9).round().to_int() else fail TooLarge {})
+}
+
+// The most that the acceleration can move if no month's height moves by more than `error_mm`. No
+// point moves by more then, even if it's a mean.
+pub fn Fit.margin(self, error_mm: F64) -> Margin {
+  most = @parabola.largest_shift(@length.points, error_mm)
+  Acceleration.units((most * 1e9).ceil().to_int() else panic("the error is tiny"))
+}
 
 // A year needs this many measured months to have a mean. Fewer would leave a seasonal swing in it.
 pub const months_for_mean = 11
@@ -77,18 +94,18 @@ spec fn points_in(is_measured: [Bool], years: Int, basis: Basis) -> Int {
   })
 }
 
-// The record's acceleration at each of its `lengths`. Empty months are skipped.
-pub fn accelerations(heights: [F64?], basis: Basis) -> List<Acceleration> {
+// The fit at each of the record's `lengths`. Empty months are skipped.
+pub fn each_length(heights: [F64?], basis: Basis) -> List<Fit> {
   // Each is worked out from its own years' heights, and no later ones.
   spec all = lengths(heights.map(height => height is not none), basis)
-  claim if succeeds {
-    result.size == all.size and are_own_fits(result, all, heights, basis)
-  }
+  claim result.map(own => own.length) == all
+  claim every own in result { is_own_fit(own, heights, basis) }
 
-  var parabola = Parabola {}, years_seen = 0, found = List<Acceleration>()
+  var parabola = Parabola {}, years_seen = 0, found = List<Fit>()
   for done, length in lengths(heights.map(height => height is not none), basis) {
     // The lengths so far are fitted, and the parabola has seen just the last one's months.
-    invariant found.size == done and are_own_fits(found, all, heights, basis)
+    invariant found.map(own => own.length) == all[..done]
+    invariant every own in found { is_own_fit(own, heights, basis) }
     invariant years_seen == if done == 0 { 0 } else { all[done - 1].years }
     invariant years_seen * 12 <= heights.size
       and identical(parabola, parabola_of(heights[..years_seen * 12], basis))
@@ -100,38 +117,15 @@ pub fn accelerations(heights: [F64?], basis: Basis) -> List<Acceleration> {
     }
 
     years_seen = length.years
-    found.push(parabola.acceleration())
+    found.push(Fit { length, parabola })
   }
 
   found
 }
 
-spec fn are_own_fits(found: [Acceleration], all: [Length], heights: [F64?], basis: Basis) -> Bool {
-  every at in 0..found.size {
-    at < all.size
-      and all[at].years * 12 <= heights.size
-      and parabola_of(heights[..all[at].years * 12], basis).acceleration() returns own
-      and found[at] == own
-  }
-}
-
-// Accelerations that differ by no more than this can't be told apart.
-pub type Margin = Acceleration where it >= 0
-
-// At each of a record's `lengths`, the most that its acceleration can move if no height moves by
-// more than `error_mm`.
-pub fn margins(is_measured: [Bool], error_mm: F64, basis: Basis) -> List<Margin> {
-  heights = is_measured.map(has_height => if has_height { some(0.0) } else { none })
-  var parabola = Parabola {}, found = List<Margin>()
-  for length in lengths(is_measured, basis) {
-    for year in parabola.months_seen / 12..length.years {
-      parabola.add_year(heights[year * 12..][..12], basis)
-    }
-
-    found.push(parabola.margin(length, error_mm))
-  }
-
-  found
+spec fn is_own_fit(own: Fit, heights: [F64?], basis: Basis) -> Bool {
+  months = own.length.years * 12
+  months <= heights.size and identical(own.parabola, parabola_of(heights[..months], basis))
 }
 
 // The triangle R of a QR factorization of the rows [1, t, t², height]. Unlike sums of powers, it
@@ -212,17 +206,13 @@ fn Parabola.rotate_in(edit self, take row: [F64; 4]) {
 }
 
 // Twice the coefficient of t².
-pub fn Parabola.acceleration(self) -> Acceleration {
-  exact = 2.0 * @triangle[2][3] / @triangle[2][2]
-  Acceleration.units((exact * 1e9).round().to_int() else fail TooLarge {})
-}
+pub fn Parabola.second_derivative(self) -> F64 { 2.0 * @triangle[2][3] / @triangle[2][2] }
 
-// The most that the acceleration can move if no month's height moves by more than `error_mm`.
-pub fn Parabola.margin(self, length: Length, error_mm: F64) -> Margin {
-  // No point moves by more, even if it's a mean. Rotating the errors keeps their root sum of
-  // squares, so no more than that reaches the t² row.
-  most = 2.0 * error_mm * F64(length.points).sqrt() / @triangle[2][2]
-  Acceleration.units((most * 1e9).ceil().to_int() else panic("the error is tiny"))
+// The most that the second derivative can move if none of so many points moves by more than
+// `error_mm`. Rotating the errors keeps their root sum of squares, so no more than that reaches the
+// t² row.
+pub fn Parabola.largest_shift(self, points: Size, error_mm: F64) -> F64 {
+  2.0 * error_mm * F64(points).sqrt() / @triangle[2][2]
 }
 
 // The mean of some months' heights. It stands at their mean time, and not at the middle of their

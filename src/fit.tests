@@ -1,6 +1,17 @@
 import random
 import ./helpers { random_relay, random_season }
 
+// The acceleration at each of a record's lengths.
+pub fn accelerations(heights: [F64?], basis: Basis) -> List<Acceleration> {
+  each_length(heights, basis).map(own => own.acceleration())
+}
+
+// The margin at each of a record's lengths, which depends only on the months that are measured.
+pub fn margins(is_measured: [Bool], error_mm: F64, basis: Basis) -> List<Margin> {
+  heights = is_measured.map(has_height => if has_height { some(0.0) } else { none })
+  each_length(heights, basis).map(own => own.margin(error_mm))
+}
+
 fn curve(months: Size, start: F64, rate: F64, acceleration: F64) -> List<F64?> {
   List.filled_by(months, at => {
     years = F64(at) / 12.0

@@ -92,9 +92,9 @@ fn Plain.find_lengths(self) -> List<Length> {
   })
 }
 
-fn Plain.refit_of(self, by_month: [Readings], length: Length) -> fit.Parabola {
+fn Plain.refit_of(self, by_month: [Readings], length: Length) -> fit.Fit {
   fits = refit.each_length(@study.missions.size, by_month[..12 * length.years], @basis())
-  (fits.last() else panic("a chain has three points")).parabola
+  fits.last() else panic("a chain has three points")
 }
 
 fn Plain.margins(self) -> List<fit.Margin> {
@@ -102,7 +102,7 @@ fn Plain.margins(self) -> List<fit.Margin> {
   if not @analysis.fit_offsets { return fit.margins(@is_measured(), error_mm, @basis()) }
 
   schedule = @kept_readings((_, _) => some(0.0))
-  @lengths.map(length => @refit_of(schedule, length).margin(length, error_mm))
+  @lengths.map(length => @refit_of(schedule, length).margin(error_mm))
 }
 
 // The sea in each month of the period. With no scenario, only the land moves the sea.

@@ -6,11 +6,9 @@
 // parabola for its own readings, and a length only has to shift and combine those.
 //
 // A yearly mean is a weighted mean of readings too, so it's shared out in the same way.
-import ./fit { Basis, Length, Mean, Parabola, months_for_mean }
+import ./fit { Basis, Fit, Length, Mean, Parabola, months_for_mean }
 import ./offsets { Fitted, Overlaps }
 import ./record { Readings }
-
-pub data Fit { length: Length, parabola: Parabola }
 
 // The fit at each whole year by which some chain has three points.
 pub fn each_length(missions: Size, by_month: [Readings], basis: Basis) -> List<Fit> {

@@ -3,7 +3,7 @@ import ./helpers { random_readings, random_relay, random_season }
 import ./plain
 
 fn accelerations(by_month: [Readings]) -> List<fit.Acceleration> {
-  each_length(by_month[0].size, by_month, :monthly_heights).map(own => own.parabola.acceleration())
+  each_length(by_month[0].size, by_month, :monthly_heights).map(own => own.acceleration())
 }
 
 // Each mission reads a sea that speeds up by 0.5 mm/yr² in its own months, with a large offset.
@@ -100,7 +100,7 @@ test "each length matches a plain fit of just its own months" (seed: Int) {
     }
 
     expected = plain_acceleration(own, :monthly_heights) else panic("no chain has three months")
-    expect fit.float(got.parabola.acceleration()).is_near(expected, 1e-7 * (1.0 + expected.abs()))
+    expect fit.float(got.acceleration()).is_near(expected, 1e-7 * (1.0 + expected.abs()))
     expect got.length.measured_months == own.count(month => month.any(slot => slot is not none))
   }
 }
@@ -117,7 +117,7 @@ test "a margin covers the worst errors in the sea, by the bound that its weights
     ) else panic("it has the same months")
   })
 
-  margin = fit.float(own.parabola.margin(own.length, 1.0))
+  margin = fit.float(own.margin(1.0))
   squares = weights.sum(weight => weight * weight)
 
   // The worst errors can meet the margin exactly, and the plain fit's weights are themselves
@@ -130,8 +130,8 @@ test "the worst errors meet the margin exactly if every month has the same weigh
   var by_month = schedule(12, [[]])
   for (at, error_mm) in [(0, 1.0), (1, -1.0), (3, -1.0), (4, 1.0)] { by_month[at] = [error_mm] }
   [own] = each_length(1, by_month, :monthly_heights) else panic("it has one year")
-  expect own.parabola.acceleration() == 192
-  expect 192 <= own.parabola.margin(own.length, 1.0) <= 192.000000001
+  expect own.acceleration() == 192
+  expect 192 <= own.margin(1.0) <= 192.000000001
 }
 
 // Each length's years and number of means.
@@ -172,7 +172,7 @@ test "each length's means match a plain fit of just its own months" (seed: Int) 
     }
 
     expected = plain_acceleration(own, :yearly_means) else panic("no chain has three means")
-    expect fit.float(got.parabola.acceleration()).is_near(expected, 1e-7 * (1.0 + expected.abs()))
+    expect fit.float(got.acceleration()).is_near(expected, 1e-7 * (1.0 + expected.abs()))
     expect got.length.measured_months == own.count(month => month.any(slot => slot is not none))
     expect got.length.points == plain.points(plain.chains_by_month(own), :yearly_means).size
   }
@@ -186,7 +186,7 @@ test "at most an eleventh of a seasonal swing gets into the means, whatever the 
   flown = random_relay(96, edit rng)
   by_month = List.filled_by(96, at => flown[at].map(slot => slot.map(_ => season[at % 12])))
   for own in each_length(by_month[0].size, by_month, :yearly_means) {
-    expect own.parabola.acceleration().abs() <= own.parabola.margin(own.length, 1.0 / 11.0)
+    expect own.acceleration().abs() <= own.margin(1.0 / 11.0)
   }
 }
 
@@ -202,7 +202,7 @@ test "neither an offset nor a later month changes a length's means" (seed: Int) 
     alone = each_length(offsets_mm.size, shifted[..12 * own.length.years], :yearly_means).last()
       else panic("it has the same months")
     expect alone.length == own.length
-    expect (alone.parabola.acceleration() - own.parabola.acceleration()).abs() <= 0.000000001
+    expect (alone.acceleration() - own.acceleration()).abs() <= 0.000000001
   }
 }
 
@@ -220,7 +220,7 @@ test "a margin for means covers the worst errors in the sea" (seed: Int) {
     plain_acceleration(nudged, :yearly_means) else panic("it has the same months")
   })
 
-  margin = fit.float(own.parabola.margin(own.length, 1.0))
+  margin = fit.float(own.margin(1.0))
   squares = weights.sum(weight => weight * weight)
   expect margin.is_near((F64(weights.size) * squares).sqrt(), 1e-7 * margin)
 }
@@ -234,5 +234,5 @@ test "a steady rise's means stay within the margin, even bunched thousands of ye
   }))
 
   [own] = each_length(2, by_month, :yearly_means) else panic("only the last has three means")
-  expect own.parabola.acceleration().abs() <= own.parabola.margin(own.length, 1e-6)
+  expect own.acceleration().abs() <= own.margin(1e-6)
 }
