@@ -1,5 +1,6 @@
 // Fits a parabola to a record by least squares, to find its acceleration.
 import ./amounts { TooLarge }
+import ./parabola { Parabola }
 
 // In millimetres per year per year. It's rounded, so that a float's last bits can't pass for one.
 pub type Acceleration = Decimal(9)
@@ -101,23 +102,23 @@ pub fn each_length(heights: [F64?], basis: Basis) -> List<Fit> {
   claim result.map(own => own.length) == all
   claim every own in result { is_own_fit(own, heights, basis) }
 
-  var parabola = Parabola {}, years_seen = 0, found = List<Fit>()
+  var tally = Tally { basis }, years_seen = 0, found = List<Fit>()
   for done, length in lengths(heights.map(height => height is not none), basis) {
-    // The lengths so far are fitted, and the parabola has seen just the last one's months.
+    // The lengths so far are fitted, and the tally has seen just the last one's months.
     invariant found.map(own => own.length) == all[..done]
     invariant every own in found { is_own_fit(own, heights, basis) }
     invariant years_seen == if done == 0 { 0 } else { all[done - 1].years }
     invariant years_seen * 12 <= heights.size
-      and identical(parabola, parabola_of(heights[..years_seen * 12], basis))
+      and identical(tally, tally_of(heights[..years_seen * 12], basis))
 
     for year in years_seen..length.years {
-      invariant identical(parabola, parabola_of(heights[..year * 12], basis))
+      invariant identical(tally, tally_of(heights[..year * 12], basis))
 
-      parabola.add_year(heights[year * 12..][..12], basis)
+      tally.add_year(heights[year * 12..][..12])
     }
 
     years_seen = length.years
-    found.push(Fit { length, parabola })
+    found.push(Fit { length, parabola: tally.parabola })
   }
 
   found
@@ -125,95 +126,46 @@ pub fn each_length(heights: [F64?], basis: Basis) -> List<Fit> {
 
 spec fn is_own_fit(own: Fit, heights: [F64?], basis: Basis) -> Bool {
   months = own.length.years * 12
-  months <= heights.size and identical(own.parabola, parabola_of(heights[..months], basis))
+  months <= heights.size and identical(own.parabola, tally_of(heights[..months], basis).parabola)
 }
 
-// The triangle R of a QR factorization of the rows [1, t, t², height]. Unlike sums of powers, it
-// stays accurate when the heights are bunched far apart.
-pub type Parabola { triangle: [[F64; 4]; 3] = [[0.0; 4]; 3], months_seen: Size = 0 }
-
-pub fn Parabola.new() -> Parabola { Parabola {} }
-
-// The parabola that has seen these whole years and no others.
-spec fn parabola_of(heights: [F64?], basis: Basis) -> Parabola {
-  if heights.size < 12 { return Parabola {} }
+// The tally that has seen these whole years and no others.
+spec fn tally_of(heights: [F64?], basis: Basis) -> Tally {
+  if heights.size < 12 { return Tally { basis } }
   last = heights.size - 12
-  parabola_of(heights[..last], basis).plus(heights[last..][..12], basis)
+  tally_of(heights[..last], basis).plus(heights[last..][..12])
 }
 
 // `add_year` in a form that a claim can call.
-fn Parabola.plus(self, heights: [F64?], basis: Basis) -> Parabola {
+fn Tally.plus(self, year: [F64?]) -> Tally {
   var next = copy self
-  next.add_year(heights, basis)
+  next.add_year(year)
   next
 }
 
-// Adds the next year's heights, or else their mean if it has one.
-fn Parabola.add_year(edit self, heights: [F64?], basis: Basis) {
-  if basis is :monthly_heights {
-    for height in heights { @add(height) }
-    return
-  }
+// What's been fitted so far.
+type Tally { basis: Basis, parabola: Parabola = Parabola.new(), months_seen: Size = 0 }
 
-  var mean = Mean {}
-  for at, slot in heights {
-    if slot is some(mm) { mean.add(@months_seen + at, mm) }
-  }
+fn Tally.add_year(edit self, year: [F64?]) {
+  match @basis {
+    :monthly_heights => for at, slot in year {
+      if slot is some(mm) { @parabola.add_point(years_in(@months_seen + at), mm) }
+    }
+    :yearly_means => {
+      var mean = Mean {}
+      for at, slot in year {
+        if slot is some(mm) { mean.add(@months_seen + at, mm) }
+      }
 
-  @months_seen += heights.size
-  if mean.months >= F64(months_for_mean) { @add_point(mean.years(), mean.mm()) }
-}
-
-// Adds the next month. If its weight is shared `among` several heights, this one gets its share.
-pub fn Parabola.add(edit self, height: F64?, among: Size = 1) {
-  years = F64(@months_seen) / 12.0
-  @months_seen += 1
-  if height is some(mm) { @add_point(years, mm, F64(among)) }
-}
-
-// Adds a height at any time since the record began, with a weight of 1 / `among`.
-pub fn Parabola.add_point(edit self, years: F64, mm: F64, among: F64 = 1.0) {
-  scale = 1.0 / among.sqrt()
-  @rotate_in([scale, scale * years, scale * years * years, scale * mm])
-}
-
-// Adds all of the other's heights, less an offset.
-pub fn Parabola.include(edit self, other: Parabola, offset_mm: F64) {
-  for row in other.triangle {
-    @rotate_in([row[0], row[1], row[2], row[3] - offset_mm * row[0]])
-  }
-}
-
-// Adds all of the other's heights, and lets them have a level of their own. That level can always
-// meet the first row exactly, so only the other two say anything about the curve.
-pub fn Parabola.include_at_own_level(edit self, other: Parabola) {
-  for row in other.triangle[1..] { @rotate_in(row) }
-}
-
-fn Parabola.rotate_in(edit self, take row: [F64; 4]) {
-  for pivot in 0..3 {
-    if row[pivot] == 0.0 { continue }
-    edit kept = @triangle[pivot]
-    radius = (kept[pivot] * kept[pivot] + row[pivot] * row[pivot]).sqrt()
-    cos = kept[pivot] / radius
-    sin = row[pivot] / radius
-    for column in pivot..4 {
-      before = kept[column]
-      kept[column] = cos * before + sin * row[column]
-      row[column] = cos * row[column] - sin * before
+      if mean.months >= F64(months_for_mean) { @parabola.add_point(mean.years(), mean.mm()) }
     }
   }
+
+  @months_seen += year.size
 }
 
-// Twice the coefficient of t².
-pub fn Parabola.second_derivative(self) -> F64 { 2.0 * @triangle[2][3] / @triangle[2][2] }
-
-// The most that the second derivative can move if none of so many points moves by more than
-// `error_mm`. Rotating the errors keeps their root sum of squares, so no more than that reaches the
-// t² row.
-pub fn Parabola.largest_shift(self, points: Size, error_mm: F64) -> F64 {
-  2.0 * error_mm * F64(points).sqrt() / @triangle[2][2]
-}
+// A point's time is in years since the record began.
+pub fn years_in(months: Size) -> F64 { F64(months) / 12.0 }
 
 // The mean of some months' heights. It stands at their mean time, and not at the middle of their
 // year, so that the means of a steady rise lie on its line whichever months are missing.

@@ -6,8 +6,9 @@
 // parabola for its own readings, and a length only has to shift and combine those.
 //
 // A yearly mean is a weighted mean of readings too, so it's shared out in the same way.
-import ./fit { Basis, Fit, Length, Mean, Parabola, months_for_mean }
+import ./fit { Basis, Fit, Length, Mean, months_for_mean, years_in }
 import ./offsets { Fitted, Overlaps }
+import ./parabola { Parabola }
 import ./record { Readings }
 
 // The fit at each whole year by which some chain has three points.
@@ -73,15 +74,18 @@ fn Tally.new(missions: Size, basis: Basis) -> Tally {
 fn Tally.add_year(edit self, year: [Readings]) {
   for month in year { @overlaps.add(month) }
   @fitted = @overlaps.fit()
-  if @basis is :yearly_means {
-    parts = parts_of(year, @months_seen)
-    if parts.all(part => @fitted[part.mission].chain == @fitted[parts[0].mission].chain) {
-      @points.add_mean(parts, @fitted)
-    } else {
-      @split_years.push(parts)
+  match @basis {
+    :monthly_heights => for at, month in year {
+      @points.add_month(month, years_in(@months_seen + at))
     }
-  } else {
-    for month in year { @points.add_month(month) }
+    :yearly_means => {
+      parts = parts_of(year, @months_seen)
+      if parts.all(part => @fitted[part.mission].chain == @fitted[parts[0].mission].chain) {
+        @points.add_mean(parts, @fitted)
+      } else {
+        @split_years.push(parts)
+      }
+    }
   }
 
   @months_seen += year.size
@@ -136,9 +140,14 @@ type Points {
   counts: List<Size>,  // a point is counted once, for the first of its missions
 }
 
-fn Points.add_month(edit self, month: Readings) {
+fn Points.add_month(edit self, month: Readings, years: F64) {
   sharing = month.count(slot => slot is not none)
-  for mission, slot in month { @parabolas[mission].add(slot, among: sharing) }
+  for mission, slot in month {
+    if slot is some(mm) {
+      @parabolas[mission].add_point(years, mm, among: F64(sharing))
+    }
+  }
+
   if month.find_where(slot => slot is not none) is some(first) { @counts[first] += 1 }
 }
 
