@@ -4,12 +4,11 @@ import time { YearMonth }
 import ./amounts { Mm }
 import ./analysis { Analysis, standard }
 import ./fit { Acceleration, Length, Margin }
+import ./fitter { Fitter }
 import ./forcing { Scenario }
 import ./history { Causes }
 import ./land
-import ./missions { Mission }
-import ./record { Readings }
-import ./refit
+import ./record
 import ./study { Study }
 import ./threshold
 import ./trial { Purpose, Trial }
@@ -29,8 +28,6 @@ pub data Outcome {
   without_eruptions: List<Acceleration>,
   detections: List<Size>,
 }
-
-pub data RecordTooShort {}
 
 pub fn run(study: Study, analysis: Analysis = standard) -> Findings uses nothing {
   // Every count is against the thresholds that were set, and those are the ones that are reported.
@@ -65,7 +62,7 @@ pub fn run(study: Study, analysis: Analysis = standard) -> Findings uses nothing
   })
 
   Findings {
-    record_from: survey.months[0],
+    record_from: survey.fitter.span.from,
     lengths: survey.lengths,
     thresholds,
     false_alarms,
@@ -95,67 +92,51 @@ type Survey {
   analysis: read Analysis,
   flown_months: List<YearMonth>,  // the study's whole record, over which every trial is flown
   skipped: Size,                  // how many of those come before the analysis's record
-  months: List<YearMonth>,
-  fleet: List<Mission>,  // the missions as the analysis sees them
-  is_measured: List<Bool>,
+  fitter: Fitter,
   lengths: List<Length>,
   margins: List<Margin>,  // how far the rounding of a scenario's sea could move each length's fit
 }
+  // It fits as the analysis asks.
+  claim @fitter.fit_offsets == @analysis.fit_offsets and @fitter.basis == @analysis.basis()
+
   // Its months are the record's, and its lengths are all that those months allow.
   claim @study.record_span() returns flown and @flown_months == flown.months()
-  claim @analysis.record_span(@study.missions) is some(span) and @months == span.months()
-  claim @analysis.fit_offsets or @lengths == fit.lengths(@is_measured, @analysis.basis())
+  claim @analysis.record_span(@study.missions) is some(span) and @fitter.months == span.months()
+  claim @analysis.fit_offsets or @lengths == fit.lengths(@fitter.is_measured, @analysis.basis())
 
   // They're a run of the flown months, and none is before the analysis's `from`.
-  claim @skipped + @months.size <= @flown_months.size
-  claim every at, month in @months {
+  claim @skipped + @fitter.months.size <= @flown_months.size
+  claim every at, month in @fitter.months {
     month == @flown_months[@skipped + at] and not (@analysis.from is some(first) and month < first)
   }
 
   // Its missions measure exactly when the study's have a reading that the analysis keeps.
-  claim @fleet.size == @study.missions.size
+  claim @fitter.fleet.size == @study.missions.size
   claim every place, mission in @study.missions {
     every month: YearMonth {
-      @fleet[place].is_measuring(month) == @analysis.has_reading(mission, month)
+      @fitter.fleet[place].is_measuring(month) == @analysis.has_reading(mission, month)
     }
   }
 
-  // A month counts as measured exactly when one of them is measuring.
-  claim @is_measured.size == @months.size
-  claim every at, month in @months {
-    @is_measured[at] == any mission in @fleet { mission.is_measuring(month) }
-  }
-
-// These heights fill no gap, and leave out no month that's measured.
-spec fn Survey.has_same_gaps(self, heights: [F64?]) -> Bool {
-  heights.size == @is_measured.size
-    and every at, height in heights { (height is not none) == @is_measured[at] }
-}
-
 fn Survey.new(study: Study, analysis: Analysis = standard) -> Survey {
   flown = study.record_span()
-  flown_months = flown.months()
-  span = analysis.record_span(study.missions) else fail RecordTooShort {}
-  prove flown.from <= span.from and span.to <= flown.to
-  skipped = flown.from.months_until(span.from)
-  months = span.months()
-  fleet = study.missions.map(mission => analysis.view_of(mission))
-  is_measured = months.map(month => fleet.any(mission => mission.is_measuring(month)))
-  fits = if analysis.fit_offsets {
-    schedule = record.measure_exactly(fleet, months, List.filled(months.size, 0.0))
-    refit.each_length(fleet.size, schedule, analysis.basis())
-  } else {
-    fit.each_length(
-      is_measured.map(is_on => if is_on { some(0.0) } else { none }),
-      analysis.basis(),
-    )
+  fitter = Fitter(analysis, study.missions)
+  prove flown.from <= fitter.span.from and fitter.span.to <= flown.to
+  fits = fitter.fit_still_sea()
+  error_mm = rounding_mm(study)
+  Survey {
+    study,
+    analysis,
+    flown_months: flown.months(),
+    skipped: flown.from.months_until(fitter.span.from),
+    fitter,
+    lengths: fits.map(own => own.length),
+    margins: fits.map(own => own.margin(error_mm)),
   }
-
-  if fits.is_empty() { fail RecordTooShort {} }
-  lengths = fits.map(own => own.length)
-  margins = fits.map(own => own.margin(rounding_mm(study)))
-  Survey { study, analysis, flown_months, skipped, months, fleet, is_measured, lengths, margins }
 }
+
+// The part of a series for the study's whole record that falls in the analysis's.
+fn Survey.in_analysis<T>(self, series: [T]) -> [T] { series[@skipped..][..@fitter.months.size] }
 
 // The expansion and each group's melt are rounded to the nanometre, which bends even a steady rise.
 // A still sea has none of that, so the thresholds don't allow for it. Each part is given a whole
@@ -262,7 +243,7 @@ fn Survey.measured_accelerations(self, sea: Sea, trial: Trial) -> List<Accelerat
   }
 
   // Every analysis is given those same readings, each in its own month, less what it removes.
-  claim before Survey.accelerations(_, analysed) {
+  claim before Fitter.fit_readings(_, analysed) {
     last record.measure returned taken
       and last land.stored returned on_land
       and @study.in_record(on_land) returns in_record
@@ -282,7 +263,7 @@ fn Survey.measured_accelerations(self, sea: Sea, trial: Trial) -> List<Accelerat
 
   var flown = record.measure(@study.missions, @flown_months, heights, trial)
   @analysis.prepare(@study.missions, edit flown, removed_mm)
-  @accelerations(flown[@skipped..][..@months.size])
+  @fitter.fit_readings(@in_analysis(flown)).map(own => own.acceleration())
 }
 
 // What the same fit finds in the same months, with no swings, offsets or noise, and nothing
@@ -290,41 +271,6 @@ fn Survey.measured_accelerations(self, sea: Sea, trial: Trial) -> List<Accelerat
 fn Survey.true_accelerations(self, sea: [Mm]) -> List<Acceleration> {
   require sea.size == @flown_months.size
 
-  claim before fit.each_length(fitted, basis) {
-    @has_same_gaps(fitted) and basis == @analysis.basis()
-  }
-
-  heights = sea[@skipped..][..@months.size].map(height => amounts.float_mm(height))
-  if @analysis.fit_offsets {
-    return @accelerations(record.measure_exactly(@fleet, @months, heights))
-  }
-
-  // Joining exact readings would only give these heights back, and is slow for a large fleet.
-  measured = List.filled_by(heights.size, at => {
-    if @is_measured[at] { some(heights[at]) } else { none }
-  })
-
-  fit.each_length(measured, @analysis.basis()).map(own => own.acceleration())
-}
-
-// The analysis's own fit, at each of its lengths.
-fn Survey.accelerations(self, by_month: [Readings]) -> List<Acceleration> {
-  // Whoever calls this, it gets every reading that the analysis keeps, and no others.
-  proved require record.are_scheduled(by_month, @fleet, @months)
-
-  claim before fit.each_length(fitted, basis) {
-    @has_same_gaps(fitted) and basis == @analysis.basis()
-  }
-
-  claim before refit.each_length(_, fitted, basis) {
-    identical(fitted, by_month) and basis == @analysis.basis()
-  }
-
-  fits = if @analysis.fit_offsets {
-    refit.each_length(@fleet.size, by_month, @analysis.basis())
-  } else {
-    fit.each_length(record.join(@fleet, @months, by_month), @analysis.basis())
-  }
-
-  fits.map(own => own.acceleration())
+  heights = @in_analysis(sea).map(height => amounts.float_mm(height))
+  @fitter.fit_exactly(heights).map(own => own.acceleration())
 }

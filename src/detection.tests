@@ -1,5 +1,6 @@
 import random { Rng }
 import ./basics { Span }
+import ./fitter { RecordTooShort }
 import ./glaciers { Group }
 import ./helpers { Sheet, example, month, random_analysis, random_part, random_study, span }
 import ./plain
@@ -209,7 +210,7 @@ test "the counted trials don't set their own thresholds" {
 test "the true acceleration leaves out a gap's months, whatever the sea does in them" {
   survey = Survey(short_study(1, 19))
   gap = span("2001-01", "2001-06")
-  sea = survey.months.map(now => Mm.units(if gap.has(now) { 500_000_000 } else { 0 }))
+  sea = survey.fitter.months.map(now => Mm.units(if gap.has(now) { 500_000_000 } else { 0 }))
   expect survey.true_accelerations(sea).all(found => found == 0)
 }
 

@@ -5,8 +5,9 @@ import json
 import system
 import ./amounts { TooLarge }
 import ./analysis { Analysis }
-import ./detection { RecordTooShort }
+import ./detection
 import ./fit
+import ./fitter { RecordTooShort }
 import ./forcing { Scenario }
 import ./history { Causes }
 import ./report

@@ -1,7 +1,8 @@
 // These tests read the printed tables back, as a user would.
 import random
 import ./amounts { Mm }
-import ./detection { RecordTooShort }
+import ./detection
+import ./fitter { RecordTooShort }
 import ./helpers { Sheet, example, month, random_study, span }
 import ./planet { Planet }
 import ./report
