@@ -10,6 +10,10 @@ pub type Mm = Decimal(6)
 // A study's numbers combined into one that's too large to count.
 pub data TooLarge {}
 
+pub TooLarge is Shown {
+  fn text(self) -> Text { "its results are too large to count" }
+}
+
 pub fn joules(amount: F64) -> Joules { amount.round().to_int() else fail TooLarge {} }
 
 pub fn mm(height: F64) -> Mm {

@@ -70,12 +70,6 @@ pub fn run(study: Study, analysis: Analysis = standard) -> Findings uses nothing
   }
 }
 
-// Whether `run` would have anything to report. This runs no trials.
-pub fn has_length(study: Study, analysis: Analysis) -> Bool {
-  _ = Survey(study, analysis) catch _ { return false }
-  true
-}
-
 // The sea level in each month of the study's record, before the land's swings.
 data Sea { heights: List<Mm>, without_eruptions: List<Mm> }
 
@@ -97,7 +91,7 @@ type Survey {
   margins: List<Margin>,  // how far the rounding of a scenario's sea could move each length's fit
 }
   // It fits as the analysis asks.
-  claim @fitter.fit_offsets == @analysis.fit_offsets and @fitter.basis == @analysis.basis()
+  claim identical(@fitter.analysis, @analysis)
 
   // Its months are the record's, and its lengths are all that those months allow.
   claim @study.record_span() returns flown and @flown_months == flown.months()
@@ -119,8 +113,8 @@ type Survey {
   }
 
 fn Survey.new(study: Study, analysis: Analysis = standard) -> Survey {
-  flown = study.record_span()
   fitter = Fitter(analysis, study.missions)
+  flown = study.record_span()
   prove flown.from <= fitter.span.from and fitter.span.to <= flown.to
   fits = fitter.fit_still_sea()
   error_mm = rounding_mm(study)

@@ -1,6 +1,6 @@
 import random { Rng }
 import ./basics { Span }
-import ./fitter { RecordTooShort }
+import ./fitter { NoLength }
 import ./glaciers { Group }
 import ./helpers { Sheet, example, month, random_analysis, random_part, random_study, span }
 import ./plain
@@ -156,7 +156,7 @@ test "stopping any study early changes nothing about the lengths that it has rea
   study = random_study(edit rng)
   stopped = study.until(random_part(study.record_span(), edit rng).to)
   chosen = each(standard, random_analysis(study, edit rng))
-  early = run(stopped, chosen) catch RecordTooShort(_) { return }
+  early = run(stopped, chosen) catch NoLength(_) { return }
   whole = run(study, chosen)
   reached = early.lengths.size
   expect early == Findings {
@@ -185,7 +185,7 @@ test "an eruption hides acceleration, or adds to it if the sea is still falling 
 
 test "a record that can't be fitted is refused" {
   brief = Mission { name: "a", flight: span("1993-01", "1993-11") }
-  expect run(Study { ..short_study(1, 19), missions: [brief] }) fails RecordTooShort {}
+  expect run(Study { ..short_study(1, 19), missions: [brief] }) fails NoLength { .. }
 }
 
 test "the study's own false alarm rate is the one that's met" {
@@ -220,7 +220,7 @@ test "any study's findings match the plain version's" (seed: Int) {
   if plain.findings(study) is some(expected) {
     expect run(study) == expected
   } else {
-    expect run(study) fails RecordTooShort {}
+    expect run(study) fails NoLength { .. }
   }
 }
 
@@ -352,7 +352,7 @@ test "a sea that never speeds up is detected no more often than a still one" (se
   })
 
   chosen = each(standard, random_analysis(study, edit rng))
-  findings = run(study, chosen) catch RecordTooShort(_) { return }
+  findings = run(study, chosen) catch NoLength(_) { return }
   survey = Survey(study, chosen)
   when_still = List.filled_by(study.detection.trials, at => {
     survey.measured_accelerations(survey.still_sea(), study.trial(:scenario, at + 1))
@@ -394,8 +394,13 @@ test "any analysis's findings match the plain version's" (seed: Int) {
   study = random_study(edit rng)
   chosen = random_analysis(study, edit rng)
   expected = plain.findings(study, chosen)
-  expect has_length(study, chosen) == (expected is not none)
-  expect (some(run(study, chosen)) catch RecordTooShort(_) { none }) == expected
+  if expected is none {
+    expect fitter.check_length(chosen, study.missions) fails NoLength { .. }
+  } else {
+    expect fitter.check_length(chosen, study.missions) succeeds
+  }
+
+  expect (some(run(study, chosen)) catch NoLength(_) { none }) == expected
 }
 
 test "a record that's cut to begin in a gap counts the rest of the gap" {
@@ -410,7 +415,7 @@ test "listing other analyses, in any order, changes nothing about this one" (see
   var listed =
     List.filled_by(3, at => Analysis { ..random_analysis(study, edit rng), name: "{at}" })
   chosen = ([standard] + listed)[rng.below(4)]
-  alone = run(study, chosen) catch RecordTooShort(_) { return }
+  alone = run(study, chosen) catch NoLength(_) { return }
   rng.shuffle(edit listed)
   crowded = Study { ..study, analyses: listed }
   expect run(crowded, crowded.analysis(chosen.name)) == alone
@@ -454,7 +459,7 @@ test "with fitted offsets, no mission's offset changes any result, apart from ro
     offset_spread_mm: 10_000.0 * rng.float(),
   })
 
-  before = run(study, chosen) catch RecordTooShort(_) { return }
+  before = run(study, chosen) catch NoLength(_) { return }
   after = run(Study { ..study, missions: shifted }, chosen)
   expect Findings { ..after, thresholds: before.thresholds } == before
   for at, limit in after.thresholds { expect (limit - before.thresholds[at]).abs() <= 0.0000001 }

@@ -3,14 +3,13 @@
 import time { YearMonth }
 import ./analysis { Analysis }
 import ./basics { Span }
-import ./fit { Basis, Fit }
+import ./fit { Fit }
 import ./missions { Mission, Missions }
 import ./record { Readings }
 import ./refit
 
 pub type Fitter {
-  pub readonly fit_offsets: Bool,
-  pub readonly basis: Basis,
+  pub readonly analysis: read Analysis,
   pub readonly span: Span,  // of the analysis's record
   pub readonly months: List<YearMonth>,
   pub readonly fleet: List<Mission>,  // the missions as the analysis sees them
@@ -24,15 +23,28 @@ pub type Fitter {
     @is_measured[at] == any mission in @fleet { mission.is_measuring(month) }
   }
 
-pub data RecordTooShort {}
+// The analysis's record has no length that can be fitted, or it has no record at all.
+pub data NoLength { analysis: Analysis, is_named: Bool = true }
+
+pub NoLength is Shown {
+  fn text(self) -> Text {
+    points: Text = match @analysis.basis() {
+      :monthly_heights => "a whole year, and three measured months"
+      :yearly_means => "three whole years, each with at least {fit.months_for_mean} months measured"
+    }
+
+    place = if @analysis.fit_offsets { " in one chain" } else { "" }
+    need = "the record needs {points}{place}"
+    if @is_named { "the analysis {@analysis.name} has no length: {need}" } else { need }
+  }
+}
 
 pub fn Fitter.new(analysis: Analysis, flown: Missions) -> Fitter {
-  span = analysis.record_span(flown) else fail RecordTooShort {}
+  span = analysis.record_span(flown) else fail NoLength { analysis }
   months = span.months()
   fleet = flown.map(mission => analysis.view_of(mission))
   Fitter {
-    fit_offsets: analysis.fit_offsets,
-    basis: analysis.basis(),
+    analysis,
     span,
     is_measured: months.map(month => fleet.any(mission => mission.is_measuring(month))),
     months,
@@ -46,17 +58,17 @@ pub fn Fitter.fit_readings(self, by_month: [Readings]) -> List<Fit> {
   proved require record.are_scheduled(by_month, @fleet, @months)
 
   claim before fit.each_length(fitted, basis) {
-    not @fit_offsets and @has_same_gaps(fitted) and basis == @basis
+    not @analysis.fit_offsets and @has_same_gaps(fitted) and basis == @analysis.basis()
   }
 
   claim before refit.each_length(_, fitted, basis) {
-    @fit_offsets and identical(fitted, by_month) and basis == @basis
+    @analysis.fit_offsets and identical(fitted, by_month) and basis == @analysis.basis()
   }
 
-  if @fit_offsets {
-    refit.each_length(@fleet.size, by_month, @basis)
+  if @analysis.fit_offsets {
+    refit.each_length(@fleet.size, by_month, @analysis.basis())
   } else {
-    fit.each_length(record.join(@fleet, @months, by_month), @basis)
+    fit.each_length(record.join(@fleet, @months, by_month), @analysis.basis())
   }
 }
 
@@ -65,23 +77,28 @@ pub fn Fitter.fit_exactly(self, sea: [F64]) -> List<Fit> {
   require sea.size == @months.size
 
   claim before fit.each_length(fitted, basis) {
-    not @fit_offsets and @has_same_gaps(fitted) and basis == @basis
+    not @analysis.fit_offsets and @has_same_gaps(fitted) and basis == @analysis.basis()
   }
 
-  if @fit_offsets {
+  if @analysis.fit_offsets {
     return @fit_readings(record.measure_exactly(@fleet, @months, sea))
   }
 
   // Joining exact readings would only give these heights back, and is slow for a large fleet.
   heights = List.filled_by(sea.size, at => if @is_measured[at] { some(sea[at]) } else { none })
-  fit.each_length(heights, @basis)
+  fit.each_length(heights, @analysis.basis())
 }
 
 // The fits to a still sea. Their lengths and margins are those of any sea in the same months.
 pub fn Fitter.fit_still_sea(self) -> List<Fit> {
   fits = @fit_exactly(List.filled(@months.size, 0.0))
-  if fits.is_empty() { fail RecordTooShort {} }
+  if fits.is_empty() { fail NoLength { analysis: @analysis } }
   fits
+}
+
+// Fails with NoLength if there would be nothing to report. This runs no trials.
+pub fn check_length(analysis: Analysis, flown: Missions) {
+  _ = Fitter(analysis, flown).fit_still_sea()
 }
 
 // These heights fill no gap, and leave out no month that's measured.

@@ -4,10 +4,9 @@ import io
 import json
 import system
 import ./amounts { TooLarge }
-import ./analysis { Analysis }
-import ./detection
-import ./fit
-import ./fitter { RecordTooShort }
+import ./analysis
+import ./detection { Findings }
+import ./fitter { NoLength }
 import ./forcing { Scenario }
 import ./history { Causes }
 import ./report
@@ -50,21 +49,12 @@ fn monthly<E>(
   format(loaded, loaded.scenario(choice.scenario), loaded.trial(:scenario, choice.trial))
 }
 
-data NoLength { analysis: Analysis }
-
-fn check_length(loaded: Study, chosen: Analysis) {
-  if not detection.has_length(loaded, chosen) { fail NoLength { analysis: chosen } }
-}
-
 fn detect(loaded: Study, request: Request) -> Text {
-  var chosen = copy analysis.standard, heading = ""
-  if request.analysis is some(name) {
-    chosen = loaded.analysis(name)
-    check_length(loaded, chosen)
-    heading = "Analysis: {name}\n"
+  (findings, heading): (Findings, Text) = match request.analysis {
+    some(name) => (detection.run(loaded, loaded.analysis(name)), "Analysis: {name}\n")
+    none => (standard_findings(loaded), "")
   }
 
-  findings = detection.run(loaded, chosen)
   if request.csv {
     report.as_csv(loaded, findings)
   } else {
@@ -72,11 +62,19 @@ fn detect(loaded: Study, request: Request) -> Text {
   }
 }
 
+// The user named no analysis, so a refusal doesn't name one either.
+fn standard_findings(loaded: Study) -> Findings {
+  if loaded.missions.is_empty() { fail NoMissions {} }
+  detection.run(loaded, analysis.standard) catch NoLength(e) {
+    fail NoLength { ..e, is_named: false }
+  }
+}
+
 fn compare(loaded: Study) -> Text {
   analyses = loaded.all_analyses()
 
   // Trials can take minutes, so a mistake in the last analysis is found before any are run.
-  for chosen in analyses { check_length(loaded, chosen) }
+  for chosen in analyses { fitter.check_length(chosen, loaded.missions) }
   report.comparison(loaded, analyses.map(chosen => (chosen.name, detection.run(loaded, chosen))))
 }
 
@@ -103,11 +101,6 @@ fn output_of(command: Command) -> Text uses files.read, Stdin {
   }
 }
 
-const too_short = "the record needs a whole year, and three measured months"
-
-const too_few_means =
-  "the record needs three whole years, each with at least {fit.months_for_mean} months measured"
-
 fn report_error(exit_code: u8, message: Str) -> u8 {
   io.report(exit_code, "searise: {system.unquoted_line(message)}")
 }
@@ -129,18 +122,9 @@ fn main() -> u8 {
 
   output = output_of(command) catch failure {
     return match failure {
-      json.Error(e) => report_error(1, "invalid study: {e}")
-      TooLarge(_) => report_error(1, "invalid study: its results are too large to count")
-      NoMissions(_) => report_error(1, "the study has no missions")
-      RecordTooShort(_) => report_error(1, too_short)
-      NoLength(e) => {
-        lack = if e.analysis.yearly_means { too_few_means } else { too_short }
-        place = if e.analysis.fit_offsets { " in one chain" } else { "" }
-        report_error(1, "the analysis {e.analysis.name} has no length: {lack}{place}")
-      }
-      io.Error(e) => report_error(2, "{e}")
-      NoSuchScenario(e) => report_error(2, "no scenario is named {e.name}. There's {e.choices}")
-      NoSuchAnalysis(e) => report_error(2, "no analysis is named {e.name}. There's {e.choices}")
+      json.Error(_) | TooLarge(_) => report_error(1, "invalid study: {failure}")
+      NoMissions(_) | NoLength(_) => report_error(1, "{failure}")
+      io.Error(_) | NoSuchScenario(_) | NoSuchAnalysis(_) => report_error(2, "{failure}")
     }
   }
 

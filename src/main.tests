@@ -1,6 +1,7 @@
 // These tests run the real main on a simulated machine.
 import server/scenarios { CommandResult, run_command, start_command }
 import ./helpers { Sheet }
+import ./fit
 
 const small = """
   \{
@@ -15,6 +16,8 @@ const small = """
     ]
   }
   """
+
+const too_short = "the record needs a whole year, and three measured months"
 
 pub fn with_tool(scene: fn()) {
   scenarios.run(main, autostart: false, files: [("small.json", small)], scene)

@@ -91,6 +91,10 @@ pub fn Study.trial(self, purpose: trial.Purpose, number: trial.Number) -> Trial 
 
 pub data NoMissions {}
 
+pub NoMissions is Shown {
+  fn text(self) -> Text { "the study has no missions" }
+}
+
 // The months of the satellite record.
 pub fn Study.record_span(self) -> Span {
   claim fails == @missions.is_empty()
@@ -121,6 +125,10 @@ pub fn Study.in_record<T>(self, series: [T]) -> [T] {
 
 pub data NoSuchScenario { name: Text, choices: Text }
 
+pub NoSuchScenario is Shown {
+  fn text(self) -> Text { "no scenario is named {@name}. There's {@choices}" }
+}
+
 // With no name, returns the first scenario.
 pub fn Study.scenario(self, name: Text?) -> Scenario {
   wanted = name else return @scenarios[0]
@@ -131,6 +139,10 @@ pub fn Study.scenario(self, name: Text?) -> Scenario {
 pub fn Study.all_analyses(self) -> List<Analysis> { [standard] + @analyses }
 
 pub data NoSuchAnalysis { name: Text, choices: Text }
+
+pub NoSuchAnalysis is Shown {
+  fn text(self) -> Text { "no analysis is named {@name}. There's {@choices}" }
+}
 
 pub fn Study.analysis(self, name: Str) -> Analysis {
   all = @all_analyses()

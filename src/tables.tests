@@ -2,7 +2,7 @@
 import random
 import ./amounts { Mm }
 import ./detection
-import ./fitter { RecordTooShort }
+import ./fitter { NoLength }
 import ./helpers { Sheet, example, month, random_study, span }
 import ./planet { Planet }
 import ./report
@@ -215,7 +215,7 @@ fn faint_study(edit rng: random.Rng) -> Study {
 test "no table or report has a zero with a minus sign" (seed: Int) {
   var rng = random.new(seed)
   study = faint_study(edit rng)
-  findings = detection.run(study) catch RecordTooShort(_) { return }
+  findings = detection.run(study) catch NoLength(_) { return }
   (scenario, drawn) = (study.scenarios[0], study.trial(:scenario, 1))
   printed = [
     contributions(study, scenario, drawn),
