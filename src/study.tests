@@ -71,6 +71,28 @@ test "a target is accepted exactly if it's above 1 and above the false alarms, g
   }
 }
 
+test "a target that's a number but no percentage is told the target's whole rule" {
+  target = each("0", "-1", "101", "0.99865", `"0.99865"`, "1e-9", "1e30", "100000000000000000000")
+  expect complaint(`"target_percent": 90`, "\"target_percent\": {target}")
+    == `"detection.target_percent": must be above 1 and above false_alarm_percent, and at most 100,`
+      + " with up to 4 decimals (90% is written 90)"
+}
+
+test "any other mistake in a plan keeps its own reason" {
+  (field, usual, given, reason) = each(
+    ("trials", "2000", "1.5", "must be a whole number"),
+    ("trials", "2000", "1e30", "can't have an exponent"),
+    ("threshold_trials", "2000", "null", "is null"),
+    ("target_percent", "90", "null", "is null"),
+    ("target_percent", "90", `"most"`, "must be a number"),
+    ("false_alarm_percent", "5", "0", "must be above 0, and at most 100"),
+    ("false_alarm_percent", "5", "1e30", "is out of range"),
+  )
+
+  expect complaint("\"{field}\": {usual}", "\"{field}\": {given}")
+    == "\"detection.{field}\": {reason}"
+}
+
 test "a field that has no effect is accepted" {
   expect complaint(`"thickness_m": 1700`, `"thickness_m": 1700, "mixing_cm2_per_s": 3`) == "nothing"
   expect complaint(`"memory_months": 18`, `"memory_months": 0`) == "nothing"
