@@ -46,27 +46,36 @@ pub data Study is Json {
 // A misspelled field is refused, since skipping it would quietly change the results.
 pub fn parse(source: [u8]) -> Study {
   study = json.decode_strict<Study>(source, accepts_non_finite: false) catch e {
-    // A count that's too long for an Int never reaches TrialCount's rule, which names the cap.
-    is_count = e.path is "detection.trials" | "detection.threshold_trials"
-    if is_count and "{e.reason}" == "is out of range" {
-      fail json.Error { ..e, reason: "must be from 1 to 1000000" }
-    }
-
-    // Nor does a target that isn't a Percent, such as 0 or 0.99865, reach Plan's rule.
-    is_no_percent = "{e.reason}" is "must be above 0, and at most 100"
-      | "must have at most 4 digits after the point" | "is out of range"
-    if e.path == "detection.target_percent" and is_no_percent {
-      fail json.Error {
-        ..e,
-        reason: "must be above 1 and above false_alarm_percent, and at most 100, with up to 4 decimals (90% is written 90)",
-      }
-    }
-
-    fail e
+    fail json.Error { ..e, reason: clearer_reason(e) else e.reason }
   }
 
   study.check_left_out()
   study
+}
+
+const target_rule: LogLine = "must be above 1 and above false_alarm_percent, and at most 100, with up to 4 decimals (90% is written 90)"
+
+// A number that its field's type can't hold never reaches the rule that the user needs to know.
+// Such a refusal is recognized by trying a sample of each kind, so no wording is copied here.
+fn clearer_reason(refusal: json.Error) -> LogLine? {
+  too_long = "100000000000000000000"
+  match refusal.path {
+    "detection.trials" | "detection.threshold_trials" => {
+      if refusal.reason != reason_against<TrialCount>(too_long) { return none }
+      reason_against<TrialCount>("0")
+    }
+    "detection.target_percent" => {
+      reasons = ["0", "0.99865", too_long].map(sample => reason_against<Percent>(sample))
+      if reasons.has(refusal.reason) { target_rule } else { none }
+    }
+    else => none
+  }
+}
+
+// Why this number is refused when it's read as a T.
+fn reason_against<T: Json + Owned>(number: Str) -> LogLine {
+  _ = json.decode_strict<T>(number) catch e { return e.reason }
+  panic("only a number that's refused is tried")
 }
 
 // This isn't one of Study's rules, since their messages can't name the mission.
