@@ -9,6 +9,7 @@ import ./forcing { Scenario }
 import ./history { Causes }
 import ./land
 import ./record
+import ./rounding
 import ./study { Study }
 import ./threshold
 import ./trial { Purpose, Trial }
@@ -88,7 +89,10 @@ type Survey {
   skipped: Size,                  // how many of those come before the analysis's record
   fitter: Fitter,
   lengths: List<Length>,
-  margins: List<Margin>,  // how far the rounding of a scenario's sea could move each length's fit
+
+  // How far the rounding of a scenario's sea could move each length's fit. A still sea has no
+  // rounding, so the thresholds don't allow for it.
+  margins: List<Margin>,
 }
   // It fits as the analysis asks.
   claim identical(@fitter.analysis, @analysis)
@@ -117,7 +121,7 @@ fn Survey.new(study: Study, analysis: Analysis = standard) -> Survey {
   flown = study.record_span()
   prove flown.from <= fitter.span.from and fitter.span.to <= flown.to
   fits = fitter.fit_still_sea()
-  error_mm = rounding_mm(study)
+  error_mm = rounding.sea_error_mm(study.planet.glaciers.size)
   Survey {
     study,
     analysis,
@@ -131,11 +135,6 @@ fn Survey.new(study: Study, analysis: Analysis = standard) -> Survey {
 
 // The part of a series for the study's whole record that falls in the analysis's.
 fn Survey.in_analysis<T>(self, series: [T]) -> [T] { series[@skipped..][..@fitter.months.size] }
-
-// The expansion and each group's melt are rounded to the nanometre, which bends even a steady rise.
-// A still sea has none of that, so the thresholds don't allow for it. Each part is given a whole
-// nanometre, to leave room for the rounding of floats, and of heat if there are no glaciers.
-fn rounding_mm(study: Study) -> F64 { 1e-6 * F64(1 + study.planet.glaciers.size) }
 
 // The sea with no acceleration. It stands for any steady rise, since adding one changes neither
 // the missions' ties nor a fitted acceleration.

@@ -5,6 +5,7 @@ import ./basics { are_distinct }
 import ./glaciers { Group }
 import ./heat
 import ./ocean { Ocean, seconds_per_month }
+import ./rounding
 import ./water
 
 pub type Feedback = F64 where 0.0 <= it <= 100.0, "must be from 0 to 100"
@@ -33,9 +34,7 @@ spec fn State.has_booked(self, groups: Size) -> Bool {
 
 pub fn Planet.at_rest(self) -> State {
   State {
-    // A joule melts four nanometres, so ice would show the fractions. A planet without any drops
-    // them, since its studies' numbers mustn't change.
-    heat: heat.Budget.new(@ocean.layers.size, keeps_fractions: not @glaciers.is_empty()),
+    heat: heat.Budget.new(@ocean.layers.size, rounding.for_planet(not @glaciers.is_empty())),
     water: water.Budget.new(@glaciers.map(group => amounts.mm(group.ice_mm))),
     lost_mm: List.filled(@glaciers.size, 0.0),
   }
@@ -44,10 +43,11 @@ pub fn Planet.at_rest(self) -> State {
 pub fn Planet.advance(self, edit state: State, forcing_w_per_m2: F64) {
   // The month's forcing is all the heat that comes in, and just its own fraction is carried on.
   claim if succeeds {
-    owed = old state.heat.unbooked.supplied + forcing_w_per_m2 * seconds_per_month
-    fraction = if old state.heat.unbooked.are_kept { owed - F64(amounts.joules(owed)) } else { 0.0 }
+    owed = old state.heat.carried.supplied + forcing_w_per_m2 * seconds_per_month
+    is_carried = (old state.heat.rounding) is :as_totals
+    fraction = if is_carried { owed - F64(amounts.joules(owed)) } else { 0.0 }
     state.heat.supplied == old state.heat.supplied + amounts.joules(owed)
-      and identical(state.heat.unbooked.supplied, fraction)
+      and identical(state.heat.carried.supplied, fraction)
   }
 
   // Each group's booked loss is its whole unrounded loss, rounded once.
