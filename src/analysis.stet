@@ -7,14 +7,14 @@ import ./fit { Basis }
 import ./missions { Mission }
 import ./record { Readings }
 
-pub type Share = F64 where 0.0 <= it <= 100.0, "must be from 0 to 100"
+pub type RemovedPercent = F64 where 0.0 <= it <= 100.0, "must be from 0 to 100"
 
 pub data Analysis is Json {
   name: Name,
   leave_out: List<Text> = [],  // the names of the missions whose readings are ignored
   from: YearMonth? = none,     // all readings before this month are ignored
-  remove_land_water_percent: Share = 0.0,
-  remove_eruptions_percent: Share = 0.0,
+  remove_land_water_percent: RemovedPercent = 0.0,
+  remove_eruptions_percent: RemovedPercent = 0.0,
   fit_offsets: Bool = false,   // in place of the usual joining
   yearly_means: Bool = false,  // the parabola is fitted to these, in place of the monthly heights
 }
@@ -50,7 +50,7 @@ pub fn Analysis.record_span(self, fleet: [Mission]) -> Span? {
   // No reading that's kept is cut off.
   claim every mission in fleet {
     every month: YearMonth {
-      if @has_reading(mission, month) { result is some(span) and is_within(month, span) }
+      if @keeps_reading(mission, month) { result is some(span) and is_within(month, span) }
     }
   }
 
@@ -64,7 +64,7 @@ pub fn Analysis.record_span(self, fleet: [Mission]) -> Span? {
 // The mission as this analysis sees it, with an outage wherever its readings are ignored. That
 // decides its age, but it mustn't be flown, since an outage would shift its later draws of noise.
 pub fn Analysis.view_of(self, mission: Mission) -> Mission {
-  claim every month: YearMonth { result.is_measuring(month) == @has_reading(mission, month) }
+  claim every month: YearMonth { result.is_measuring(month) == @keeps_reading(mission, month) }
 
   flight = mission.flight
   from = @from else flight.from
@@ -76,7 +76,7 @@ pub fn Analysis.view_of(self, mission: Mission) -> Mission {
 }
 
 // The mission has a reading in this month, and the analysis doesn't ignore it.
-pub spec fn Analysis.has_reading(self, mission: Mission, month: YearMonth) -> Bool {
+pub spec fn Analysis.keeps_reading(self, mission: Mission, month: YearMonth) -> Bool {
   mission.is_measuring(month)
     and not @leave_out.has(mission.name)
     and not (@from is some(first) and month < first)

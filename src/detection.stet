@@ -112,7 +112,7 @@ type Survey {
   claim @fitter.fleet.size == @study.missions.size
   claim every place, mission in @study.missions {
     every month: YearMonth {
-      @fitter.fleet[place].is_measuring(month) == @analysis.has_reading(mission, month)
+      @fitter.fleet[place].is_measuring(month) == @analysis.keeps_reading(mission, month)
     }
   }
 
@@ -169,21 +169,19 @@ fn Survey.by_chance(self) -> List<List<Acceleration>> {
 fn Survey.thresholds(self) -> List<Acceleration> {
   // Each length's threshold comes from that length of those trials, at the study's own rate.
   claim if succeeds {
-    @by_chance() returns by_trial
-      and result.size == @lengths.size
-      and every length, limit in result {
-        threshold.is_lowest_within(
-          limit,
-          by_trial.map(found => found[length]),
-          @study.detection.false_alarm_percent,
-        )
-      }
+    @by_chance() returns by_trial and result.size == @lengths.size and every at, limit in result {
+      threshold.is_lowest_within(
+        limit,
+        by_trial.map(found => found[at]),
+        @study.detection.false_alarm_percent,
+      )
+    }
   }
 
   plan = @study.detection
   by_trial = @by_chance()
-  List.filled_by(@lengths.size, length => {
-    threshold.of(by_trial.map(found => found[length]), plan.false_alarm_percent)
+  List.filled_by(@lengths.size, at => {
+    threshold.of(by_trial.map(found => found[at]), plan.false_alarm_percent)
   })
 }
 
@@ -203,15 +201,13 @@ fn Survey.count_detections(
     @study.detection.trials,
     64,
     List.filled(@lengths.size, Size(0)),
-    (edit counts, at) => {
-      for length, found in @measured_accelerations(sea, @study.trial(purpose, at + 1)) {
-        if threshold.is_detected(found, thresholds[length], @margins[length]) {
-          counts[length] += 1
-        }
+    (edit counts, trial_at) => {
+      for at, found in @measured_accelerations(sea, @study.trial(purpose, trial_at + 1)) {
+        if threshold.is_detected(found, thresholds[at], @margins[at]) { counts[at] += 1 }
       }
     },
     (edit counts, take more) => {
-      for length, count in more { counts[length] += count }
+      for at, count in more { counts[at] += count }
     },
   )
 }

@@ -358,9 +358,8 @@ test "a sea that never speeds up is detected no more often than a still one" (se
     survey.measured_accelerations(survey.still_sea(), study.trial(:scenario, at + 1))
   })
 
-  for length, limit in findings.thresholds {
-    expect findings.outcomes[0].detections[length]
-      <= when_still.count(found => found[length] > limit)
+  for at, limit in findings.thresholds {
+    expect findings.outcomes[0].detections[at] <= when_still.count(found => found[at] > limit)
   }
 }
 

@@ -7,15 +7,15 @@ import ./ocean
 pub const joules_per_mm = 334_000.0 * ocean.share_of_earth
 
 pub type Ice = F64 where 0.0 <= it <= 100_000.0, "must be from 0 to 100000"
-pub type Share = F64 where 0.0 <= it <= 1.0, "must be from 0 to 1"
+pub type IceShare = F64 where 0.0 <= it <= 1.0, "must be from 0 to 1"
 pub type LossPerK = F64 where 0.0 <= it <= 100.0, "must be from 0 to 100"
 pub type ResponseYears = F64 where 0.01 <= it <= 100_000.0, "must be from 0.01 to 100000"
 
 pub data Group is Json {
   name: Name,
   ice_mm: Ice,
-  loss_per_k: LossPerK,         // the share of the ice that each kelvin of warming melts in the end
-  committed_loss: Share = 0.0,  // the share that would melt with no warming at all
+  loss_per_k: LossPerK,  // the share of the ice that each kelvin of warming melts in the end
+  committed_loss: IceShare = 0.0,  // the share that would melt with no warming at all
   response_years: ResponseYears,
 }
 

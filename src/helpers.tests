@@ -97,8 +97,8 @@ pub fn random_relay(months: Size, edit rng: Rng) -> List<Readings> {
   List.filled_by(months, _ => {
     if rng.below(one_in) == 0 { on_duty = rng.below(count) }
     is_gap = rng.below(one_in) == 0
-    List.filled_by(count, mission => {
-      is_measuring = not is_gap and (mission == on_duty or rng.below(4 * one_in) == 0)
+    List.filled_by(count, place => {
+      is_measuring = not is_gap and (place == on_duty or rng.below(4 * one_in) == 0)
       if is_measuring { some(20.0 * rng.normal()) } else { none }
     })
   })

@@ -41,8 +41,8 @@ test "any readings' offsets are the best, and their chains are the plain ones" (
   for month in by_month {
     corrected = List.filled_by(month.size, at => month[at].map(mm => mm - fitted[at].offset_mm))
     known = corrected.filter_map(slot => slot)
-    for mission, slot in corrected {
-      if slot is some(mm) { misfits[mission] += mm - known.sum() / F64(known.size) }
+    for place, slot in corrected {
+      if slot is some(mm) { misfits[place] += mm - known.sum() / F64(known.size) }
     }
   }
 

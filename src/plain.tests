@@ -164,8 +164,8 @@ fn Plain.trials(
 fn Plain.thresholds(self) -> List<Acceleration> {
   plan = @study.detection
   by_trial = @trials(none, :threshold, plan.threshold_trials)
-  List.filled_by(@lengths.size, length => {
-    candidates = by_trial.map(found => found[length])
+  List.filled_by(@lengths.size, at => {
+    candidates = by_trial.map(found => found[at])
     allowed = candidates.filter(limit => {
       alarms = candidates.count(found => found > limit) + 1
       alarms * 1_000_000 <= plan.false_alarm_percent.units * (plan.threshold_trials + 1)
@@ -178,8 +178,8 @@ fn Plain.thresholds(self) -> List<Acceleration> {
 fn Plain.counts(self, scenario: Scenario?, purpose: Purpose, limits: [Acceleration]) -> List<Size> {
   by_trial = @trials(scenario, purpose, @study.detection.trials)
   margins = @margins()
-  List.filled_by(limits.size, length => {
-    by_trial.count(found => found[length] > limits[length] + margins[length])
+  List.filled_by(limits.size, at => {
+    by_trial.count(found => found[at] > limits[at] + margins[at])
   })
 }
 
@@ -221,7 +221,7 @@ pub fn joined(by_month: [List<F64?>]) -> List<F64?> {
 
 // For each mission, the first in the list that it has shared a month with, even through others.
 pub fn chains(by_month: [Readings]) -> List<Size> {
-  var firsts: List<Size> = List.filled_by(by_month[0].size, mission => mission)
+  var firsts: List<Size> = List.filled_by(by_month[0].size, place => place)
   for _ in 0..firsts.size {
     for month in by_month {
       for one, slot in month {

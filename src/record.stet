@@ -17,8 +17,12 @@ pub fn observe(
 ) -> List<Observation> {
   require sea.size == months.size
 
+  // Each month has its scheduled readings, and is empty exactly when no mission is measuring.
   claim result.size == months.size
-  claim every at in 0..months.size { follows_schedule(result[at], fleet, months[at]) }
+  claim every at, month in months {
+    is_scheduled(result[at].readings, fleet, month)
+      and (result[at].height is none) == every mission in fleet { not mission.is_measuring(month) }
+  }
 
   by_month = measure(fleet, months, sea, trial)
   heights = join(fleet, months, by_month)
@@ -74,23 +78,15 @@ pub fn join(fleet: [Mission], months: [YearMonth], by_month: [Readings]) -> List
   heights
 }
 
-// Each month has a reading from each mission that's measuring, and from no other.
 pub spec fn are_scheduled(by_month: [Readings], fleet: [Mission], months: [YearMonth]) -> Bool {
-  by_month.size == months.size and every at, readings in by_month {
-    readings.size == fleet.size and every place, slot in readings {
-      (slot is not none) == fleet[place].is_measuring(months[at])
-    }
-  }
+  by_month.size == months.size
+    and every at, readings in by_month { is_scheduled(readings, fleet, months[at]) }
 }
 
-// The month has a reading from each mission that's measuring and from no other, and it has a height
-// exactly when some mission is measuring.
-spec fn follows_schedule(observation: Observation, fleet: [Mission], month: YearMonth) -> Bool {
-  observation.readings.size == fleet.size
-    and (every at in 0..fleet.size {
-      (observation.readings[at] is not none) == fleet[at].is_measuring(month)
-    })
-    and (observation.height is none) == every mission in fleet { not mission.is_measuring(month) }
+// The month has a reading from each mission that's measuring, and from no other.
+spec fn is_scheduled(readings: [F64?], fleet: [Mission], month: YearMonth) -> Bool {
+  readings.size == fleet.size
+    and every place, slot in readings { (slot is not none) == fleet[place].is_measuring(month) }
 }
 
 fn read_all(
@@ -99,8 +95,7 @@ fn read_all(
   month: YearMonth,
   sea_mm: F64,
 ) -> Readings {
-  claim result.size == fleet.size
-  claim every at in 0..fleet.size { (result[at] is not none) == fleet[at].is_measuring(month) }
+  claim is_scheduled(result, fleet, month)
 
   var readings = List<F64?>()
   for at, mission in fleet {
@@ -129,14 +124,14 @@ fn splice(edit ties: [Tie], readings: [F64?], by_age: [Size]) -> F64? {
 
   // However many are measuring, the height is the oldest one's reading, less its correction.
   claim every rank, at in by_age {
-    if readings[at] is some(reading) and not has_reading(readings, by_age[..rank]) {
+    if readings[at] is some(reading) and not is_any_measuring(readings, by_age[..rank]) {
       identical(result, some(reading - (old ties)[at].correction()))
     }
   }
 
   // Each of the newer ones has the month added to its tie, and no other tie changes.
   claim every rank, at in by_age {
-    if readings[at] is some(reading) and has_reading(readings, by_age[..rank]) {
+    if readings[at] is some(reading) and is_any_measuring(readings, by_age[..rank]) {
       result is some(height)
         and ties[at].months == (old ties)[at].months + 1
         and identical(ties[at].excess_mm, (old ties)[at].excess_mm + (reading - height))
@@ -149,7 +144,7 @@ fn splice(edit ties: [Tie], readings: [F64?], by_age: [Size]) -> F64? {
 
   var height: F64? = none
   for done, at in by_age {
-    invariant (height is not none) == has_reading(readings, by_age[..done])
+    invariant (height is not none) == is_any_measuring(readings, by_age[..done])
     invariant every other in 0..readings.size {
       by_age[..done].has(other) or identical(ties[other], (old ties)[other])
     }
@@ -166,6 +161,6 @@ fn splice(edit ties: [Tie], readings: [F64?], by_age: [Size]) -> F64? {
   height
 }
 
-spec fn has_reading(readings: [F64?], among: [Size]) -> Bool {
+spec fn is_any_measuring(readings: [F64?], among: [Size]) -> Bool {
   any at in among { at < readings.size and readings[at] is not none }
 }

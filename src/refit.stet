@@ -12,14 +12,14 @@ import ./parabola { Parabola }
 import ./record { Readings }
 
 // The fit at each whole year by which some chain has three points.
-pub fn each_length(missions: Size, by_month: [Readings], basis: Basis) -> List<Fit> {
+pub fn each_length(mission_count: Size, by_month: [Readings], basis: Basis) -> List<Fit> {
   // Each is worked out from its own years' readings, and no later ones.
-  claim every own in result { is_own_fit(own, missions, by_month, basis) }
+  claim every own in result { is_own_fit(own, mission_count, by_month, basis) }
 
-  var tally = Tally(missions, basis), found = List<Fit>()
+  var tally = Tally(mission_count, basis), found = List<Fit>()
   for year in 0..by_month.size / 12 {
-    invariant identical(tally, tally_of(missions, by_month[..year * 12], basis))
-    invariant every own in found { is_own_fit(own, missions, by_month, basis) }
+    invariant identical(tally, tally_of(mission_count, by_month[..year * 12], basis))
+    invariant every own in found { is_own_fit(own, mission_count, by_month, basis) }
 
     tally.add_year(by_month[year * 12..][..12])
     if tally.fit(year + 1) is some(own) { found.push(own) }
@@ -28,17 +28,17 @@ pub fn each_length(missions: Size, by_month: [Readings], basis: Basis) -> List<F
   found
 }
 
-spec fn is_own_fit(own: Fit, missions: Size, by_month: [Readings], basis: Basis) -> Bool {
+spec fn is_own_fit(own: Fit, mission_count: Size, by_month: [Readings], basis: Basis) -> Bool {
   years = own.length.years
   years * 12 <= by_month.size
-    and identical(tally_of(missions, by_month[..years * 12], basis).fit(years), some(own))
+    and identical(tally_of(mission_count, by_month[..years * 12], basis).fit(years), some(own))
 }
 
 // The tally that has seen these whole years and no others.
-spec fn tally_of(missions: Size, by_month: [Readings], basis: Basis) -> Tally {
-  if by_month.size < 12 { return Tally(missions, basis) }
+spec fn tally_of(mission_count: Size, by_month: [Readings], basis: Basis) -> Tally {
+  if by_month.size < 12 { return Tally(mission_count, basis) }
   last = by_month.size - 12
-  tally_of(missions, by_month[..last], basis).plus(by_month[last..][..12])
+  tally_of(mission_count, by_month[..last], basis).plus(by_month[last..][..12])
 }
 
 // `add_year` in a form that a claim can call.
@@ -62,13 +62,13 @@ type Tally {
   split_years: List<List<Part>> = [],
 }
 
-fn Tally.new(missions: Size, basis: Basis) -> Tally {
+fn Tally.new(mission_count: Size, basis: Basis) -> Tally {
   points = Points {
-    parabolas: List.filled(missions, Parabola.new()),
-    counts: List.filled(missions, Size(0)),
+    parabolas: List.filled(mission_count, Parabola.new()),
+    counts: List.filled(mission_count, Size(0)),
   }
 
-  Tally { basis, overlaps: Overlaps(missions), points }
+  Tally { basis, overlaps: Overlaps(mission_count), points }
 }
 
 fn Tally.add_year(edit self, year: [Readings]) {
@@ -80,7 +80,7 @@ fn Tally.add_year(edit self, year: [Readings]) {
     }
     :yearly_means => {
       parts = parts_of(year, @months_seen)
-      if parts.all(part => @fitted[part.mission].chain == @fitted[parts[0].mission].chain) {
+      if parts.all(part => @fitted[part.place].chain == @fitted[parts[0].place].chain) {
         @points.add_mean(parts, @fitted)
       } else {
         @split_years.push(parts)
@@ -97,9 +97,9 @@ fn Tally.fit(self, years: Size) -> Fit? {
   for parts in @split_years { points.add_mean(parts, @fitted) }
 
   var chains = List.filled(@fitted.size, Parabola.new()), counts = List.filled(@fitted.size, 0)
-  for mission, fitted in @fitted {
-    chains[fitted.chain].include(points.parabolas[mission], fitted.offset_mm)
-    counts[fitted.chain] += points.counts[mission]
+  for place, fitted in @fitted {
+    chains[fitted.chain].include(points.parabolas[place], fitted.offset_mm)
+    counts[fitted.chain] += points.counts[place]
   }
 
   if not counts.any(count => count >= 3) { return none }
@@ -112,20 +112,18 @@ fn Tally.fit(self, years: Size) -> Fit? {
 
 // One mission's readings in a year, each weighted by its share of its month.
 data Part {
-  mission: Size,
+  place: Size,  // the mission's, in the list
   mean: Mean,
   months: Size = 0,  // a month is counted once, for the first of its missions
 }
 
 // There's one for each mission that measures in the year.
 fn parts_of(year: [Readings], first_month: Size) -> List<Part> {
-  var parts = List.filled_by(year[0].size, mission => Part { mission, mean: Mean {} })
+  var parts = List.filled_by(year[0].size, place => Part { place, mean: Mean {} })
   for at, month in year {
     sharing = month.count(slot => slot is not none)
-    for mission, slot in month {
-      if slot is some(mm) {
-        parts[mission].mean.add(first_month + at, mm, among: sharing)
-      }
+    for place, slot in month {
+      if slot is some(mm) { parts[place].mean.add(first_month + at, mm, among: sharing) }
     }
 
     if month.find_where(slot => slot is not none) is some(first) { parts[first].months += 1 }
@@ -142,10 +140,8 @@ type Points {
 
 fn Points.add_month(edit self, month: Readings, years: F64) {
   sharing = month.count(slot => slot is not none)
-  for mission, slot in month {
-    if slot is some(mm) {
-      @parabolas[mission].add_point(years, mm, among: F64(sharing))
-    }
+  for place, slot in month {
+    if slot is some(mm) { @parabolas[place].add_point(years, mm, among: F64(sharing)) }
   }
 
   if month.find_where(slot => slot is not none) is some(first) { @counts[first] += 1 }
@@ -153,20 +149,20 @@ fn Points.add_month(edit self, month: Readings, years: F64) {
 
 // Adds one year's mean, if a chain has enough of its months. No two can, as chains share no month.
 fn Points.add_mean(edit self, parts: [Part], fitted: [Fitted]) {
-  for _, own in parts.group_by(part => fitted[part.mission].chain) {
+  for _, own in parts.group_by(part => fitted[part.place].chain) {
     if own.sum(part => part.months) < months_for_mean { continue }
 
     var whole = Mean {}
-    for part in own { whole.include(part.mean, fitted[part.mission].offset_mm) }
+    for part in own { whole.include(part.mean, fitted[part.place].offset_mm) }
 
     // Each mission takes the whole mean as it would read it, which a later length shifts if it
     // finds other offsets. Their own means would fit the same, but lose digits in a steep, late
     // rise.
     for part in own {
-      mm = whole.mm() + fitted[part.mission].offset_mm
-      @parabolas[part.mission].add_point(whole.years(), mm, among: whole.months / part.mean.months)
+      mm = whole.mm() + fitted[part.place].offset_mm
+      @parabolas[part.place].add_point(whole.years(), mm, among: whole.months / part.mean.months)
     }
 
-    @counts[own[0].mission] += 1
+    @counts[own[0].place] += 1
   }
 }

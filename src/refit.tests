@@ -8,10 +8,10 @@ fn accelerations(by_month: [Readings]) -> List<fit.Acceleration> {
 
 // Each mission reads a sea that speeds up by 0.5 mm/yr² in its own months, with a large offset.
 fn schedule(months: Size, measured: [List<Size>]) -> List<Readings> {
-  List.filled_by(months, at => List.filled_by(measured.size, mission => {
+  List.filled_by(months, at => List.filled_by(measured.size, place => {
     years = F64(at) / 12.0
     height = 3.0 * years + 0.25 * years * years
-    if measured[mission].has(at) { some(height + 1000.0 * F64(mission)) } else { none }
+    if measured[place].has(at) { some(height + 1000.0 * F64(place)) } else { none }
   }))
 }
 
@@ -68,12 +68,12 @@ fn plain_acceleration(by_month: [Readings], basis: Basis) -> F64? {
   chain_of = plain.chains_by_month(by_month)
   if not plain.has_long_chain(chain_of, basis) { return none }
 
-  missions = by_month[0].size
+  mission_count = by_month[0].size
   var readings = List<List<F64>>()
   for at, month in by_month {
-    for mission, slot in month {
+    for place, slot in month {
       if slot is some(mm) {
-        readings.push(only(at, by_month.size) + only(mission, missions) + [mm])
+        readings.push(only(at, by_month.size) + only(place, mission_count) + [mm])
       }
     }
   }
@@ -82,10 +82,11 @@ fn plain_acceleration(by_month: [Readings], basis: Basis) -> F64? {
   curve = plain.points(chain_of, basis).map(months => {
     chain = chain_of[months[0]] else panic("it's measured")
     years = F64(months.sum()) / F64(months.size) / 12.0
-    only(chain, missions) + [years, years * years, months.sum(at => heights[at]) / F64(months.size)]
+    only(chain, mission_count)
+      + [years, years * years, months.sum(at => heights[at]) / F64(months.size)]
   })
 
-  2.0 * least_squares(curve)[missions + 1]
+  2.0 * least_squares(curve)[mission_count + 1]
 }
 
 test "each length matches a plain fit of just its own months" (seed: Int) {
@@ -195,7 +196,7 @@ test "neither an offset nor a later month changes a length's means" (seed: Int) 
   by_month = random_relay(96, edit rng)
   offsets_mm = by_month[0].map(_ => F64(rng.between(-10_000, 10_000)))
   shifted = by_month.map(month => {
-    List.filled_by(month.size, mission => month[mission].map(mm => mm + offsets_mm[mission]))
+    List.filled_by(month.size, place => month[place].map(mm => mm + offsets_mm[place]))
   })
 
   for own in each_length(offsets_mm.size, by_month, :yearly_means) {
@@ -228,9 +229,9 @@ test "a margin for means covers the worst errors in the sea" (seed: Int) {
 test "a steady rise's means stay within the margin, even bunched thousands of years late" {
   rate = each(3.0, 1000.0)
   measured: [List<Size>; 2] = [months(119_965, 119_980), months(119_980, 119_998)]
-  by_month: List<Readings> = List.filled_by(120_000, at => List.filled_by(2, mission => {
-    height = rate * F64(at) / 12.0 + 10_000.0 * F64(mission)
-    if measured[mission].has(at) { some(height) } else { none }
+  by_month: List<Readings> = List.filled_by(120_000, at => List.filled_by(2, place => {
+    height = rate * F64(at) / 12.0 + 10_000.0 * F64(place)
+    if measured[place].has(at) { some(height) } else { none }
   }))
 
   [own] = each_length(2, by_month, :yearly_means) else panic("only the last has three means")

@@ -95,9 +95,9 @@ pub fn observations(study: Study, scenario: Scenario, trial: Trial) -> Text {
     out.write_cell(measuring.map(mission => mission.name).join("+"))
     out.write_cell(fixed(sea[at]))
     out.write_cell(fixed_or_empty(seen.height))
-    for mission, reading in seen.readings {
+    for place, reading in seen.readings {
       out.write_cell(fixed_or_empty(reading))
-      out.write_cell(fixed_or_empty(reading.map(_ => instruments[mission].offset_mm)))
+      out.write_cell(fixed_or_empty(reading.map(_ => instruments[place].offset_mm)))
     }
 
     out.end_row()
