@@ -1,33 +1,32 @@
 // These tests run the real main on a simulated machine.
 import server/scenarios { CommandResult, run_command, start_command }
-import ./helpers { Sheet }
+import ./analysis { Analysis }
 import ./fit
+import ./helpers { Sheet, example, month }
+import ./sketch {
+  Sketch, calm, eruption, layer, mission, one_year, ramp, refitted, scenario, yearly,
+}
+import ./study { Plan }
 
-const small = """
-  \{
-    "period": \{"from": "2000-01", "to": "2000-03"},
-    "planet": \{
-      "feedback_w_per_m2_k": 0,
-      "ocean": \{"mixing_cm2_per_s": 1, "layers": [\{"thickness_m": 50, "expansion_per_k": 2e-4}]}
-    },
-    "scenarios": [
-      \{"name": "flat", "heating": [\{"month": "2000-01", "w_per_m2": 2}]},
-      \{"name": "none", "heating": [\{"month": "2000-01", "w_per_m2": 0}]}
-    ]
-  }
-  """
+// Three months with no feedback, missions or plan. `with_tool` puts it in small.json.
+pub const small = Sketch {
+  to: "2000-03",
+  feedback: 0.0,
+  scenarios: [scenario("flat", [("2000-01", 2.0)]), scenario("none", [("2000-01", 0.0)])],
+  detection: none,
+}
 
 const too_short = "the record needs a whole year, and three measured months"
 
 pub fn with_tool(scene: fn()) {
-  scenarios.run(main, autostart: false, files: [("small.json", small)], scene)
+  scenarios.run(main, autostart: false, files: [("small.json", small.json())], scene)
 }
 
 test "budget uses the first scenario unless one is named" with scenarios {
   with_tool(() => {
     expect run_command("budget small.json").stdout
       .contains("\n2000-03,2.000000,0.000000,0.108408,15778800,0,15778800,0,0,")
-    expect run_command("budget - --scenario none", input: small).stdout
+    expect run_command("budget - --scenario none", input: small.json()).stdout
       .contains("\n2000-03,0.000000,0.000000")
   })
 }
@@ -56,7 +55,8 @@ test "the example is a study, and its trials differ but repeat" with scenarios {
 }
 
 test "detect reports on every scenario, as text or CSV" with scenarios {
-  input = study.example.replace(`trials": 2000`, `trials": 40`)
+  input = json.encode(Study { ..example(), detection: Plan { trials: 40, threshold_trials: 40 } })
+
   with_tool(() => {
     text = run_command("detect -", input: input).stdout
     expect text.contains("false alarms    high  middle")
@@ -66,7 +66,8 @@ test "detect reports on every scenario, as text or CSV" with scenarios {
 }
 
 test "observe prints the very trials that detect counts" with scenarios {
-  input = study.example.replace(`"trials": 2000`, `"trials": 5`).replace("2000,", "19,")
+  input = json.encode(Study { ..example(), detection: Plan { trials: 5, threshold_trials: 19 } })
+
   with_tool(() => {
     var counts = List.filled(50, 0)
     found = Sheet(run_command("detect - --csv", input: input).stdout)
@@ -101,12 +102,9 @@ test "history, budget and observe show one sea for one scenario and trial" with 
   })
 }
 
-fn brief_record() -> Text {
-  mission = `{"name": "a", "flight": {"from": "2000-01", "to": "2000-03"}}`
-  small.replace(`"scenarios"`, "\"missions\": [{mission}], \"scenarios\"")
-}
-
 test "each kind of mistake has its message and exit code" with scenarios {
+  backward = Sketch { to: "1999-12" }
+  brief = Sketch { to: "2000-03", missions: [mission("a", "2000-01", "2000-03")] }
   with_tool(() => {
     expect run_command("budget x")
       == CommandResult { exit_code: 2, stderr: "searise: \"x\": no such file or folder\n" }
@@ -115,14 +113,14 @@ test "each kind of mistake has its message and exit code" with scenarios {
       stderr: "searise: no scenario is named hot. There's flat, none\n",
     }
 
-    expect run_command("budget -", input: small.replace("2000-03", "1999-12")) == CommandResult {
+    expect run_command("budget -", input: backward.json()) == CommandResult {
       exit_code: 1,
       stderr: "searise: invalid study: \"period\": ends before it begins\n",
     }
 
     expect run_command("observe small.json")
       == CommandResult { exit_code: 1, stderr: "searise: the study has no missions\n" }
-    expect run_command("detect -", input: brief_record()) == CommandResult {
+    expect run_command("detect -", input: brief.json()) == CommandResult {
       exit_code: 1,
       stderr: "searise: the record needs a whole year, and three measured months\n",
     }
@@ -154,21 +152,17 @@ test "a reader that goes away ends the tool with 141" with scenarios {
   })
 }
 
-// Two years of a sea that never moves, so that a record shows only its missions' offsets.
-fn calm_study(fleet: Str, plan: Str = "\{}") -> Text {
-  small
-    .replace("2000-03", "2001-12")
-    .replace(`"w_per_m2": 2`, `"w_per_m2": 0`)
-    .replace(`"scenarios"`, "\"missions\": [{fleet}], \"detection\": {plan}, \"scenarios\"")
-}
-
 test "a mission that begins with outages is tied to one that measured before it" with scenarios {
-  input = calm_study(
-    `{"name": "a", "flight": {"from": "2000-01", "to": "2000-03"}, "offset_mm": 0},`
-      + `{"name": "b", "flight": {"from": "2000-02", "to": "2000-08"}, "offset_mm": 75, "outages":`
-      + ` [{"from": "2000-04", "to": "2000-04"}, {"from": "2000-02", "to": "2000-03"}]},`
-      + `{"name": "c", "flight": {"from": "2000-03", "to": "2000-06"}, "offset_mm": -20}`
-  )
+  input = Sketch {
+    missions: [
+      mission("a", "2000-01", "2000-03", offset_mm: 0.0),
+      mission("b", "2000-02", "2000-08", offset_mm: 75.0, outages: [
+        ("2000-04", "2000-04"),
+        ("2000-02", "2000-03"),
+      ]),
+      mission("c", "2000-03", "2000-06", offset_mm: -20.0),
+    ],
+  }.json()
 
   with_tool(() => {
     expect run_command("observe -", input: input).stdout == """
@@ -187,11 +181,12 @@ test "a mission that begins with outages is tied to one that measured before it"
 }
 
 test "a later outage doesn't change a mission's age, and no month is revised" with scenarios {
-  input = calm_study(
-    `{"name": "a", "flight": {"from": "2000-01", "to": "2000-04"}, "offset_mm": 0,`
-      + ` "outages": [{"from": "2000-02", "to": "2000-03"}]},`
-      + `{"name": "b", "flight": {"from": "2000-02", "to": "2000-06"}, "offset_mm": 75}`
-  )
+  input = Sketch {
+    missions: [
+      mission("a", "2000-01", "2000-04", offset_mm: 0.0, outages: [("2000-02", "2000-03")]),
+      mission("b", "2000-02", "2000-06", offset_mm: 75.0),
+    ],
+  }.json()
 
   with_tool(() => {
     expect run_command("observe -", input: input).stdout == """
@@ -208,28 +203,29 @@ test "a later outage doesn't change a mission's age, and no month is revised" wi
 }
 
 test "a late start puts no step in any of detect's trials" with scenarios {
-  input = calm_study(
-    `{"name": "a", "flight": {"from": "2000-01", "to": "2000-09"}, "offset_mm": 0},`
-      + `{"name": "b", "flight": {"from": "2000-06", "to": "2001-12"}, "offset_mm": 75,`
-      + ` "outages": [{"from": "2000-06", "to": "2000-09"}]},`
-      + `{"name": "c", "flight": {"from": "2000-08", "to": "2001-02"}, "offset_mm": -20}`,
-    plan: `{"trials": 20, "threshold_trials": 19}`,
-  )
+  input = Sketch {
+    to: "2001-12",
+    missions: [
+      mission("a", "2000-01", "2000-09", offset_mm: 0.0),
+      mission("b", "2000-06", "2001-12", offset_mm: 75.0, outages: [("2000-06", "2000-09")]),
+      mission("c", "2000-08", "2001-02", offset_mm: -20.0),
+    ],
+  }.json()
 
   with_tool(() => {
-    expect run_command("detect - --csv", input: input).stdout.lines()[1..3] == [
-      "flat,1,12,0.000000000,0.000000000,0.000000000,20,0,0,0.000000",
-      "flat,2,24,0.000000000,0.000000000,0.000000000,20,0,0,0.000000",
+    expect run_command("detect - --csv", input: input).stdout.lines()[1..] == [
+      "calm,1,12,0.000000000,0.000000000,0.000000000,20,0,0,0.000000",
+      "calm,2,24,0.000000000,0.000000000,0.000000000,20,0,0,0.000000",
     ]
   })
 }
 
 test "budget prints a faint cooling as a zero with no sign" with scenarios {
-  input = small
-    .replace("2000-03", "2000-02")
-    .replace(`"feedback_w_per_m2_k": 0`, `"feedback_w_per_m2_k": 1.2`)
-    .replace("2e-4}", `2e-4}, {"thickness_m": 3000, "expansion_per_k": 1e-4}`)
-    .replace(`"w_per_m2": 2`, `"w_per_m2": -0.1`)
+  input = Sketch {
+    to: "2000-02",
+    layers: [layer(50.0, 2e-4), layer(3000.0, 1e-4)],
+    scenarios: [scenario("faint", [("2000-01", -0.1)])],
+  }.json()
 
   with_tool(() => {
     expect run_command("budget -", input: input).stdout.lines()[1..] == [
@@ -241,16 +237,15 @@ test "budget prints a faint cooling as a zero with no sign" with scenarios {
 }
 
 test "observe prints a tiny offset with no sign, and keeps the list's order" with scenarios {
-  input = calm_study(
-    `{"name": "a", "flight": {"from": "2000-01", "to": "2000-04"}, "offset_mm": 10,`
-      + ` "outages": [{"from": "2000-01", "to": "2000-02"}]},`
-      + `{"name": "b", "flight": {"from": "2000-02", "to": "2000-03"}, "offset_mm": -1e-07},`
-      + `{"name": "dud", "flight": {"from": "2000-02", "to": "2000-03"}, "offset_mm": 500,`
-      + ` "outages": [{"from": "2000-02", "to": "2000-03"}]},`
-      + `{"name": "c", "flight": {"from": "2000-05", "to": "2000-07"}, "offset_mm": 30,`
-      + ` "outages": [{"from": "2000-05", "to": "2000-05"}]},`
-      + `{"name": "d", "flight": {"from": "2000-06", "to": "2000-08"}, "offset_mm": -40}`
-  )
+  input = Sketch {
+    missions: [
+      mission("a", "2000-01", "2000-04", offset_mm: 10.0, outages: [("2000-01", "2000-02")]),
+      mission("b", "2000-02", "2000-03", offset_mm: -1e-7),
+      mission("dud", "2000-02", "2000-03", offset_mm: 500.0, outages: [("2000-02", "2000-03")]),
+      mission("c", "2000-05", "2000-07", offset_mm: 30.0, outages: [("2000-05", "2000-05")]),
+      mission("d", "2000-06", "2000-08", offset_mm: -40.0),
+    ],
+  }.json()
 
   with_tool(() => {
     expect run_command("observe -", input: input).stdout == """
@@ -268,12 +263,10 @@ test "observe prints a tiny offset with no sign, and keeps the list's order" wit
   })
 }
 
-const brief_mission =
-  `{"name": "a", "flight": {"from": "2000-01", "to": "2000-02"}, "offset_mm": 5}`
-
 test "every command that reads a study refuses more than a million trials" with scenarios {
   field = each("trials", "threshold_trials")
-  input = calm_study(brief_mission, plan: "\{\"{field}\": 1000001}")
+  input = Sketch { ..one_year, detection: "\{\"{field}\": 1000001}" }.json()
+
   with_tool(() => {
     for command in ["history", "budget", "observe", "detect", "compare"] {
       expect run_command("{command} -", input: input) == CommandResult {
@@ -296,9 +289,10 @@ test "every command refuses a target that's a fraction, or that false alarms rea
     `{"false_alarm_percent": 90}`,
   )
 
+  input = Sketch { ..one_year, detection: plan }.json()
   with_tool(() => {
     for command in ["history", "budget", "observe", "detect", "compare"] {
-      refusal = run_command("{command} -", input: calm_study(brief_mission, plan))
+      refusal = run_command("{command} -", input: input)
       expect refusal.exit_code == 1 and refusal.stdout == ""
       for part in ["target_percent", "above 1 and above false_alarm_percent", "90% is written 90"] {
         expect refusal.stderr.contains(part)
@@ -308,7 +302,11 @@ test "every command refuses a target that's a fraction, or that false alarms rea
 }
 
 test "--trial can go past the cap on a study's trials" with scenarios {
-  input = calm_study(brief_mission, plan: `{"trials": 1000000, "threshold_trials": 1000000}`)
+  input = Sketch {
+    missions: [mission("a", "2000-01", "2000-02", offset_mm: 5.0)],
+    detection: `{"trials": 1000000, "threshold_trials": 1000000}`,
+  }.json()
+
   with_tool(() => {
     expect run_command("observe - --trial 1000001", input: input).stdout == """
       month,missions,true_mm,record_mm,reading_a_mm,offset_a_mm
@@ -319,42 +317,18 @@ test "--trial can go past the cap on a study's trials" with scenarios {
   })
 }
 
-// A study from 2000-01 to `last`, of a one-layer ocean, with few trials. `rest` has its other
-// fields.
-fn one_layer_study(last: Str, rest: Str) -> Text {
-  """
-    \{
-      "period": \{"from": "2000-01", "to": "{last}"},
-      "planet": \{
-        "feedback_w_per_m2_k": 1.2,
-        "ocean": \{"mixing_cm2_per_s": 1, "layers": [\{"thickness_m": 50, "expansion_per_k": 2e-4}]}
-      },
-      "detection": \{"trials": 20, "threshold_trials": 19},
-      {rest}
-    }
-    """
-}
-
-const calm = `{"name": "calm", "heating": [{"month": "2000-01", "w_per_m2": 0}]}`
-
-const ramp = `{"name": "ramp", "heating":`
-  + ` [{"month": "2000-01", "w_per_m2": 0}, {"month": "2004-01", "w_per_m2": 8}]}`
-
 test "an analysis ignores readings in its ages, ties and lengths" with scenarios {
-  input = one_layer_study(
-    "2003-12",
-    """
-      "scenarios": [{ramp}],
-      "missions": [
-        \{"name": "a", "flight": \{"from": "2000-01", "to": "2001-02"}, "offset_mm": 4,
-          "outages": [\{"from": "2000-06", "to": "2000-09"}]},
-        \{"name": "b", "flight": \{"from": "2000-03", "to": "2001-10"}, "offset_mm": 75},
-        \{"name": "c", "flight": \{"from": "2001-09", "to": "2003-12"}, "offset_mm": -20},
-        \{"name": "d", "flight": \{"from": "2002-01", "to": "2002-09"}, "offset_mm": 60}
-      ],
-      "analyses": [\{"name": "late", "from": "2000-07", "leave_out": ["c"]}]
-      """,
-  )
+  input = Sketch {
+    to: "2003-12",
+    scenarios: [ramp("2004-01", 8.0)],
+    missions: [
+      mission("a", "2000-01", "2001-02", offset_mm: 4.0, outages: [("2000-06", "2000-09")]),
+      mission("b", "2000-03", "2001-10", offset_mm: 75.0),
+      mission("c", "2001-09", "2003-12", offset_mm: -20.0),
+      mission("d", "2002-01", "2002-09", offset_mm: 60.0),
+    ],
+    analyses: [`{"name": "late", "from": "2000-07", "leave_out": ["c"]}`],
+  }.json()
 
   with_tool(() => {
     expect run_command("detect - --analysis late --csv", input: input).stdout == """
@@ -382,18 +356,16 @@ test "an analysis ignores readings in its ages, ties and lengths" with scenarios
 }
 
 test "what's removed leaves the trials, and stays in the true accelerations" with scenarios {
-  input = one_layer_study(
-    "2002-12",
-    """
-      "scenarios": [{calm}, {ramp}],
-      "eruptions": [\{"month": "2000-04", "cooling_w_per_m2": 3}],
-      "land_water": [\{"spread_mm": 3, "memory_months": 12}],
-      "missions": [\{"name": "a", "flight": \{"from": "2000-01", "to": "2002-12"}}],
-      "analyses": [
-        \{"name": "clean", "remove_land_water_percent": 100, "remove_eruptions_percent": 100}
-      ]
-      """,
-  )
+  input = Sketch {
+    to: "2002-12",
+    scenarios: [calm, ramp("2004-01", 8.0)],
+    eruptions: [eruption("2000-04", 3.0)],
+    land_water: [`{"spread_mm": 3, "memory_months": 12}`],
+    missions: [mission("a", "2000-01", "2002-12")],
+    analyses: [
+      `{"name": "clean", "remove_land_water_percent": 100, "remove_eruptions_percent": 100}`,
+    ],
+  }.json()
 
   with_tool(() => {
     expect run_command("detect - --csv --analysis clean", input: input).stdout.lines()[1..] == [
@@ -408,27 +380,26 @@ test "what's removed leaves the trials, and stays in the true accelerations" wit
 }
 
 test "fitted offsets leave no step, and a length waits for a chain of three months" with scenarios {
-  input = one_layer_study(
-    "2003-12",
-    """
-      "scenarios": [{calm}, {ramp}],
-      "missions": [
-        \{"name": "a", "flight": \{"from": "2000-01", "to": "2002-04"},
-          "outages": [\{"from": "2000-03", "to": "2000-12"}, \{"from": "2001-07", "to": "2002-02"}],
-          "offset_mm": 10, "offset_spread_mm": 10},
-        \{"name": "b", "flight": \{"from": "2000-06", "to": "2002-12"},
-          "outages": [\{"from": "2000-08", "to": "2001-06"}, \{"from": "2002-01", "to": "2002-07"}],
-          "offset_mm": 75, "offset_spread_mm": 10},
-        \{"name": "c", "flight": \{"from": "2002-04", "to": "2002-08"}, "offset_mm": -20},
-        \{"name": "d", "flight": \{"from": "2003-03", "to": "2003-12"},
-          "offset_mm": 40, "offset_spread_mm": 10}
-      ],
-      "analyses": [
-        \{"name": "refit", "fit_offsets": true},
-        \{"name": "brief", "fit_offsets": true, "leave_out": ["b", "d"], "from": "2002-01"}
-      ]
-      """,
-  )
+  input = Sketch {
+    to: "2003-12",
+    scenarios: [calm, ramp("2004-01", 8.0)],
+    missions: [
+      mission("a", "2000-01", "2002-04", offset_mm: 10.0, spread_mm: 10.0, outages: [
+        ("2000-03", "2000-12"),
+        ("2001-07", "2002-02"),
+      ]),
+      mission("b", "2000-06", "2002-12", offset_mm: 75.0, spread_mm: 10.0, outages: [
+        ("2000-08", "2001-06"),
+        ("2002-01", "2002-07"),
+      ]),
+      mission("c", "2002-04", "2002-08", offset_mm: -20.0),
+      mission("d", "2003-03", "2003-12", offset_mm: 40.0, spread_mm: 10.0),
+    ],
+    analyses: [
+      refitted,
+      `{"name": "brief", "fit_offsets": true, "leave_out": ["b", "d"], "from": "2002-01"}`,
+    ],
+  }.json()
 
   with_tool(() => {
     expect run_command("detect - --analysis refit --csv", input: input).stdout.lines()[1..] == [
@@ -447,20 +418,9 @@ test "fitted offsets leave no step, and a length waits for a chain of three mont
   })
 }
 
-// One mission measures a calm sea for one year.
-fn year_with(analyses: Str) -> Text {
-  one_layer_study(
-    "2000-12",
-    """
-      "scenarios": [{calm}],
-      "missions": [\{"name": "a", "flight": \{"from": "2000-01", "to": "2000-12"}}],
-      "analyses": [{analyses}]
-      """,
-  )
-}
-
 test "standard can be named, and an unknown analysis gets the choices" with scenarios {
-  input = year_with(`{"name": "refit", "fit_offsets": true}`)
+  input = Sketch { ..one_year, analyses: [refitted] }.json()
+
   with_tool(() => {
     expect run_command("detect - --analysis standard", input: input).stdout
       == "Analysis: standard\n" + run_command("detect -", input: input).stdout
@@ -472,7 +432,8 @@ test "standard can be named, and an unknown analysis gets the choices" with scen
 }
 
 test "leaving out an unknown mission makes a bad study for every command" with scenarios {
-  input = year_with(`{"name": "fewer", "leave_out": ["zeta"]}`)
+  input = Sketch { ..one_year, analyses: [`{"name": "fewer", "leave_out": ["zeta"]}`] }.json()
+
   with_tool(() => {
     for command in ["history", "budget", "observe", "detect", "compare"] {
       expect run_command("{command} -", input: input) == CommandResult {
@@ -485,7 +446,8 @@ test "leaving out an unknown mission makes a bad study for every command" with s
 
 test "an analysis with no length is refused by name, and spoils no other" with scenarios {
   cause = each(`"from": "2000-02"`, `"from": "2001-01"`, `"leave_out": ["a"]`)
-  input = year_with(`{"name": "refit", "fit_offsets": true}, {"name": "latecomer", ` + cause + "}")
+  input = Sketch { ..one_year, analyses: [refitted, `{"name": "latecomer", ` + cause + "}"] }.json()
+
   with_tool(() => {
     for command in ["detect - --analysis latecomer", "compare -"] {
       expect run_command(command, input: input) == CommandResult {
@@ -501,7 +463,9 @@ test "an analysis with no length is refused by name, and spoils no other" with s
 }
 
 test "with no missions or too brief a record, it's standard that has no length" with scenarios {
-  input = each(copy small, brief_record())
+  fleet: List<Text> = each([], [mission("a", "2000-01", "2000-03")])
+  input = Sketch { to: "2000-03", missions: fleet }.json()
+
   with_tool(() => {
     for command in ["detect - --analysis standard", "compare -"] {
       expect run_command(command, input: input) == CommandResult {
@@ -513,24 +477,21 @@ test "with no missions or too brief a record, it's standard that has no length" 
 }
 
 test "compare has a row for each analysis and scenario, in order" with scenarios {
-  input = one_layer_study(
-    "2005-12",
-    """
-      "scenarios": [{calm}, \{"name": "ramp", "heating":
-        [\{"month": "2000-01", "w_per_m2": 0}, \{"month": "2006-01", "w_per_m2": 3}]}],
-      "eruptions": [\{"month": "2001-07", "cooling_w_per_m2": 3}],
-      "missions": [
-        \{"name": "a", "flight": \{"from": "2000-01", "to": "2003-06"}, "offset_mm": 5},
-        \{"name": "b", "flight": \{"from": "2002-07", "to": "2005-12"}, "offset_mm": 30}
-      ],
-      "analyses": [
-        \{"name": "no eruptions", "remove_eruptions_percent": 100},
-        \{"name": "half", "remove_eruptions_percent": 50},
-        \{"name": "only b", "leave_out": ["a"], "fit_offsets": true},
-        \{"name": "early", "leave_out": ["b"], "from": "1990-01"}
-      ]
-      """,
-  )
+  input = Sketch {
+    to: "2005-12",
+    scenarios: [calm, ramp("2006-01", 3.0)],
+    eruptions: [eruption("2001-07", 3.0)],
+    missions: [
+      mission("a", "2000-01", "2003-06", offset_mm: 5.0),
+      mission("b", "2002-07", "2005-12", offset_mm: 30.0),
+    ],
+    analyses: [
+      `{"name": "no eruptions", "remove_eruptions_percent": 100}`,
+      `{"name": "half", "remove_eruptions_percent": 50}`,
+      `{"name": "only b", "leave_out": ["a"], "fit_offsets": true}`,
+      `{"name": "early", "leave_out": ["b"], "from": "1990-01"}`,
+    ],
+  }.json()
 
   with_tool(() => {
     expect run_command("compare -", input: input).stdout == """
@@ -550,19 +511,14 @@ test "compare has a row for each analysis and scenario, in order" with scenarios
   })
 }
 
-const long_ramp = `{"name": "ramp", "heating":`
-  + ` [{"month": "2000-01", "w_per_m2": 0}, {"month": "2008-01", "w_per_m2": 8}]}`
-
 test "yearly means are fitted from the third year on" with scenarios {
-  input = one_layer_study(
-    "2004-12",
-    """
-      "scenarios": [{calm}, {long_ramp}],
-      "eruptions": [\{"month": "2001-07", "cooling_w_per_m2": 3}],
-      "missions": [\{"name": "a", "flight": \{"from": "2000-01", "to": "2004-12"}}],
-      "analyses": [\{"name": "yearly", "yearly_means": true}]
-      """,
-  )
+  input = Sketch {
+    to: "2004-12",
+    scenarios: [calm, ramp("2008-01", 8.0)],
+    eruptions: [eruption("2001-07", 3.0)],
+    missions: [mission("a", "2000-01", "2004-12")],
+    analyses: [yearly(fit_offsets: false)],
+  }.json()
 
   with_tool(() => {
     expect run_command("detect - --analysis yearly --csv", input: input).stdout.lines()[1..] == [
@@ -577,22 +533,20 @@ test "yearly means are fitted from the third year on" with scenarios {
 }
 
 test "the means' years count from the analysis's own start, after what's removed" with scenarios {
-  input = one_layer_study(
-    "2004-12",
-    """
-      "scenarios": [{calm}, {long_ramp}],
-      "eruptions": [\{"month": "2001-07", "cooling_w_per_m2": 3}],
-      "land_water": [\{"spread_mm": 3, "memory_months": 12}],
-      "missions": [
-        \{"name": "a", "flight": \{"from": "2000-01", "to": "2002-09"}, "offset_mm": 4},
-        \{"name": "b", "flight": \{"from": "2002-03", "to": "2004-12"}, "offset_mm": 75}
-      ],
-      "analyses": [
-        \{"name": "yearly", "yearly_means": true, "from": "2000-08",
-          "remove_eruptions_percent": 100, "remove_land_water_percent": 100}
-      ]
-      """,
-  )
+  input = Sketch {
+    to: "2004-12",
+    scenarios: [calm, ramp("2008-01", 8.0)],
+    eruptions: [eruption("2001-07", 3.0)],
+    land_water: [`{"spread_mm": 3, "memory_months": 12}`],
+    missions: [
+      mission("a", "2000-01", "2002-09", offset_mm: 4.0),
+      mission("b", "2002-03", "2004-12", offset_mm: 75.0),
+    ],
+    analyses: [
+      `{"name": "yearly", "yearly_means": true, "from": "2000-08",`
+        + ` "remove_eruptions_percent": 100, "remove_land_water_percent": 100}`,
+    ],
+  }.json()
 
   with_tool(() => {
     expect run_command("detect - --analysis yearly --csv", input: input).stdout.lines()[1..] == [
@@ -605,17 +559,15 @@ test "the means' years count from the analysis's own start, after what's removed
 }
 
 test "a year with no height has no mean, and still counts toward a length" with scenarios {
-  input = one_layer_study(
-    "2004-12",
-    """
-      "scenarios": [{long_ramp}],
-      "missions": [
-        \{"name": "a", "flight": \{"from": "2000-01", "to": "2001-12"}},
-        \{"name": "b", "flight": \{"from": "2003-01", "to": "2004-12"}, "offset_mm": 10}
-      ],
-      "analyses": [\{"name": "yearly", "yearly_means": true}]
-      """,
-  )
+  input = Sketch {
+    to: "2004-12",
+    scenarios: [ramp("2008-01", 8.0)],
+    missions: [
+      mission("a", "2000-01", "2001-12"),
+      mission("b", "2003-01", "2004-12", offset_mm: 10.0),
+    ],
+    analyses: [yearly(fit_offsets: false)],
+  }.json()
 
   with_tool(() => {
     expect run_command("detect - --analysis yearly --csv", input: input).stdout.lines()[1..] == [
@@ -626,22 +578,17 @@ test "a year with no height has no mean, and still counts toward a length" with 
 }
 
 test "with fitted offsets, a length waits for three means in one chain" with scenarios {
-  input = one_layer_study(
-    "2005-12",
-    """
-      "scenarios": [{long_ramp}],
-      "eruptions": [\{"month": "2001-07", "cooling_w_per_m2": 3}],
-      "missions": [
-        \{"name": "a", "flight": \{"from": "2000-01", "to": "2001-12"},
-          "offset_mm": 10, "offset_spread_mm": 10},
-        \{"name": "b", "flight": \{"from": "2002-01", "to": "2003-08"},
-          "offset_mm": 75, "offset_spread_mm": 10},
-        \{"name": "c", "flight": \{"from": "2003-04", "to": "2005-12"},
-          "offset_mm": -20, "offset_spread_mm": 10}
-      ],
-      "analyses": [\{"name": "yearly", "yearly_means": true, "fit_offsets": true}]
-      """,
-  )
+  input = Sketch {
+    to: "2005-12",
+    scenarios: [ramp("2008-01", 8.0)],
+    eruptions: [eruption("2001-07", 3.0)],
+    missions: [
+      mission("a", "2000-01", "2001-12", offset_mm: 10.0, spread_mm: 10.0),
+      mission("b", "2002-01", "2003-08", offset_mm: 75.0, spread_mm: 10.0),
+      mission("c", "2003-04", "2005-12", offset_mm: -20.0, spread_mm: 10.0),
+    ],
+    analyses: [yearly(fit_offsets: true)],
+  }.json()
 
   with_tool(() => {
     expect run_command("detect - --analysis yearly --csv", input: input).stdout.lines()[1..] == [
@@ -652,22 +599,20 @@ test "with fitted offsets, a length waits for three means in one chain" with sce
 }
 
 test "compare sets yearly means beside monthly fits" with scenarios {
-  input = one_layer_study(
-    "2005-12",
-    """
-      "scenarios": [{calm}, {long_ramp}],
-      "eruptions": [\{"month": "2001-07", "cooling_w_per_m2": 3}],
-      "missions": [
-        \{"name": "a", "flight": \{"from": "2000-01", "to": "2003-06"}, "offset_mm": 5},
-        \{"name": "b", "flight": \{"from": "2002-07", "to": "2005-12"}, "offset_mm": 30}
-      ],
-      "analyses": [
-        \{"name": "yearly", "yearly_means": true},
-        \{"name": "monthly", "yearly_means": false},
-        \{"name": "only b", "leave_out": ["a"], "yearly_means": true}
-      ]
-      """,
-  )
+  input = Sketch {
+    to: "2005-12",
+    scenarios: [calm, ramp("2008-01", 8.0)],
+    eruptions: [eruption("2001-07", 3.0)],
+    missions: [
+      mission("a", "2000-01", "2003-06", offset_mm: 5.0),
+      mission("b", "2002-07", "2005-12", offset_mm: 30.0),
+    ],
+    analyses: [
+      `{"name": "yearly", "yearly_means": true}`,
+      `{"name": "monthly", "yearly_means": false}`,
+      `{"name": "only b", "leave_out": ["a"], "yearly_means": true}`,
+    ],
+  }.json()
 
   with_tool(() => {
     expect run_command("compare -", input: input).stdout == """
@@ -687,13 +632,13 @@ test "compare sets yearly means beside monthly fits" with scenarios {
 
 test "an analysis with too few means is refused, and told what it lacks" with scenarios {
   (fit_offsets, place) = each((false, ""), (true, " in one chain"))
-  fleet = each(
-    `{"name": "a", "flight": {"from": "2000-01", "to": "2002-11"}}`,
-    `{"name": "a", "flight": {"from": "2000-01", "to": "2002-12"},`
-      + ` "outages": [{"from": "2001-06", "to": "2001-07"}]}`,
+  flown = each(
+    mission("a", "2000-01", "2002-11"),
+    mission("a", "2000-01", "2002-12", outages: [("2001-06", "2001-07")]),
   )
 
-  input = ramp_study("2002-12", fleet, fit_offsets)
+  input = Sketch { to: "2002-12", missions: [flown], analyses: [yearly(fit_offsets)] }.json()
+
   with_tool(() => {
     for command in ["detect - --analysis yearly", "compare -"] {
       expect run_command(command, input: input) == CommandResult {
@@ -706,7 +651,8 @@ test "an analysis with too few means is refused, and told what it lacks" with sc
 }
 
 test "a yearly_means that isn't true or false makes a bad study" with scenarios {
-  input = year_with(`{"name": "annual", "yearly_means": "yes"}`)
+  input = Sketch { ..one_year, analyses: [`{"name": "annual", "yearly_means": "yes"}`] }.json()
+
   with_tool(() => {
     refusal = run_command("history -", input: input)
     expect refusal.exit_code == 1 and refusal.stdout == ""
@@ -715,10 +661,15 @@ test "a yearly_means that isn't true or false makes a bad study" with scenarios 
 }
 
 test "compare agrees with detect on yearly means, in noisy trials" with scenarios {
-  input = study.example
-    .replace(`trials": 2000`, `trials": 40`)
-    .replace(`"refit", "fit_offsets": true`, `"joined", "yearly_means": true, "from": "1994-10"`)
-    .replace(`"cleaned", `, `"cleaned", "yearly_means": true, `)
+  whole = example()
+  input = json.encode(Study {
+    ..whole,
+    detection: Plan { trials: 40, threshold_trials: 40 },
+    analyses: [
+      Analysis { name: "joined", yearly_means: true, from: month("1994-10") },
+      Analysis { ..whole.analysis("cleaned"), yearly_means: true },
+    ],
+  })
 
   with_tool(() => {
     compared = Sheet(run_command("compare -", input: input).stdout)
@@ -742,24 +693,19 @@ test "compare agrees with detect on yearly means, in noisy trials" with scenario
   })
 }
 
-// Ten years' ramp of heating, with an eruption in the second.
-fn ramp_study(last: Str, fleet: Str, fit_offsets: Bool) -> Text {
-  one_layer_study(last, """
-    "scenarios": [\{"name": "ramp", "heating":
-      [\{"month": "2000-01", "w_per_m2": 0}, \{"month": "2010-01", "w_per_m2": 10}]}],
-    "eruptions": [\{"month": "2001-01", "cooling_w_per_m2": 2}],
-    "missions": [{fleet}],
-    "analyses": [\{"name": "yearly", "yearly_means": true, "fit_offsets": {fit_offsets}}]
-    """)
-}
-
 test "a year of 11 months has a mean, and a shorter one only counts toward a length"
     with scenarios {
-  fleet = `{"name": "a", "flight": {"from": "2000-01", "to": "2002-06"},`
-    + ` "outages": [{"from": "2001-02", "to": "2001-12"}]},`
-    + `{"name": "b", "flight": {"from": "2002-07", "to": "2005-12"},`
-    + ` "outages": [{"from": "2003-05", "to": "2003-05"}, {"from": "2004-03", "to": "2004-04"}]}`
-  input = ramp_study("2005-12", fleet, fit_offsets: false)
+  input = Sketch {
+    to: "2005-12",
+    scenarios: [ramp("2010-01", 10.0)],
+    eruptions: [eruption("2001-01", 2.0)],
+    missions: [
+      mission("a", "2000-01", "2002-06", outages: [("2001-02", "2001-12")]),
+      mission("b", "2002-07", "2005-12", outages: [("2003-05", "2003-05"), ("2004-03", "2004-04")]),
+    ],
+    analyses: [yearly(fit_offsets: false)],
+  }.json()
+
   with_tool(() => {
     expect run_command("detect - --analysis yearly --csv", input: input).stdout.lines()[1..] == [
       "ramp,4,36,2.162879093,1.248278601,0.000000000,20,0,20,1.000000",
@@ -770,13 +716,18 @@ test "a year of 11 months has a mean, and a shorter one only counts toward a len
 }
 
 test "with fitted offsets, a year's mean is of the one chain that has 11 months" with scenarios {
-  fleet = `{"name": "a", "flight": {"from": "2000-01", "to": "2002-01"},`
-    + ` "offset_mm": 10, "offset_spread_mm": 10},`
-    + `{"name": "b", "flight": {"from": "2002-02", "to": "2005-06"},`
-    + ` "offset_mm": 75, "offset_spread_mm": 10},`
-    + `{"name": "c", "flight": {"from": "2005-07", "to": "2007-12"},`
-    + ` "offset_mm": -20, "offset_spread_mm": 10}`
-  input = ramp_study("2007-12", fleet, fit_offsets: true)
+  input = Sketch {
+    to: "2007-12",
+    scenarios: [ramp("2010-01", 10.0)],
+    eruptions: [eruption("2001-01", 2.0)],
+    missions: [
+      mission("a", "2000-01", "2002-01", offset_mm: 10.0, spread_mm: 10.0),
+      mission("b", "2002-02", "2005-06", offset_mm: 75.0, spread_mm: 10.0),
+      mission("c", "2005-07", "2007-12", offset_mm: -20.0, spread_mm: 10.0),
+    ],
+    analyses: [yearly(fit_offsets: true)],
+  }.json()
+
   with_tool(() => {
     expect run_command("detect - --analysis yearly --csv", input: input).stdout.lines()[1..] == [
       "ramp,5,60,1.878751148,1.197148768,0.000000000,20,0,20,1.000000",
@@ -788,11 +739,19 @@ test "with fitted offsets, a year's mean is of the one chain that has 11 months"
 }
 
 test "a year that two chains split has a mean only at the lengths that link them" with scenarios {
-  fleet = `{"name": "a", "flight": {"from": "2000-01", "to": "2006-12"},`
-    + ` "outages": [{"from": "2003-07", "to": "2005-11"}], "offset_mm": 10, "offset_spread_mm": 10},`
-    + `{"name": "b", "flight": {"from": "2003-07", "to": "2005-12"},`
-    + ` "offset_mm": 75, "offset_spread_mm": 10}`
-  input = ramp_study("2006-12", fleet, fit_offsets: true)
+  input = Sketch {
+    to: "2006-12",
+    scenarios: [ramp("2010-01", 10.0)],
+    eruptions: [eruption("2001-01", 2.0)],
+    missions: [
+      mission("a", "2000-01", "2006-12", offset_mm: 10.0, spread_mm: 10.0, outages: [
+        ("2003-07", "2005-11"),
+      ]),
+      mission("b", "2003-07", "2005-12", offset_mm: 75.0, spread_mm: 10.0),
+    ],
+    analyses: [yearly(fit_offsets: true)],
+  }.json()
+
   with_tool(() => {
     expect run_command("detect - --analysis yearly --csv", input: input).stdout.lines()[1..] == [
       "ramp,3,36,1.937368000,1.470020083,0.000000000,20,0,20,1.000000",
@@ -805,25 +764,23 @@ test "a year that two chains split has a mean only at the lengths that link them
 }
 
 test "a rise that slows in every month is detected by none of the four fits" with scenarios {
-  input = """
-    \{
-      "period": \{"from": "1993-01", "to": "2042-12"},
-      "planet": \{
-        "feedback_w_per_m2_k": 0,
-        "ocean": \{"mixing_cm2_per_s": 1, "layers": [\{"thickness_m": 1000, "expansion_per_k": 2e-4}]},
-        "glaciers": [\{"name": "small", "ice_mm": 0.3, "loss_per_k": 0.03, "committed_loss": 0.01,
-          "response_years": 30}]
-      },
-      "scenarios": [\{"name": "held", "heating": [\{"month": "1993-01", "w_per_m2": 1}]}],
-      "missions": [\{"name": "perfect", "flight": \{"from": "1993-01", "to": "2042-12"}}],
-      "detection": \{"trials": 20, "threshold_trials": 19, "target_percent": 5.0001},
-      "analyses": [
-        \{"name": "refit", "fit_offsets": true},
-        \{"name": "yearly", "yearly_means": true},
-        \{"name": "both", "yearly_means": true, "fit_offsets": true}
-      ]
-    }
-    """
+  group = `{"name": "small", "ice_mm": 0.3, "loss_per_k": 0.03, "committed_loss": 0.01,`
+    + ` "response_years": 30}`
+  input = Sketch {
+    from: "1993-01",
+    to: "2042-12",
+    feedback: 0.0,
+    layers: [layer(1000.0, 2e-4)],
+    glaciers: [group],
+    scenarios: [scenario("held", [("1993-01", 1.0)])],
+    missions: [mission("perfect", "1993-01", "2042-12")],
+    detection: `{"trials": 20, "threshold_trials": 19, "target_percent": 5.0001}`,
+    analyses: [
+      refitted,
+      yearly(fit_offsets: false),
+      `{"name": "both", "yearly_means": true, "fit_offsets": true}`,
+    ],
+  }.json()
 
   with_tool(() => {
     expect run_command("compare -", input: input).stdout.lines()[1..] == [
@@ -842,8 +799,7 @@ test "a rise that slows in every month is detected by none of the four fits" wit
 test "a group that loses under a nanometre a month still shows its loss" with scenarios {
   group = `{"name": "slow", "ice_mm": 1, "loss_per_k": 0, "committed_loss": 0.4,`
     + ` "response_years": 100000}`
-  input = one_layer_study("2000-12", "\"scenarios\": [{calm}]")
-    .replace(`"ocean"`, "\"glaciers\": [{group}], \"ocean\"")
+  input = Sketch { glaciers: [group] }.json()
   with_tool(() => {
     sheet = Sheet(run_command("history -", input: input).stdout)
     expect sheet.rows.map(row => row[1..].join(","))

@@ -16,6 +16,9 @@ pub data Sketch {
   analyses: List<Text> = [],
 }
 
+// One mission measures the whole year.
+pub const one_year = Sketch { missions: [mission("a", "2000-01", "2000-12")] }
+
 // Optional fields are left out if they're empty, as a user would leave them out.
 pub fn Sketch.json(self) -> Text {
   ocean = object([field("mixing_cm2_per_s", 1), field("layers", array(@layers))])
@@ -76,6 +79,12 @@ pub fn mission(
     spread_mm.map(mm => field("offset_spread_mm", mm)),
     optional_list("outages", outages.map(((first, last)) => months(first, last))),
   ])
+}
+
+pub const refitted: Text = `{"name": "refit", "fit_offsets": true}`
+
+pub fn yearly(fit_offsets: Bool) -> Text {
+  object([`"name": "yearly"`, `"yearly_means": true`, field("fit_offsets", fit_offsets)])
 }
 
 fn months(from: Str, to: Str) -> Text {

@@ -1,10 +1,19 @@
 import ./helpers { span }
 import ./missions { Mission }
+import ./sketch { Sketch, one_year, scenario }
 
-// Returns what's wrong with a study once `from` has been changed to `to`.
-fn complaint(from: Str, to: Str, source: Str = example) -> Text {
-  _ = parse(source.replace(from, to)) catch e { return "{e}" }
+// Returns what's wrong with a study.
+fn complaint_in(source: Str) -> Text {
+  _ = parse(source) catch e { return "{e}" }
   "nothing"
+}
+
+// The same for the example, once `from` has been changed to `to`.
+fn complaint(from: Str, to: Str) -> Text { complaint_in(example.replace(from, to)) }
+
+// The same for a study that lists these analyses.
+fn complaint_about(analyses: Str) -> Text {
+  complaint_in(Sketch { ..one_year, analyses: [analyses] }.json())
 }
 
 test "a mistake in a study is refused, with where and why" {
@@ -63,7 +72,7 @@ test "a target is accepted exactly if it's above 1 and above the false alarms, g
   var fields = `"trials": 1`
   if target != "" { fields.add(", \"target_percent\": {target}") }
   if alarms != "" { fields.add(", \"false_alarm_percent\": {alarms}") }
-  found = complaint(`"scenarios"`, "\"detection\": \{{fields}}, \"scenarios\"", smallest)
+  found = complaint_in(Sketch { detection: "\{{fields}}" }.json())
   if (target.to_float() else 90.0) > max(1.0, alarms.to_float() else 5.0) {
     expect found == "nothing"
   } else {
@@ -102,31 +111,19 @@ test "two missions may launch in one month" {
   expect complaint(`"from": "2002-01"`, `"from": "1993-01"`) == "nothing"
 }
 
-const smallest = """
-  \{
-    "period": \{"from": "2000-01", "to": "2000-03"},
-    "planet": \{
-      "feedback_w_per_m2_k": 0,
-      "ocean": \{"mixing_cm2_per_s": 1, "layers": [\{"thickness_m": 50, "expansion_per_k": 2e-4}]}
-    },
-    "scenarios": [\{"name": "flat", "heating": [\{"month": "2000-01", "w_per_m2": 2}]}]
-  }
-  """
-
 test "what's left out has README.md's default" {
-  study = parse(smallest)
+  study = parse(Sketch { detection: each(none, some("\{}")) }.json())
   expect study.seed == 1
   expect study.detection
     == Plan { trials: 2000, threshold_trials: 2000, false_alarm_percent: 5, target_percent: 90 }
 }
 
 test "a study needs a layer, a scenario and a point of heating" {
-  layer = `{"thickness_m": 50, "expansion_per_k": 2e-4}`
-  point = `{"month": "2000-01", "w_per_m2": 2}`
-  scenario = `{"name": "flat", "heating": [` + point + "]}"
-  expect complaint(layer, "", smallest) == `"planet.ocean.layers": needs at least one layer`
-  expect complaint(scenario, "", smallest) == `"scenarios": needs at least one scenario`
-  expect complaint(point, "", smallest) == `"scenarios[0].heating": needs at least one point`
+  expect complaint_in(Sketch { layers: [] }.json())
+    == `"planet.ocean.layers": needs at least one layer`
+  expect complaint_in(Sketch { scenarios: [] }.json()) == `"scenarios": needs at least one scenario`
+  expect complaint_in(Sketch { scenarios: [scenario("flat", [])] }.json())
+    == `"scenarios[0].heating": needs at least one point`
 }
 
 test "the record runs to the end of an older mission that outlives its successor" {
@@ -145,12 +142,6 @@ test "the record runs to the end of an older mission that outlives its successor
 test "a scenario is chosen only by its whole name" {
   expect parse(example).scenario("held").name == "held"
   expect parse(example).scenario(each("h", "", "Held", "held ")) fails NoSuchScenario { .. }
-}
-
-fn complaint_about(analyses: Str) -> Text {
-  mission = `{"name": "a", "flight": {"from": "2000-01", "to": "2000-03"}}`
-  fields = "\"missions\": [{mission}], \"analyses\": [{analyses}], \"scenarios\""
-  complaint(`"scenarios"`, fields, smallest)
 }
 
 test "a bad analysis is refused, with where and why" {
