@@ -1,7 +1,8 @@
 // The commands, on planets with glaciers.
 import server/scenarios { CommandResult, run_command }
+import ../helpers { Sheet }
 import ../main { with_tool }
-import ../sketch { Sketch, eruption, layer, mission, ramp, scenario }
+import ../sketch { Sketch, eruption, layer, mission, ramp, refitted, scenario, yearly }
 
 const alps = `{"name": "alps", "ice_mm": 400, "loss_per_k": 0.3, "response_years": 20}`
 
@@ -56,6 +57,19 @@ test "history shows a group that grows in the cold, and one that has no ice left
       2000-06,-2.192537,-0.338193,2.000000,0.000000,-0.530730,0.781663
 
       """
+  })
+}
+
+test "a group that loses under a nanometre a month still shows its loss" with scenarios {
+  group = `{"name": "slow", "ice_mm": 1, "loss_per_k": 0, "committed_loss": 0.4,`
+    + ` "response_years": 100000}`
+  input = Sketch { glaciers: [group] }.json()
+  with_tool(() => {
+    sheet = Sheet(run_command("history -", input: input).stdout)
+    expect sheet.rows.map(row => row[1..].join(","))
+      == [0, 1, 1, 1, 2, 2, 2, 3, 3, 3, 4, 4].map(nm => {
+        "0.000000,0.00000{nm},0.000000,0.00000{nm},0.00000{nm}"
+      })
   })
 }
 
@@ -143,5 +157,38 @@ test "an analysis may begin in a gap, fit offsets and remove half a percent" wit
       "ramp,3,28,0.582919251,1.703418034,0.000000000,20,0,20,1.000000",
       "ramp,4,40,2.472982798,1.747470783,0.000000000,20,0,20,1.000000",
     ]
+  })
+}
+
+test "a rise that slows in every month is detected by none of the four fits" with scenarios {
+  group = `{"name": "small", "ice_mm": 0.3, "loss_per_k": 0.03, "committed_loss": 0.01,`
+    + ` "response_years": 30}`
+  input = Sketch {
+    from: "1993-01",
+    to: "2042-12",
+    feedback: 0.0,
+    layers: [layer(1000.0, 2e-4)],
+    glaciers: [group],
+    scenarios: [scenario("held", [("1993-01", 1.0)])],
+    missions: [mission("perfect", "1993-01", "2042-12")],
+    detection: `{"trials": 20, "threshold_trials": 19, "target_percent": 5.0001}`,
+    analyses: [
+      refitted,
+      yearly(fit_offsets: false),
+      `{"name": "both", "yearly_means": true, "fit_offsets": true}`,
+    ],
+  }.json()
+
+  with_tool(() => {
+    expect run_command("compare -", input: input).stdout.lines()[1..] == [
+      "standard,held,1993-01,50,,",
+      "refit,held,1993-01,50,,",
+      "yearly,held,1993-01,50,,",
+      "both,held,1993-01,50,,",
+    ]
+
+    // The exact steps give -3.84e-8, and -3.855e-8 once their heights are whole nanometres.
+    expect run_command("detect - --csv", input: input).stdout
+      .ends_with("\nheld,50,600,-0.000000039,-0.000000039,0.000000000,20,0,0,0.000000\n")
   })
 }
