@@ -4,17 +4,73 @@ import random { Rng }
 import time { YearMonth }
 import ./analysis { Analysis }
 import ./basics { Span }
+import ./forcing { Eruption, Heating, Point, Scenario }
 import ./missions { Mission }
+import ./ocean { Layer, Ocean }
+import ./planet { Planet }
 import ./record { Readings }
-import ./threshold
-import ./forcing { Eruption }
 import ./study { Plan, Study }
+import ./threshold
+import ./trial
 
 pub fn month(text: Str) -> YearMonth { YearMonth.parse(text) else panic("that's not a month") }
 
 pub fn span(from: Str, to: Str) -> Span { Span { from: month(from), to: month(to) } }
 
 pub fn example() -> Study { study.parse(study.example) }
+
+// The example, cut down to 1990 to 2004 and one scenario.
+pub fn short_study(trials: trial.Number, threshold_trials: trial.Number) -> Study {
+  whole = example()
+  Study {
+    ..whole,
+    period: span("1990-01", "2004-12"),
+    scenarios: whole.scenarios[..1],
+    missions: [
+      Mission {
+        name: "a",
+        flight: span("1993-01", "1997-06"),
+        offset_spread_mm: 5.0,
+        noise_mm: 2.0,
+      },
+      Mission { name: "b", flight: span("1997-01", "2000-12"), offset_mm: 40.0, noise_mm: 2.0 },
+      Mission {
+        name: "c",
+        flight: span("2001-07", "2004-12"),
+        offset_mm: 9.0,
+        offset_spread_mm: 5.0,
+      },
+    ],
+    detection: Plan { trials, threshold_trials },
+  }
+}
+
+// The same trials, with nothing that drives the sea.
+pub fn without_heating(heated: Study) -> Study {
+  nothing = Point { month: month("1990-01"), w_per_m2: 0.0 }
+  Study {
+    ..heated,
+    planet: Planet { ..heated.planet, glaciers: [] },
+    scenarios: [Scenario { name: "nothing", heating: [nothing] }],
+    eruptions: [],
+  }
+}
+
+// With no feedback, level heating raises the sea by the same amount every month.
+pub fn steady_study(w_per_m2: Heating) -> Study {
+  period = span("2000-01", "2011-12")
+  layer = Layer { thickness_m: 50.0, expansion_per_k: 2e-4, mixing_cm2_per_s: none }
+  Study {
+    period,
+    planet: Planet {
+      feedback_w_per_m2_k: 0.0,
+      ocean: Ocean { mixing_cm2_per_s: 1.0, layers: [layer] },
+    },
+    scenarios: [Scenario { name: "level", heating: [Point { month: period.from, w_per_m2 }] }],
+    missions: [Mission { name: "perfect", flight: period }],
+    detection: Plan { trials: 20, threshold_trials: 19 },
+  }
+}
 
 pub fn random_part(whole: Span, edit rng: Rng) -> Span {
   months = whole.months()
