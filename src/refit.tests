@@ -89,21 +89,30 @@ fn plain_acceleration(by_month: [Readings], basis: Basis) -> F64? {
   2.0 * least_squares(curve)[mission_count + 1]
 }
 
-test "each length matches a plain fit of just its own months" (seed: Int) {
-  var rng = random.new(seed)
-  by_month = random_readings(36, edit rng)
-  found = each_length(by_month[0].size, by_month, :monthly_heights)
-  for years in 1..=3 {
+fn expect_plain_fits(by_month: [Readings], basis: Basis) {
+  found = each_length(by_month[0].size, by_month, basis)
+  for years in 1..=by_month.size / 12 {
     own = by_month[..12 * years]
     got = found.first_where(one => one.length.years == years) else {
-      expect plain_acceleration(own, :monthly_heights) is none
+      expect plain_acceleration(own, basis) is none
       continue
     }
 
-    expected = plain_acceleration(own, :monthly_heights) else panic("no chain has three months")
+    expected = plain_acceleration(own, basis) else panic("no chain has three points")
     expect fit.float(got.acceleration()).is_near(expected, 1e-7 * (1.0 + expected.abs()))
     expect got.length.measured_months == own.count(month => month.any(slot => slot is not none))
+    expect got.length.points == plain.points(plain.chains_by_month(own), basis).size
   }
+}
+
+test "each length matches a plain fit of just its own months" (seed: Int) {
+  var rng = random.new(seed)
+  expect_plain_fits(random_readings(36, edit rng), :monthly_heights)
+}
+
+test "each length's means match a plain fit of just its own months" (seed: Int) {
+  var rng = random.new(seed)
+  expect_plain_fits(each(random_readings(60, edit rng), random_relay(60, edit rng)), :yearly_means)
 }
 
 test "a margin covers the worst errors in the sea, by the bound that its weights give" (seed: Int) {
@@ -159,24 +168,6 @@ test "a month counts once toward a mean, however many missions share it" {
 test "a year gets a mean once a later month links its chains" {
   expect means(schedule(72, [months(0, 41) + [60], months(42, 60)]))
     == [(3, 3), (4, 3), (5, 4), (6, 5)]
-}
-
-test "each length's means match a plain fit of just its own months" (seed: Int) {
-  var rng = random.new(seed)
-  by_month = each(random_readings(60, edit rng), random_relay(60, edit rng))
-  found = each_length(by_month[0].size, by_month, :yearly_means)
-  for years in 1..=5 {
-    own = by_month[..12 * years]
-    got = found.first_where(one => one.length.years == years) else {
-      expect plain_acceleration(own, :yearly_means) is none
-      continue
-    }
-
-    expected = plain_acceleration(own, :yearly_means) else panic("no chain has three means")
-    expect fit.float(got.acceleration()).is_near(expected, 1e-7 * (1.0 + expected.abs()))
-    expect got.length.measured_months == own.count(month => month.any(slot => slot is not none))
-    expect got.length.points == plain.points(plain.chains_by_month(own), :yearly_means).size
-  }
 }
 
 test "at most an eleventh of a seasonal swing gets into the means, whatever the chains" (
