@@ -75,22 +75,52 @@ expect_exit 0 "$PROGRAM" detect late.json
 expect_text out 'high: 22 years'
 
 # Under a seasonal swing, one stray month or a handover in 2003 mustn't set yearly means back years.
+# This is the example's planet and middle scenario, measured by the missions in $1.
 seasonal_study() {
-  sed -e '/"cooling_w_per_m2"/d' -e '/"spread_mm": 1.5/d' -e '/"outages"/d' -e '/"flight"/d' \
-    -e 's/"spread_mm": 2.5.*/"spread_mm": 10, "memory_months": 120000, "period_months": 12}/' \
-    -e 's/"refit", "fit_offsets"/"yearly", "yearly_means"/' \
-    -e 's/"cleaned".*/"both", "yearly_means": true, "fit_offsets": true}/' \
-    -e "s/\"missions\": \[/&$1/" study.json > seasonal.json
+  cat > seasonal.json <<STUDY
+{
+  "period": {"from": "1900-01", "to": "2042-12"},
+  "planet": {
+    "feedback_w_per_m2_k": 1.2,
+    "ocean": {
+      "mixing_cm2_per_s": 1.0,
+      "layers": [
+        {"thickness_m": 70, "expansion_per_k": 2.5e-4},
+        {"thickness_m": 130, "expansion_per_k": 2.1e-4},
+        {"thickness_m": 200, "expansion_per_k": 1.8e-4},
+        {"thickness_m": 300, "expansion_per_k": 1.5e-4},
+        {"thickness_m": 1300, "expansion_per_k": 1.3e-4, "mixing_cm2_per_s": 0.5},
+        {"thickness_m": 1700, "expansion_per_k": 1.6e-4}
+      ]
+    },
+    "glaciers": [
+      {"name": "mountains", "ice_mm": 400, "loss_per_k": 0.3, "committed_loss": 0.25, "response_years": 170},
+      {"name": "greenland", "ice_mm": 7400, "loss_per_k": 0.3, "response_years": 3500},
+      {"name": "antarctica", "ice_mm": 58000, "loss_per_k": 0.03, "response_years": 5000}
+    ]
+  },
+  "scenarios": [{"name": "middle", "heating": [
+    {"month": "1900-01", "w_per_m2": 0}, {"month": "1970-01", "w_per_m2": 0.5},
+    {"month": "1993-01", "w_per_m2": 1.3}, {"month": "2043-01", "w_per_m2": 3.5}
+  ]}],
+  "land_water": [{"spread_mm": 10, "memory_months": 120000, "period_months": 12}],
+  "missions": [$1],
+  "analyses": [
+    {"name": "yearly", "yearly_means": true},
+    {"name": "both", "yearly_means": true, "fit_offsets": true}
+  ]
+}
+STUDY
 }
 
-first_mission='{"name": "a", "noise_mm": 1, "flight": {"from": "1993-01", "to":'
 for start in 2003-01 2003-02; do
-  seasonal_study "$first_mission"' "2042-12"}, "outages": [{"from": "'$start'", "to": "2003-12"}]}'
+  seasonal_study '{"name": "a", "noise_mm": 1, "flight": {"from": "1993-01", "to": "2042-12"},
+    "outages": [{"from": "'$start'", "to": "2003-12"}]}'
   expect_exit 0 "$PROGRAM" compare seasonal.json
   expect_text out 'yearly,middle,1993-01,50,12,12'
 done
-second_mission='{"name": "b", "noise_mm": 1, "flight": {"from": "2003-02", "to": "2042-12"}}'
-seasonal_study "$first_mission \"2003-01\"}}, $second_mission"
+seasonal_study '{"name": "a", "noise_mm": 1, "flight": {"from": "1993-01", "to": "2003-01"}},
+  {"name": "b", "noise_mm": 1, "flight": {"from": "2003-02", "to": "2042-12"}}'
 expect_exit 0 "$PROGRAM" compare seasonal.json
 expect_text out 'both,middle,1993-01,50,15,15'
 
