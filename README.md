@@ -1,32 +1,40 @@
 # searise
 
-Makes up sea level histories whose causes are fully known, flies imaginary satellites over them, and
-finds how long their record must run to show acceleration beneath the natural wobbles.
+searise is a command-line tool that finds how many years a satellite record of sea level must run
+before it shows that the rise is speeding up. It's for teams who plan or analyse such missions. You
+describe a planet, some scenarios of heating and a series of missions in a JSON file, which is called
+a *study*. The tool makes up sea level histories whose causes are fully known, imitates the missions
+that measure them, and reports how often acceleration is detected beneath the natural wobbles.
+
+## A first run
+With Stet installed, run these from the project's top. They build the tool, write an example study,
+and find the record that it needs.
 
     stet release -o out/searise
+    out/searise example > study.json
+    out/searise detect study.json
 
-    out/searise example > study.json                   # a study to edit
-    out/searise history study.json --scenario middle   # each contribution, and the total
-    out/searise budget study.json                      # forcing, warming, heat and water budgets
-    out/searise observe study.json --trial 7           # each mission's readings, and the joined record
-    out/searise detect study.json                      # detection rates at each record length
-    out/searise detect study.json --csv                # the same, with counts and true accelerations
-    out/searise detect study.json --analysis refit     # the same, for one of the study's analyses
-    out/searise compare study.json                     # the record that each analysis needs
+The example has five missions from 1993 to 2042, and three scenarios. Heating climbs quickly in
+`high`, climbs more slowly in `middle`, and stays at its 1993 level in `held`.
 
-`history`, `budget` and `observe` print CSV with a row for each month. They show trial 1 of the first
-scenario unless you choose another, and those are the very trials that `detect` counts. A study
-named `-` is read from standard input. The exit code is 1 for a bad study or an analysis with no
-length to report, 2 for a bad command line or an unreadable file, and 3 if the output couldn't be
-written, even if it's only the help. It's 141 if the output's reader goes away, as after `| head`.
+The tool flies the missions many times over. Each time is a *trial*, with its own random swings in
+the water on land and its own instrument errors. These can bend a record even when the sea isn't
+speeding up, so the tool first runs trials that have no acceleration. From them it sets a
+*threshold*, which is the acceleration that chance alone passes in just 5% of trials. A scenario's
+trial is a *detection* if its acceleration is above the threshold.
 
-Here's part of `detect` on the example. Its last mission follows a gap, in year 38, so nothing ties
-down that mission's offset, and the longer record is for a while the worse one.
+Here's the report, with six of its fifty rows.
+
+    How often acceleration is detected in a record that begins in 1993-01
+    Each rate is from 2,000 trials. The thresholds allow 5% false alarms,
+    and come from 2,000 other trials with no acceleration.
+    That's for one look at one length. Looking again each year raises more false alarms.
 
     years  months measured  threshold mm/yr²  false alarms    high  middle  held
        10              120          0.372789          4.5%   15.2%   10.4%  4.5%
        20              238          0.079393          4.9%   76.9%   33.7%  1.4%
        30              358          0.033343          5.2%  100.0%   88.8%  0.8%
+       31              370          0.031173          5.0%  100.0%   92.5%  0.9%
        38              448          0.021619          4.1%  100.0%   99.9%  0.2%
        45              526          0.063176          5.3%   87.0%   46.5%  2.8%
 
@@ -35,9 +43,26 @@ down that mission's offset, and the longer record is for a while the worse one.
       middle: 31 years, but the rate falls back, and ends below the target
       held: not within 50 years
 
-That's the `standard` analysis, and a study can list others to try on the same trials. The example's
-`refit` fits the missions' offsets, so the gap no longer undoes a detection. Its `cleaned` also
-removes all of the eruptions and half of the land water. Here's `compare` on it:
+Each row is for one *length* of record. Take the row for 20 years. The missions measured 238 of those
+240 months, and a trial needed an acceleration of over 0.079 mm/yr² to be a detection. Of a fresh set
+of trials with no acceleration, 4.9% passed that anyway. Those are the *false alarms*, and they should
+be near 5%. Each of the last columns gives the share of one scenario's trials that passed, which is
+76.9% for `high`.
+
+The answer is in the last lines, which give the first length at which 90% of trials are detections.
+**`high` needs 22 years, `middle` needs 31, and `held` doesn't get there in 50.** The rates later fall
+back because the last mission follows a gap, in year 38. It overlaps no other mission, so nothing
+ties down its calibration offset, and the longer record is for a while the worse one.
+
+To ask your own question, edit study.json and run `detect` again. [The study](#the-study) lists its
+fields. Read the [limits](#limits) before you rely on an answer.
+
+## Comparing analyses
+An *analysis* is one way to treat the missions' readings. The report above is for the one named
+`standard`, and a study can list others to try on the same trials. The example's `refit` fits the
+missions' offsets, so the gap no longer undoes a detection. Its `cleaned` also removes all of the
+eruptions and half of the land water. `out/searise compare study.json` prints the record that each
+one needs.
 
     analysis,scenario,record_from,longest_years,reached_years,holds_from_years
     standard,high,1993-01,50,22,48
@@ -50,8 +75,26 @@ removes all of the eruptions and half of the land water. Here's `compare` on it:
     cleaned,middle,1993-01,50,23,23
     cleaned,held,1993-01,50,,
 
-`reached_years` is the first length that meets the target, and `holds_from_years` is the first from
-which all do. Each is empty if there's none.
+`reached_years` is the first length that meets the target of 90%, and `holds_from_years` is the first
+from which all do. Each is empty if there's none.
+
+## The commands
+| Command | What it prints |
+|-|-|
+| `example` | A study to edit. |
+| `detect STUDY` | The report above. `--analysis NAME` chooses an analysis, and `--csv` prints CSV with the counts and the sea's true accelerations. |
+| `compare STUDY` | The record that each analysis needs, as CSV. |
+| `history STUDY` | Each contribution to the rise, and their total. |
+| `budget STUDY` | The forcing, each layer's warming, and the heat and water budgets. |
+| `observe STUDY` | Each mission's readings, and the record that joins them. |
+
+`history`, `budget` and `observe` print CSV with a row for each month. They show trial 1 of the first
+scenario unless you choose another, as in `--scenario middle --trial 7`, and those are the very
+trials that `detect` counts. A study named `-` is read from standard input.
+
+The exit code is 1 for a bad study or an analysis with no length to report, 2 for a bad command line
+or an unreadable file, and 3 if the output couldn't be written, even if it's only the help. It's 141
+if the output's reader goes away, as after `| head`.
 
 ## The study
 A study is a JSON file like [example.json](example.json), whose numbers are plausible but made up.
@@ -170,11 +213,14 @@ million trials of each kind. `fit_offsets` takes half as long again on the examp
 if many missions fly at once: 5 times as long for 10 of them, 20 times for 50, and 200 for 200.
 `yearly_means` is a little quicker than the monthly fit, unless several chains measure in most years.
 
-## How sure it is
+## What is proved and what is only tested
+A rule that's *proved* has been shown by Stet's prover to hold for every input. One that's *tested*
+has been tried on chosen or generated cases. To check them all, run `stet prove --thorough`, and then
+`stet test --thorough --scripts`.
+
 The proofs are about the parts of the tool, in runs that finish. None says that a run can't stop
 with an error. Three jobs are only tested, and every rule below leans on them:
-- reading the study, and running the scenario and the analysis that you chose, with the fit that
-  `fit_offsets` calls for
+- reading the study, and running the scenario and the analysis that you chose
 - passing results from part to part, so that each height stays with its month and each fit with its
   length
 - printing the tables and reports
@@ -198,8 +244,8 @@ with an error. Three jobs are only tested, and every rule below leans on them:
   reading that it keeps.
 - It gets the same readings as any other analysis, apart from what it ignores or removes. Ignored
   readings play no part in its gaps or the missions' ages. How much is removed is only tested.
-- It asks for yearly means exactly when it has `yearly_means`, for the trials and the true
-  accelerations alike. The means' times and heights are only tested.
+- It asks for no fit but the one that its `fit_offsets` and `yearly_means` call for, for the trials
+  and the true accelerations alike. The yearly means' times and heights are only tested.
 - With the usual joining, the lengths are the whole years that have three measured months so far, or
   with `yearly_means`, three years that each have at least 11. That the fit takes its means from
   just those years is only tested. So are the lengths and the chains with `fit_offsets`.
@@ -225,19 +271,20 @@ setting or fresh random number. A new version of Stet may change a normal draw's
 **Checked on every step:** no glacier group loses more ice than it has. The tool would stop if one
 did.
 
-**Tested**
-- The physics, against solutions on paper, and against its equations on generated planets. The
-  budgets also close when they're rebuilt from the printed temperatures and heights.
+**Only tested**
+- The physics matches solutions on paper, and its equations on generated planets. The budgets also
+  close when they're rebuilt from the printed temperatures and heights.
 - On generated planets with glaciers, rounding doesn't pile up from month to month. A group with a
   `loss_per_k` of 0 shows its exact loss so far, to the nearest nanometre.
-- The statistics and independence of the swings and errors, and the fit, against exact arithmetic.
-- The ties between missions, and all of `detect`'s findings, against slow, plain versions on
-  generated studies with overlaps, outages and gaps.
-- Any analysis's findings, against the same plain version, from the readings that `observe` prints.
-  The fit for `fit_offsets` is checked against whole systems of equations.
-- Both fits to yearly means, against plain versions. Whole years' means cancel any seasonal swing,
-  and at most an eleventh of one gets in if months are missing. Missing months don't bend a steady
-  rise, and `compare` agrees with `detect`.
+- The swings and errors are independent and have the statistics that were asked for, and the fit
+  matches exact arithmetic.
+- The ties between missions, and all of `detect`'s findings, match slow, plain versions on generated
+  studies with overlaps, outages and gaps.
+- Any analysis's findings match the same plain version, from the readings that `observe` prints. The
+  fit for `fit_offsets` is checked against whole systems of equations.
+- Both fits to yearly means match plain versions. Whole years' means cancel any seasonal swing, and
+  at most an eleventh of one gets in if months are missing. Missing months don't bend a steady rise,
+  and `compare` agrees with `detect`.
 - With `fit_offsets`, no offset changes a result, apart from rounding. Listing other analyses, in
   any order, changes none at all.
 - A late start gives the same heights as a later launch or as outages. With no noise, missions that
@@ -249,4 +296,4 @@ did.
 - Stopping a generated study early changes none of the lengths that it has reached, in any analysis.
 - A seed repeats its results, and the example gives the figures above.
 - No table or report prints a zero with a minus sign.
-- Refusals and exit codes.
+- Each kind of mistake is refused with its message and exit code.

@@ -46,6 +46,7 @@ done <<'FIGURES'
    10              120          0.372789          4.5%   15.2%   10.4%  4.5%
    20              238          0.079393          4.9%   76.9%   33.7%  1.4%
    30              358          0.033343          5.2%  100.0%   88.8%  0.8%
+   31              370          0.031173          5.0%  100.0%   92.5%  0.9%
    38              448          0.021619          4.1%  100.0%   99.9%  0.2%
    45              526          0.063176          5.3%   87.0%   46.5%  2.8%
   high: 22 years, but the rate falls back, and only holds from 48 years
