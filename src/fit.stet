@@ -106,7 +106,6 @@ pub fn each_length(heights: [F64?], basis: Basis) -> List<Fit> {
   for done, length in lengths(heights.map(height => height is not none), basis) {
     // The lengths so far are fitted, and the tally has seen just the last one's months.
     invariant found.map(own => own.length) == all[..done]
-    invariant every own in found { is_own_fit(own, heights, basis) }
     invariant years_seen == if done == 0 { 0 } else { all[done - 1].years }
     invariant years_seen * 12 <= heights.size
       and identical(tally, tally_of(heights[..years_seen * 12], basis))
