@@ -15,7 +15,8 @@
    launch or as outages, so long as missions that start measuring together keep their order.
 9. With no noise, if every mission but the oldest first measures beside an older one, the record is
    the true sea plus the oldest one's offset, whatever the outages.
-10. With `fit_offsets`, no mission's offset, fixed or drawn, changes any result, apart from rounding.
+10. With `fit_offsets`, no mission's offset, fixed or drawn, changes any result, apart from
+    rounding.
 11. Every analysis works on the same trials, with the readings that `observe` prints. Adding,
     removing or reordering analyses changes no other analysis's results.
 12. Under no analysis is a steady or slowing rise detected more often than a still sea, whatever the

@@ -2,9 +2,10 @@
 
 searise is a command-line tool that finds how many years a satellite record of sea level must run
 before it shows that the rise is speeding up. It's for teams who plan or analyse such missions. You
-describe a planet, some scenarios of heating and a series of missions in a JSON file, which is called
-a *study*. The tool makes up sea level histories whose causes are fully known, imitates the missions
-that measure them, and reports how often acceleration is detected beneath the natural wobbles.
+describe a planet, some scenarios of heating and a series of missions in a JSON file, which is
+called a *study*. The tool makes up sea level histories whose causes are fully known, imitates the
+missions that measure them, and reports how often acceleration is detected beneath the natural
+wobbles.
 
 ## A first run
 With Stet installed, run these from the project's top. They build the tool, write an example study,
@@ -43,16 +44,16 @@ Here's the report, with six of its fifty rows.
       middle: 31 years, but the rate falls back, and ends below the target
       held: not within 50 years
 
-Each row is for one *length* of record. Take the row for 20 years. The missions measured 238 of those
-240 months, and a trial needed an acceleration of over 0.079 mm/yr² to be a detection. Of a fresh set
-of trials with no acceleration, 4.9% passed that anyway. Those are the *false alarms*, and they should
-be near 5%. Each of the last columns gives the share of one scenario's trials that passed, which is
-76.9% for `high`.
+Each row is for one *length* of record. Take the row for 20 years. The missions measured 238 of
+those 240 months, and a trial needed an acceleration of over 0.079 mm/yr² to be a detection. Of a
+fresh set of trials with no acceleration, 4.9% passed that anyway. Those are the *false alarms*, and
+they should be near 5%. Each of the last columns gives the share of one scenario's trials that
+passed, which is 76.9% for `high`.
 
 The answer is in the last lines, which give the first length at which 90% of trials are detections.
-**`high` needs 22 years, `middle` needs 31, and `held` doesn't get there in 50.** The rates later fall
-back because the last mission follows a gap, in year 38. It overlaps no other mission, so nothing
-ties down its calibration offset, and the longer record is for a while the worse one.
+**`high` needs 22 years, `middle` needs 31, and `held` doesn't get there in 50.** The rates later
+fall back because the last mission follows a gap, in year 38. It overlaps no other mission, so
+nothing ties down its calibration offset, and the longer record is for a while the worse one.
 
 To ask your own question, edit study.json and run `detect` again. [The study](#the-study) lists its
 fields. Read the [limits](#limits) before you rely on an answer.
@@ -75,8 +76,8 @@ one needs.
     cleaned,middle,1993-01,50,23,23
     cleaned,held,1993-01,50,,
 
-`reached_years` is the first length that meets the target of 90%, and `holds_from_years` is the first
-from which all do. Each is empty if there's none.
+`reached_years` is the first length that meets the target of 90%, and `holds_from_years` is the
+first from which all do. Each is empty if there's none.
 
 ## The commands
 | Command | What it prints |
@@ -88,9 +89,9 @@ from which all do. Each is empty if there's none.
 | `budget STUDY` | The forcing, each layer's warming, and the heat and water budgets. |
 | `observe STUDY` | Each mission's readings, and the record that joins them. |
 
-`history`, `budget` and `observe` print CSV with a row for each month. They show trial 1 of the first
-scenario unless you choose another, as in `--scenario middle --trial 7`, and those are the very
-trials that `detect` counts. A study named `-` is read from standard input.
+`history`, `budget` and `observe` print CSV with a row for each month. They show trial 1 of the
+first scenario unless you choose another, as in `--scenario middle --trial 7`, and those are the
+very trials that `detect` counts. A study named `-` is read from standard input.
 
 The exit code is 1 for a bad study or an analysis with no length to report, 2 for a bad command line
 or an unreadable file, and 3 if the output couldn't be written, even if it's only the help. It's 141
@@ -200,9 +201,9 @@ Two runs of `observe` then differ by more than the edit's own effect.
 - Adding a swing or a mission redraws those that are listed after it.
 
 ### Time and memory
-The time that `detect` takes grows with months × trials × the number of missions, outages and swings,
-and also with the number of glacier groups. Its memory grows with years × `threshold_trials`, and
-also with months × missions.
+The time that `detect` takes grows with months × trials × the number of missions, outages and
+swings, and also with the number of glacier groups. Its memory grows with years ×
+`threshold_trials`, and also with months × missions.
 
 The example takes 0.2 s on four cores, and stretched to 10,000 years it takes 30 s and 300 MB. One
 mission of 800 years takes 1 s, or 13 s with an outage in every year. With a million trials of each
@@ -211,12 +212,13 @@ kind, the example takes 100 s and 500 MB.
 `compare` runs the analyses one after another, so on the example it takes 0.7 s, or 5 minutes with a
 million trials of each kind. `fit_offsets` takes half as long again on the example, and slows down
 if many missions fly at once: 5 times as long for 10 of them, 20 times for 50, and 200 for 200.
-`yearly_means` is a little quicker than the monthly fit, unless several chains measure in most years.
+`yearly_means` is a little quicker than the monthly fit, unless several chains measure in most
+years.
 
 ## What is proved and what is only tested
 A rule that's *proved* has been shown by Stet's prover to hold for every input. One that's *tested*
-has been tried on chosen or generated cases. To check them all, run `stet prove --thorough`, and then
-`stet test --thorough --scripts`.
+has been tried on chosen or generated cases. To check them all, run `stet prove --thorough`, and
+then `stet test --thorough --scripts`.
 
 The proofs are about the parts of the tool, in runs that finish. None says that a run can't stop
 with an error. Three jobs are only tested, and every rule below leans on them:
